@@ -1,0 +1,47 @@
+// The poles, and how hard one pushes back as it bends.
+
+// `strength` is the force in newtons that buckles the pole when it's gripped at four meters.
+pub table Pole | label: Str | feel: Str | strength: F64 {
+  reed         | "Reed"     | "soft"    | 660.0
+  willow       | "Willow"   | "medium"  | 800.0
+  ash          | "Ash"      | "firm"    | 950.0
+  oak          | "Oak"      | "stiff"   | 1120.0
+}
+
+pub const lowest_grip = 360
+pub const highest_grip = 460
+
+// How far up the pole her top hand is, in centimeters.
+pub type Grip = Int where lowest_grip <= it <= highest_grip
+
+pub data Gear { pole: Pole = :willow, grip: Grip = 380 }
+
+// A pole's force builds up over this many meters of squeeze, and then it buckles.
+const buckling_squeeze = 0.12
+
+// Once it has buckled, the force grows only slowly.
+const hardening = 1.1
+
+// The length of pole between the box and her top hand, in meters.
+pub fn Gear.length(self) -> F64 { F64(@grip) / 100.0 }
+
+// A longer length of the same pole buckles more easily, by Euler's law.
+fn Gear.buckling_force(self) -> F64 { @pole.strength * 16.0 / (@length() * @length()) }
+
+// The force in newtons when its ends are `squeeze` meters closer than on a straight pole.
+pub fn Gear.force(self, squeeze: F64) -> F64 {
+  if squeeze <= 0.0 { return 0.0 }
+  @buckling_force() * (min(squeeze / buckling_squeeze, 1.0) + hardening * squeeze / @length())
+}
+
+// The joules that it takes to squeeze the pole that far.
+pub fn Gear.strain(self, squeeze: F64) -> F64 {
+  if squeeze <= 0.0 { return 0.0 }
+  buckled = if squeeze < buckling_squeeze {
+    squeeze * squeeze / (2.0 * buckling_squeeze)
+  } else {
+    squeeze - buckling_squeeze / 2.0
+  }
+
+  @buckling_force() * (buckled + hardening * squeeze * squeeze / (2.0 * @length()))
+}
