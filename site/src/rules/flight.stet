@@ -1,0 +1,180 @@
+// From takeoff to landing. Forces work out where she would go next, and then the ledger pays for
+// the move. She keeps only the direction: her speed and height are whatever the ledger holds.
+import math { pi }
+import ./body { Joints, Pose }
+import ./energy { Ledger, gravity, mass, millijoules }
+import ./gear { Gear }
+import ./pit
+import ./poses
+import ./vector { Vector, at, ease, ramp, toward }
+
+// A pole gives back this share of the energy that leaves it. The rest warms the fiberglass.
+const pole_efficiency = 0.9
+
+// How long her quickest swing and her quickest turn take.
+pub const swing_seconds = 0.6
+pub const turn_seconds = 0.7
+
+// A swing that starts before she has hung this long brakes her.
+pub const hang_seconds = 0.26
+const early_swing_drag = 0.8
+
+// The most that her arms can steer the pole, in meters a second squared.
+const steering_limit = 5.5
+
+const landing_height = 0.87
+
+pub type Flight {
+  gear: Gear,
+  x: F64,
+  heading: Vector,
+  peak: F64 = 0.0,
+  pub readonly seconds: F64 = 0.0,
+  pub readonly progress: F64 = 0.0,
+  pub readonly release: Release? = none,
+  pub readonly has_landed: Bool = false,
+}
+
+// When she let go, and the pole's angle then.
+pub data Release { seconds: F64, pole_angle: F64 }
+
+// `plant` is the quality of the plant, from 0 to 1. A poor one jars her, and she jumps flatter.
+pub fn Flight.new(gear: Gear, x: F64, plant: F64, edit ledger: Ledger) -> Flight {
+  ledger.transfer(:speed, :lost, share_of(ledger.speed, 0.30 - 0.18 * plant))
+  Flight { gear, x, heading: toward((18.0 + 3.0 * plant).to_radians()) }
+}
+
+fn share_of(amount: Int, share: F64) -> Int { millijoules(energy.joules(amount) * share) }
+
+pub fn Flight.is_on_pole(self) -> Bool { @release is none }
+pub fn Flight.center(self, ledger: Ledger) -> Vector { at(@x, ledger.elevation()) }
+pub fn Flight.velocity(self, ledger: Ledger) -> Vector { @heading * ledger.pace() }
+
+// Once she's well into her fall, she gets ready to land whatever the player does.
+fn Flight.bracing(self, ledger: Ledger) -> F64 {
+  if @is_on_pole() or @heading.y > 0.0 { return 0.0 }
+  ease(ledger.elevation(), max(@peak - 0.9, landing_height + 0.3), landing_height)
+}
+
+pub fn Flight.pose(self, ledger: Ledger) -> Pose {
+  landing = if @x < pit.mat_front {
+    poses.crouching
+  } else if @progress > 1.5 {
+    poses.lying_turned
+  } else {
+    poses.lying
+  }
+
+  poses.vaulting(@progress).blend(landing, @bracing(ledger))
+}
+
+pub fn Flight.joints(self, ledger: Ledger) -> Joints { @pose(ledger).joints(@center(ledger)) }
+
+// The point on the pole that she holds. After she lets go, the pole topples toward the runway.
+pub fn Flight.pole_top(self, ledger: Ledger) -> Vector {
+  release = @release else return @joints(ledger).hand
+  falling = @seconds - release.seconds
+  angle = min(release.pole_angle + 0.15 * falling + 0.5 * falling * falling, pi - 0.06)
+  pit.box + toward(angle) * @gear.length()
+}
+
+// The straight line from the box to her hand, when her center of mass is at `center`.
+fn Flight.chord(self, center: Vector) -> Vector {
+  poses.vaulting(@progress).joints(center).hand - pit.box
+}
+
+fn Flight.squeeze(self, center: Vector) -> F64 { @gear.length() - @chord(center).length() }
+
+fn Flight.strain(self, center: Vector) -> Int { millijoules(@gear.strain(@squeeze(center))) }
+
+// `aim` is the progress that the player asks for.
+pub fn Flight.advance(edit self, edit ledger: Ledger, aim: F64, seconds: F64) {
+  @seconds += seconds
+  if @has_landed { return }
+  if @bracing(ledger) == 0.0 { @move_body(edit ledger, aim, seconds) }
+  @travel(edit ledger, seconds)
+  @peak = max(@peak, ledger.elevation())
+  if @is_on_pole() and @is_pole_spent(ledger) { @let_go(edit ledger) }
+  if @heading.y < 0.0 and ledger.elevation() <= landing_height {
+    ledger.transfer(:speed, :lost, ledger.speed)
+    @has_landed = true
+  }
+}
+
+// Lifting her hips against a loaded pole bends it further, which is how her muscles add energy.
+fn Flight.move_body(edit self, edit ledger: Ledger, aim: F64, seconds: F64) {
+  quickest = if @progress < poses.inverted { swing_seconds } else { turn_seconds }
+  step = (aim - @progress).clamp(0.0, seconds / quickest)
+  strain_before = @strain(@center(ledger))
+  @progress += step
+  if not @is_on_pole() { return }
+
+  work = @strain(@center(ledger)) - strain_before
+  if work > 0 {
+    ledger.transfer(:muscle, :bend, work)
+  } else {
+    ledger.transfer(:bend, :lost, -work)
+  }
+
+  drag = early_swing_drag * step * ramp(@seconds, hang_seconds, 0.0)
+  ledger.transfer(:speed, :lost, share_of(ledger.speed, drag))
+}
+
+fn Flight.travel(edit self, edit ledger: Ledger, seconds: F64) {
+  before = @velocity(ledger)
+  after = before + @acceleration(ledger) * seconds
+  target = @center(ledger) + (before + after) * (seconds / 2.0)
+  @x = target.x
+  @heading = after.unit()
+  if @is_on_pole() { bend_pole_to(edit ledger, @strain(target)) }
+  climb = energy.of_height(target.y) - ledger.height
+  if climb > 0 {
+    ledger.transfer(:speed, :height, climb)
+  } else {
+    ledger.transfer(:height, :speed, -climb)
+  }
+}
+
+fn bend_pole_to(edit ledger: Ledger, strain: Int) {
+  if strain >= ledger.bend { return ledger.transfer(:speed, :bend, strain - ledger.bend) }
+  freed = ledger.bend - strain
+  useful = share_of(freed, pole_efficiency)
+  ledger.transfer(:bend, :speed, useful)
+  ledger.transfer(:bend, :lost, freed - useful)
+}
+
+fn Flight.acceleration(self, ledger: Ledger) -> Vector {
+  weight = at(0, -gravity)
+  if not @is_on_pole() { return weight }
+  center = @center(ledger)
+  push = @chord(center).unit() * (@gear.force(@squeeze(center)) / mass)
+
+  // Steering acts across her path, so it does no work, and it needs some speed to work with.
+  across = @heading.normal()
+  weight + push + across * (across.x * @steering(ledger) * ramp(ledger.pace(), 0.5, 1.5))
+}
+
+// A vaulter presses on the pole so as to peak over the bar. This is the forward push that she
+// wants. It's too weak to save a vault on the wrong pole or grip.
+fn Flight.steering(self, ledger: Ledger) -> F64 {
+  crossing_speed = energy.of_speed(1.5)
+  climb_left = max(0.02, energy.meters_of_lift(ledger.speed + ledger.bend - crossing_speed))
+  recoil_seconds = 0.1 * energy.meters_of_lift(ledger.bend).sqrt()
+  seconds_left = (2.0 * climb_left / gravity).sqrt() + recoil_seconds
+
+  // While the pole still leans back it will slow her, so she needs more than the average speed.
+  lean = max(0.0, -@chord(@center(ledger)).unit().x)
+  wanted = (pit.bar_x - @x) / seconds_left * (1.0 + 0.95 * lean)
+  (17.0 * (wanted - @velocity(ledger).x)).clamp(-steering_limit, steering_limit)
+}
+
+// The pole has nothing more for her once it's straight again, or once she stops rising. A soft one
+// can balance her weight, and would otherwise hold her in the air for good.
+fn Flight.is_pole_spent(self, ledger: Ledger) -> Bool {
+  @velocity(ledger).y < 0.1 or (@seconds > 0.1 and @squeeze(@center(ledger)) <= 0.0)
+}
+
+fn Flight.let_go(edit self, edit ledger: Ledger) {
+  ledger.transfer(:bend, :lost, ledger.bend)
+  @release = Release { seconds: @seconds, pole_angle: @chord(@center(ledger)).angle() }
+}
