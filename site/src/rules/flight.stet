@@ -9,7 +9,10 @@ import ./poses
 import ./vector { Vector, at, ease, ramp, toward }
 
 // A pole gives back this share of the energy that leaves it. The rest warms the fiberglass.
-const pole_efficiency = 0.9
+const pole_efficiency = 0.93
+
+// Her muscles do this share of the work of lifting her hips, and her momentum does the rest.
+const muscle_share = 0.6
 
 // How long her quickest swing and her quickest turn take.
 pub const swing_seconds = 0.6
@@ -17,10 +20,10 @@ pub const turn_seconds = 0.7
 
 // A swing that starts before she has hung this long brakes her.
 pub const hang_seconds = 0.26
-const early_swing_drag = 0.8
+const early_swing_drag = 0.5
 
 // The most that her arms can steer the pole, in meters a second squared.
-const steering_limit = 5.5
+const steering_limit = 8.0
 
 const landing_height = 0.87
 
@@ -28,7 +31,7 @@ pub type Flight {
   gear: Gear,
   x: F64,
   heading: Vector,
-  peak: F64 = 0.0,
+  pub readonly peak: F64 = 0.0,
   pub readonly seconds: F64 = 0.0,
   pub readonly progress: F64 = 0.0,
   pub readonly release: Release? = none,
@@ -40,11 +43,16 @@ pub data Release { seconds: F64, pole_angle: F64 }
 
 // `plant` is the quality of the plant, from 0 to 1. A poor one jars her, and she jumps flatter.
 pub fn Flight.new(gear: Gear, x: F64, plant: F64, edit ledger: Ledger) -> Flight {
-  ledger.transfer(:speed, :lost, share_of(ledger.speed, 0.30 - 0.18 * plant))
-  Flight { gear, x, heading: toward((18.0 + 3.0 * plant).to_radians()) }
+  ledger.transfer(:speed, :lost, share_of(ledger.speed, 0.30 - 0.20 * plant))
+  Flight { gear, x, heading: toward((14.0 + 3.0 * plant).to_radians()) }
 }
 
 fn share_of(amount: Int, share: F64) -> Int { millijoules(energy.joules(amount) * share) }
+
+// What she carries, and what the pole would give back.
+pub fn usable_energy(ledger: Ledger) -> Int {
+  ledger.carried() + share_of(ledger.bend, pole_efficiency)
+}
 
 pub fn Flight.is_on_pole(self) -> Bool { @release is none }
 pub fn Flight.center(self, ledger: Ledger) -> Vector { at(@x, ledger.elevation()) }
@@ -110,14 +118,16 @@ fn Flight.move_body(edit self, edit ledger: Ledger, aim: F64, seconds: F64) {
   if not @is_on_pole() { return }
 
   work = @strain(@center(ledger)) - strain_before
-  if work > 0 {
-    ledger.transfer(:muscle, :bend, work)
-  } else {
-    ledger.transfer(:bend, :lost, -work)
-  }
-
+  if work > 0 { load_pole(edit ledger, work) } else { ledger.transfer(:bend, :lost, -work) }
   drag = early_swing_drag * step * ramp(@seconds, hang_seconds, 0.0)
   ledger.transfer(:speed, :lost, share_of(ledger.speed, drag))
+}
+
+// When she's nearly still she has no momentum to spare, and it's all muscle.
+fn load_pole(edit ledger: Ledger, work: Int) {
+  from_speed = min(share_of(work, 1.0 - muscle_share), ledger.speed / 100)
+  ledger.transfer(:speed, :bend, from_speed)
+  ledger.transfer(:muscle, :bend, work - from_speed)
 }
 
 fn Flight.travel(edit self, edit ledger: Ledger, seconds: F64) {

@@ -2,10 +2,10 @@
 
 // `strength` is the force in newtons that buckles the pole when it's gripped at four meters.
 pub table Pole | label: Str | feel: Str | strength: F64 {
-  reed         | "Reed"     | "soft"    | 660.0
-  willow       | "Willow"   | "medium"  | 800.0
-  ash          | "Ash"      | "firm"    | 950.0
-  oak          | "Oak"      | "stiff"   | 1120.0
+  reed         | "Reed"     | "soft"    | 620.0
+  willow       | "Willow"   | "medium"  | 700.0
+  ash          | "Ash"      | "firm"    | 790.0
+  oak          | "Oak"      | "stiff"   | 890.0
 }
 
 pub const lowest_grip = 360
@@ -14,13 +14,13 @@ pub const highest_grip = 460
 // How far up the pole her top hand is, in centimeters.
 pub type Grip = Int where lowest_grip <= it <= highest_grip
 
-pub data Gear { pole: Pole = :willow, grip: Grip = 380 }
+pub data Gear { pole: Pole = :willow, grip: Grip = 395 }
 
 // A pole's force builds up over this many meters of squeeze, and then it buckles.
 const buckling_squeeze = 0.12
 
 // Once it has buckled, the force grows only slowly.
-const hardening = 1.1
+const hardening = 1.5
 
 // The length of pole between the box and her top hand, in meters.
 pub fn Gear.length(self) -> F64 { F64(@grip) / 100.0 }

@@ -10,11 +10,14 @@ pub table Stage | label: Str {
 
 pub type Centimeters = u16
 
-// A vault is measured at the end of each stage. The first three measure her speed
-// and height together, as the height that they could lift her to.
+// A vault is measured at several points. Up to `off_the_pole`, each measure is the height that all
+// of her energy could lift her to.
 pub data Splits {
   before_plant: Centimeters = 0,
   after_plant: Centimeters = 0,
+
+  // This is taken as she starts to turn or lets go, whichever comes first.
+  after_swing: Centimeters = 0,
   off_the_pole: Centimeters = 0,
 
   // The height of her center of mass as it passes the uprights, or 0 if it never does.
@@ -22,16 +25,23 @@ pub data Splits {
 
   // The highest bar that all of her would have passed over.
   reached: Centimeters = 0,
+
+  // If the pole throws her at the bar before she's upside down, the swing never ended. All that
+  // follows is then part of it, since no turn could have saved the vault.
+  is_swing_unfinished: Bool = false,
 }
 
-// The centimeters that a stage added, or took away.
+// The centimeters that a stage added, or took away. The turn has two parts: her push off the pole,
+// and how closely she wraps around the bar.
 pub fn Splits.worth(self, stage: Stage) -> Int {
   match stage {
     :run => @before_plant
     :plant => Int(@after_plant) - @before_plant
-    :swing => Int(@off_the_pole) - @after_plant
+    :swing if @is_swing_unfinished => Int(@reached) - @after_plant
+    :rise | :turn if @is_swing_unfinished => 0
+    :swing => Int(@after_swing) - @after_plant
     :rise => Int(@at_the_bar) - @off_the_pole
-    :turn => Int(@reached) - @at_the_bar
+    :turn => (Int(@off_the_pole) - @after_swing) + (Int(@reached) - @at_the_bar)
   }
 }
 

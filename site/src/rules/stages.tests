@@ -1,46 +1,39 @@
-const best = Splits {
-  before_plant: 450,
-  after_plant: 410,
-  off_the_pole: 500,
-  at_the_bar: 470,
-  reached: 455,
+fn splits(heights: [Centimeters]) -> Splits {
+  Splits {
+    before_plant: heights[0],
+    after_plant: heights[1],
+    after_swing: heights[2],
+    off_the_pole: heights[3],
+    at_the_bar: heights[4],
+    reached: heights[5],
+  }
 }
 
-test "a loss is charged to the stage that made it, and not to those that follow" {
-  slow = Splits {
-    before_plant: 400,
-    after_plant: 358,
-    off_the_pole: 455,
-    at_the_bar: 425,
-    reached: 400,
-  }
+const best = splits([450, 410, 460, 500, 470, 455])
 
-  expect Stage.all.map(stage => loss(slow, best, stage)) == [50, 2, -7, 0, 10]
+fn losses(vault: Splits) -> List<Int> { Stage.all.map(stage => loss(vault, best, stage)) }
+
+test "a loss is charged to the stage that made it, and not to those that follow" {
+  slow = splits([400, 358, 415, 455, 425, 400])
+  expect losses(slow) == [50, 2, -7, 0, 10]
   expect weakest(slow, best) == :run
 }
 
 test "a higher vault can still have lost something" {
-  higher = Splits {
-    before_plant: 490,
-    after_plant: 450,
-    off_the_pole: 540,
-    at_the_bar: 510,
-    reached: 480,
-  }
-
-  expect weakest(higher, best) == :turn
+  expect weakest(splits([490, 450, 500, 540, 510, 480]), best) == :turn
 }
 
 test "a tie goes to the earlier stage" {
-  tied = Splits {
-    before_plant: 450,
-    after_plant: 400,
-    off_the_pole: 490,
-    at_the_bar: 450,
-    reached: 435,
-  }
-
-  expect weakest(tied, best) == :plant
+  expect weakest(splits([450, 400, 450, 490, 450, 435]), best) == :plant
 }
 
 test "no stage is named when none fell behind" { expect weakest(best, best) is none }
+
+test "a weak push off the pole is charged to the turn, and not to the swing" {
+  expect losses(splits([450, 410, 460, 460, 430, 415])) == [0, 0, 0, 0, 40]
+}
+
+test "a swing that never ended is charged with all that followed" {
+  thrown = Splits { ..splits([450, 410, 410, 410, 380, 260]), is_swing_unfinished: true }
+  expect losses(thrown) == [0, 0, 200, -30, 25]
+}

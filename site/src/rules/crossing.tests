@@ -1,0 +1,34 @@
+import ./body { Leg, Pose }
+import ./vector { at }
+
+// She lies flat, feet first, with her hand half a meter below her shoulder.
+const flat = Leg { thigh: 90, shin: 90 }
+const plank = Pose { hand: at(-0.3, -0.5), trunk: 90, lead: flat, trail: flat }
+
+// Slides her along with her back four meters up, until her center is at `end` centimeters.
+fn slid_to(end: Int) -> Crossing {
+  var crossing = Crossing()
+  for x in -100..=end { crossing.watch(plank.joints(at(F64(x) / 100.0, 3.985))) }
+  crossing
+}
+
+test "the clearance is set by the lowest part of her, here a trailing hand" {
+  expect 343 <= slid_to(300).clearance() <= 345
+}
+
+test "nothing is cleared until all of her is through" {
+  expect slid_to(90).has_begun() and slid_to(90).clearance() == 0
+  expect not slid_to(-50).has_begun()
+}
+
+test "she strikes a bar that she goes through, but not one that she goes over or under" {
+  crossing = slid_to(300)
+  expect crossing.has_struck(370) and crossing.has_struck(crossing.clearance() + 1)
+  expect not crossing.has_struck(crossing.clearance()) and not crossing.has_struck(420)
+}
+
+test "a foot that swings back under the bar afterward is no fault" {
+  var crossing = slid_to(300)
+  crossing.watch(plank.joints(at(pit.bar_x, 1.0)))
+  expect crossing.clearance() == slid_to(300).clearance()
+}

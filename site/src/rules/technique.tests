@@ -1,0 +1,75 @@
+// Whole vaults, which check that the parts add up to a game that's fair and can be won.
+import ./energy
+import ./stages { Stage }
+import ./vault { Command }
+
+const sound = Technique { stride_error: 0.5 }
+
+fn reach(technique: Technique, gear: Gear = Gear {}) -> Int {
+  perform(technique, gear, 400).splits.reached
+}
+
+test "a sound vault clears well over the opening height, and doing nothing doesn't" {
+  expect 440 <= reach(sound) <= 480
+  expect reach(Technique { stride_error: none, plant_error: none, swing_delay: 99.0 }) < 310
+}
+
+test "five meters takes a sprint, a stiff pole and a high grip" {
+  expect reach(Technique {}, Gear { pole: :oak, grip: 450 }) >= 500
+  expect reach(Technique {}) < 490
+  expect reach(Technique { stride_error: 0.85 }, Gear { pole: :oak, grip: 450 }) == 0
+}
+
+test "a slip in one stage is measured as the largest loss in that stage" {
+  best = perform(sound, Gear {}, 400).splits
+  slips: List<(Stage, Technique)> = [
+    (:run, Technique { ..sound, stride_error: 0.9 }),
+    (:plant, Technique { ..sound, plant_error: -1.0 }),
+    (:swing, Technique { ..sound, swing_delay: 0.45 }),
+    (:turn, Technique { ..sound, turn_lead: 0.2 }),
+    (:turn, Technique { ..sound, turn_lead: 0.65 }),
+  ]
+
+  for (stage, slip) in slips {
+    expect stages.weakest(perform(slip, Gear {}, 400).splits, best) == stage
+  }
+
+  expect stages.weakest(perform(sound, Gear { pole: :oak, grip: 460 }, 400).splits, best) == :rise
+}
+
+test "the run is worth her height plus what her speed could lift her" {
+  // A perfect run is 8.58 m/s, and 1.05 + 8.58² / (2 × 9.81) is 4.802 m.
+  expect perform(Technique {}, Gear {}, 400).splits.before_plant == 480
+}
+
+test "the bar falls when it's a centimeter above her reach, and not before" {
+  reached = reach(sound)
+  expect perform(sound, Gear {}, reached).moments.knock is none
+  expect perform(sound, Gear {}, reached + 1).moments.knock is not none
+}
+
+test "however she's steered, she lands, and no higher than she worked for" (
+  gear: Gear,
+  steps: [(u8, Command)],
+  is_run_clean: Bool,
+) {
+  var vault = Vault(gear, 400)
+  while is_run_clean and vault.flight is none {
+    sound.steer(edit vault)
+    vault.tick()
+  }
+
+  for (wait, command) in steps {
+    for _ in 0..Int(wait) { vault.tick() }
+    vault.obey(command)
+  }
+
+  while not vault.is_finished() {
+    vault.tick()
+    expect vault.seconds() < 14.0
+  }
+
+  expect F64(vault.splits.reached) / 100.0 < energy.meters_of_lift(vault.ledger.worked)
+  expect vault.splits.reached < 550
+  expect vault.moments.knock is none or vault.splits.reached < 400
+}

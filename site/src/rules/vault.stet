@@ -1,0 +1,183 @@
+// One attempt, from the first step to the landing. It moves in fixed ticks, so the same commands
+// at the same ticks always make the same vault.
+import ./approach { Approach, plant_mark, running_height }
+import ./crossing { Crossing, centimeters }
+import ./energy { Ledger }
+import ./film { Energy, Frame }
+import ./flight { Flight, usable_energy }
+import ./gear { Gear }
+import ./pit
+import ./stages { Centimeters, Splits, Stage }
+import ./vector { at, ramp }
+
+pub const tick_seconds = 0.002
+const ticks_a_frame = 5
+
+// She lies on the mat for this long before the attempt is over.
+const resting_ticks = 200
+
+// The run takes up this much of the ribbon, and the rest of it spans this many seconds.
+pub const run_share = 0.2
+const ribbon_seconds = 2.3
+
+// How far through the motion the player wants her to be, in hundredths of the progress in poses.
+pub type Aim = Int where 0 <= it <= 200
+
+pub type Command = tap | aim(Aim)
+pub data Cue { tick: Int, command: Command }
+
+// What the coach noticed along the way.
+pub data Moments {
+  takeoff: F64? = none,
+  knock: F64? = none,
+
+  // This one is counted from the takeoff.
+  swing_start: F64? = none,
+  run_speed: F64 = 0.0,
+  progress_off_the_pole: F64 = 0.0,
+  progress_at_the_bar: F64? = none,
+  peak_x: F64 = 0.0,
+}
+
+pub type Vault {
+  pub readonly gear: Gear,
+  pub readonly bar: Int,
+  pub readonly ledger: Ledger,
+  pub readonly approach: Approach,
+  pub readonly flight: Flight? = none,
+  pub readonly crossing: Crossing = Crossing(),
+  pub readonly splits: Splits = Splits {},
+  pub readonly moments: Moments = Moments {},
+  pub readonly cues: List<Cue> = [],
+  pub readonly frames: List<Frame> = [],
+  pub readonly ticks: Int = 0,
+  aim: Aim = 0,
+  ticks_at_rest: Int = 0,
+}
+
+pub fn Vault.new(gear: Gear, bar: Int) -> Vault {
+  var ledger = Ledger()
+  ledger.transfer(:muscle, :height, energy.of_height(running_height))
+  var vault = Vault { gear, bar, ledger, approach: Approach(gear) }
+  vault.frames.push(vault.frame())
+  vault
+}
+
+pub fn Vault.seconds(self) -> F64 { F64(@ticks) * tick_seconds }
+pub fn Vault.is_finished(self) -> Bool { @ticks_at_rest >= resting_ticks }
+pub fn Vault.progress(self) -> F64 { @flight?.progress else 0.0 }
+
+// Taps only count on the runway, and aims only in the air.
+pub fn Vault.obey(edit self, command: Command) {
+  match command {
+    :tap if @flight is none => @approach.tap()
+    :aim(aim) if @flight is not none and aim != @aim => @aim = aim
+    else => return
+  }
+
+  @cues.push(Cue { tick: @ticks, command })
+}
+
+pub fn Vault.tick(edit self) {
+  if @is_finished() { return }
+  @ticks += 1
+  if @flight is none { @run() } else { @fly() }
+  if @ticks % ticks_a_frame == 0 { @frames.push(@frame()) }
+}
+
+fn Vault.run(edit self) {
+  @ledger.transfer(:muscle, :speed, energy.of_speed(@approach.earned_speed()) - @ledger.speed)
+  @approach.advance(@ledger.pace() * tick_seconds)
+  if not @approach.is_done() { return }
+
+  @moments.takeoff = @seconds()
+  @moments.run_speed = @ledger.pace()
+  @splits.before_plant = @usable_height()
+  @flight = Flight(@gear, @approach.x, @approach.quality(plant_mark), edit @ledger)
+  @splits.after_plant = @usable_height()
+}
+
+fn Vault.fly(edit self) {
+  before = copy @flight else return
+  var after = before
+  after.advance(edit @ledger, F64(@aim) / 100.0, tick_seconds)
+  @flight = after
+  if before.has_landed { @ticks_at_rest += 1 } else { @measure(before, after) }
+}
+
+fn Vault.measure(edit self, before: Flight, after: Flight) {
+  center = after.center(@ledger)
+  if before.progress < 0.05 <= after.progress { @moments.swing_start = after.seconds }
+  if after.peak > before.peak { @moments.peak_x = center.x }
+  if before.is_on_pole() {
+    if after.progress <= 1.05 { @splits.after_swing = @usable_height() }
+    @splits.off_the_pole = @usable_height()
+    @moments.progress_off_the_pole = after.progress
+  }
+
+  if center.x >= pit.bar_x and @moments.progress_at_the_bar is none {
+    @splits.at_the_bar = Centimeters(centimeters(center.y))
+    @splits.is_swing_unfinished = @moments.progress_off_the_pole < 0.9
+    @moments.progress_at_the_bar = after.progress
+  }
+
+  @crossing.watch(after.joints(@ledger))
+  @splits.reached = Centimeters(@crossing.clearance())
+  if @moments.knock is none and @crossing.has_struck(@bar) { @moments.knock = @seconds() }
+}
+
+fn Vault.usable_height(self) -> Centimeters {
+  Centimeters(centimeters(energy.meters_of_lift(usable_energy(@ledger))))
+}
+
+pub fn Vault.stage(self) -> Stage {
+  flight = @flight else return if @approach.nearest_mark() == plant_mark { :plant } else { :run }
+  if flight.seconds < 0.12 { return :plant }
+  if flight.is_on_pole() { return :swing }
+  if @crossing.has_begun() { :turn } else { :rise }
+}
+
+// How things stand now.
+pub fn Vault.frame(self) -> Frame {
+  flight = @flight else return @running_frame()
+  Frame {
+    seconds: @seconds(),
+    along: run_share + (1.0 - run_share) * ramp(flight.seconds, 0.0, ribbon_seconds),
+    stage: @stage(),
+    center: flight.center(@ledger),
+    pose: flight.pose(@ledger),
+    pole_tip: pit.box,
+    pole_top: flight.pole_top(@ledger),
+    energy: Energy.of(@ledger),
+  }
+}
+
+fn Vault.running_frame(self) -> Frame {
+  center = at(@approach.x, running_height)
+  pose = @approach.pose()
+  hand = pose.joints(center).hand
+  Frame {
+    seconds: @seconds(),
+    along: run_share * ramp(center.x, @approach.start_x(), @approach.takeoff_x),
+    stage: @stage(),
+    center,
+    pose,
+    pole_tip: @approach.pole_tip(hand),
+    pole_top: hand,
+    energy: Energy.of(@ledger),
+  }
+}
+
+pub fn Vault.frame_at(self, seconds: F64) -> Frame {
+  film.seek(@frames, seconds, frame => frame.seconds)
+}
+
+pub fn Vault.frame_along(self, along: F64) -> Frame {
+  film.seek(@frames, along, frame => frame.along)
+}
+
+// About how long until she's over the bar. On the pole she's still slowing, hence the limit.
+pub fn Vault.seconds_to_bar(self) -> F64? {
+  flight = try @flight
+  (pit.bar_x - flight.center(@ledger).x) / flight.velocity(@ledger).x.clamp(0.8, 2.0)
+}
