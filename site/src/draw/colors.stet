@@ -1,0 +1,8 @@
+// The colors that carry meaning. style.css has the same ones, for the legend and the panel.
+
+pub const speed = "#ffb547"
+pub const bend = "#ff5c93"
+pub const height = "#4fe0e8"
+pub const lost = "#4b4f7c"
+pub const ghost = "#cfd6ff"
+pub const chalk = "#f6f3ff"

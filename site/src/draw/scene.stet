@@ -1,0 +1,30 @@
+// Puts the picture together, from the back to the front.
+import ../rules/film { Frame }
+import ../rules/pit
+import ../rules/vault { Vault }
+import ../rules/vector { at }
+import ./athlete
+import ./brush { Brush }
+import ./camera { Camera }
+import ./colors
+import ./landing { Bar }
+import ./stadium
+
+pub fn draw(brush: Brush, vault: Vault, frame: Frame) {
+  view = camera.following(frame.center.x, brush.width, brush.height)
+  falling = max(0.0, frame.seconds - (vault.moments.knock else frame.seconds))
+  bar = Bar { height: F64(vault.bar) / 100.0, falling }
+
+  stadium.draw(brush, view)
+  landing.draw_far_side(brush, bar)
+  athlete.draw(brush, frame, vault.gear)
+  landing.draw_near_side(brush, bar)
+
+  brush.use_pixels()
+  brush.text(
+    "{bar.height.to_fixed(2)} m",
+    view.to_screen(at(pit.bar_x + 0.45, bar.height + 0.2)) + at(28, 0),
+    15.0,
+    colors.chalk,
+  )
+}

@@ -1,0 +1,9 @@
+// The coach's own vault. It's sound but unhurried, and it's the one to beat until you have a
+// better.
+import ./gear { Gear }
+import ./technique { Technique }
+import ./vault { Vault }
+
+pub fn demonstrate() -> Vault {
+  technique.perform(Technique { stride_error: 0.75, plant_error: -0.45 }, Gear {}, 420)
+}
