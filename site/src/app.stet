@@ -1,27 +1,11 @@
-import browser
-import ./draw/brush
-import ./draw/scene
-import ./rules/coach
-
-var demonstration = coach.demonstrate()
-
-fn animate(canvas: HTMLCanvasElement) {
-  start = await Window.next_frame()
-  loop {
-    seconds = ((await Window.next_frame()) - start) / 1000.0
-    if brush.prepare(canvas) is some(ready) {
-      scene.draw(ready, @demonstration, @demonstration.frame_at(seconds.floor_mod(9.0)))
-    }
-  }
-}
+// A pole vaulting game. The rules are in rules/, the state is in game.stet, and the canvas
+// drawings are in draw/.
+import ./views/stage { Stage }
+import ./views/timeline { Timeline }
 
 view Page() {
-  <main>
-    <canvas
-      id="scene"
-      role="img"
-      aria-label="The runway and the bar"
-      on.mount={await animate(element)}
-    ></canvas>
+  <main class="game dark">
+    <Stage/>
+    <Timeline/>
   </main>
 }

@@ -8,6 +8,7 @@ import ./brush { Brush }
 import ./camera { Camera }
 import ./colors
 import ./landing { Bar }
+import ./ribbon
 import ./stadium
 
 pub fn draw(brush: Brush, vault: Vault, frame: Frame) {
@@ -17,6 +18,8 @@ pub fn draw(brush: Brush, vault: Vault, frame: Frame) {
 
   stadium.draw(brush, view)
   landing.draw_far_side(brush, bar)
+  trail_start = min(frame.seconds, vault.moments.takeoff else frame.seconds) - 0.55
+  ribbon.draw_trail(brush, vault.frames, trail_start, frame)
   athlete.draw(brush, frame, vault.gear)
   landing.draw_near_side(brush, bar)
 

@@ -16,8 +16,6 @@ pub type Crossing {
 
 pub fn Crossing.new() -> Crossing { Crossing {} }
 
-pub fn Crossing.has_begun(self) -> Bool { @span is not none }
-
 pub fn Crossing.watch(edit self, joints: Joints) {
   bones = joints.bones()
   for i, (from, to) in bones {

@@ -17,8 +17,7 @@ test "the clearance is set by the lowest part of her, here a trailing hand" {
 }
 
 test "nothing is cleared until all of her is through" {
-  expect slid_to(90).has_begun() and slid_to(90).clearance() == 0
-  expect not slid_to(-50).has_begun()
+  expect slid_to(90).has_struck(400) and slid_to(90).clearance() == 0
 }
 
 test "she strikes a bar that she goes through, but not one that she goes over or under" {

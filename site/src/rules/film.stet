@@ -17,6 +17,8 @@ pub fn Energy.of(ledger: Ledger) -> Energy {
   }
 }
 
+pub fn Energy.in_play(self) -> F64 { @speed + @bend + @height }
+
 pub data Frame {
   seconds: F64,
 

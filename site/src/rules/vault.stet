@@ -18,7 +18,11 @@ const resting_ticks = 200
 
 // The run takes up this much of the ribbon, and the rest of it spans this many seconds.
 pub const run_share = 0.2
-const ribbon_seconds = 2.3
+const ribbon_seconds = 2.4
+
+// A hand is never exact, so these are a little to either side of upside down.
+pub const swing_done = 0.9
+pub const turn_begun = 1.05
 
 // How far through the motion the player wants her to be, in hundredths of the progress in poses.
 pub type Aim = Int where 0 <= it <= 200
@@ -30,6 +34,7 @@ pub data Cue { tick: Int, command: Command }
 pub data Moments {
   takeoff: F64? = none,
   knock: F64? = none,
+  peak: F64 = 0.0,
 
   // This one is counted from the takeoff.
   swing_start: F64? = none,
@@ -108,16 +113,16 @@ fn Vault.fly(edit self) {
 fn Vault.measure(edit self, before: Flight, after: Flight) {
   center = after.center(@ledger)
   if before.progress < 0.05 <= after.progress { @moments.swing_start = after.seconds }
-  if after.peak > before.peak { @moments.peak_x = center.x }
+  if after.peak > before.peak { (@moments.peak, @moments.peak_x) = (@seconds(), center.x) }
   if before.is_on_pole() {
-    if after.progress <= 1.05 { @splits.after_swing = @usable_height() }
+    if after.progress <= turn_begun { @splits.after_swing = @usable_height() }
     @splits.off_the_pole = @usable_height()
     @moments.progress_off_the_pole = after.progress
   }
 
   if center.x >= pit.bar_x and @moments.progress_at_the_bar is none {
     @splits.at_the_bar = Centimeters(centimeters(center.y))
-    @splits.is_swing_unfinished = @moments.progress_off_the_pole < 0.9
+    @splits.is_swing_unfinished = @moments.progress_off_the_pole < swing_done
     @moments.progress_at_the_bar = after.progress
   }
 
@@ -133,8 +138,8 @@ fn Vault.usable_height(self) -> Centimeters {
 pub fn Vault.stage(self) -> Stage {
   flight = @flight else return if @approach.nearest_mark() == plant_mark { :plant } else { :run }
   if flight.seconds < 0.12 { return :plant }
-  if flight.is_on_pole() { return :swing }
-  if @crossing.has_begun() { :turn } else { :rise }
+  if flight.progress > turn_begun { return :turn }
+  if flight.is_on_pole() and flight.progress < swing_done { :swing } else { :rise }
 }
 
 // How things stand now.

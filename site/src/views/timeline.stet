@@ -1,0 +1,61 @@
+// The flat ribbon, with its legend and the replay's controls.
+import browser
+import icons { Icon }
+import ../draw/brush
+import ../draw/ribbon
+import ../game
+
+const scrub_steps = 200
+
+pub view Timeline() {
+  live place = (game.frame.along * F64(scrub_steps)).round().to_int_clamped()
+
+  <section class="timeline" aria-label="Energy">
+    <header>
+      <button
+        class="ghost icon small"
+        aria-label={if game.is_paused { "Play the replay" } else { "Pause the replay" }}
+        on.click={game.toggle_pause()}
+      >
+        <Icon name={if game.is_paused { icons.play } else { icons.pause }}/>
+      </button>
+      <dl class="legend">
+        <Account name="Speed" tone="speed" joules={game.frame.energy.speed}/>
+        <Account name="Bend" tone="bend" joules={game.frame.energy.bend}/>
+        <Account name="Height" tone="height" joules={game.frame.energy.height}/>
+        <Account name="Lost" tone="lost" joules={game.frame.energy.lost}/>
+      </dl>
+    </header>
+    <div class="ribbon">
+      <canvas
+        id="ribbon"
+        role="img"
+        aria-label="Her energy through the vault, as speed, bend and height"
+        on.mount={await paint(element)}
+      ></canvas>
+      <input
+        type="range"
+        aria-label="Moment in the replay"
+        min="0"
+        max={scrub_steps}
+        value={@place}
+        on.input={game.scrub(F64(value) / F64(scrub_steps))}
+      />
+    </div>
+  </section>
+}
+
+view Account(name: Str, tone: Literal, joules: F64) {
+  <div class={tone}>
+    <dt>{name}</dt>
+    <dd>"{joules.round().to_int_clamped().with_commas()} J"</dd>
+  </div>
+}
+
+fn paint(canvas: HTMLCanvasElement) {
+  loop {
+    _ = await Window.next_frame()
+    ready = brush.prepare(canvas) else continue
+    ribbon.draw_flat(ready, game.vault.frames, game.frame, [])
+  }
+}
