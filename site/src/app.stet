@@ -1,10 +1,11 @@
 // A pole vaulting game. The rules are in rules/, the state is in game.stet, and the canvas
 // drawings are in draw/.
+import ./keys
 import ./views/stage { Stage }
 import ./views/timeline { Timeline }
 
 view Page() {
-  <main class="game dark">
+  <main class="game dark" on.keydown={keys.press(event)} on.keyup={keys.release(event)}>
     <Stage/>
     <Timeline/>
   </main>

@@ -1,32 +1,74 @@
 // The page's state: the vault that's showing, and the clock that moves it.
 import ./rules/coach
+import ./rules/gear { Gear }
 import ./rules/playback
+import ./rules/vault { Command, Vault }
 
 // A hidden tab gets no frames, so a longer gap than this counts as a pause.
 const longest_gap_ms = 100.0
 
-pub var vault = coach.demonstrate()
+// She waits at the top of the runway, or is on her way, or her last vault is being replayed.
+pub type Mode = ready | vaulting | replay
 
-// The replay's place, in the vault's own seconds.
-var playhead = playback.replay_start(@vault)
+pub var mode = Mode.replay
+pub var shown = coach.demonstrate()
+
+// The moment that's showing, in the vault's own seconds.
+var playhead = playback.replay_start(@shown)
+var clock_ms = 0.0
 pub var is_paused = false
 
-pub live frame = @vault.frame_at(@playhead)
+pub live frame = @shown.frame_at(@playhead)
 
 task keep_time {
-  var last = await Window.next_frame()
-  loop {
-    now = await Window.next_frame()
-    seconds = min(now - last, longest_gap_ms) / 1000.0
-    last = now
-    if not @is_paused { @playhead = playback.advance(@vault, @playhead, seconds) }
+  loop { catch_up(await Window.next_frame()) }
+}
+
+// Input calls this too, so a tap is judged by when it came and not by the frame before it.
+fn catch_up(now_ms: F64) {
+  seconds = (now_ms - @clock_ms).clamp(0.0, longest_gap_ms) / 1000.0
+  @clock_ms = max(now_ms, @clock_ms)
+  match @mode {
+    :ready => {}
+    :vaulting => advance_vault(seconds)
+    :replay => if not @is_paused { @playhead = playback.advance(@shown, @playhead, seconds) }
   }
+}
+
+fn advance_vault(real_seconds: F64) {
+  @playhead = playback.play(edit @shown, @playhead, real_seconds)
+  if @shown.is_finished() { finish() }
+}
+
+fn finish() {
+  @mode = :replay
+  @playhead = playback.replay_start(@shown)
+  @is_paused = false
+}
+
+pub fn get_ready() {
+  if @mode == :vaulting { return }
+  @shown = Vault(Gear {}, 310)
+  @playhead = 0.0
+  @mode = :ready
+}
+
+// The first tap sets her off.
+pub fn tap(now_ms: F64) {
+  catch_up(now_ms)
+  if @mode == :ready { @mode = :vaulting } else { command(:tap, now_ms) }
+}
+
+pub fn command(given: Command, now_ms: F64) {
+  catch_up(now_ms)
+  if @mode == :vaulting { @shown.obey(given) }
 }
 
 pub fn toggle_pause() { @is_paused = not @is_paused }
 
 // Stops the replay at a place along the ribbon.
 pub fn scrub(along: F64) {
-  @playhead = @vault.frame_along(along).seconds
+  if @mode != :replay { return }
+  @playhead = @shown.frame_along(along).seconds
   @is_paused = true
 }

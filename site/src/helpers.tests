@@ -1,11 +1,38 @@
 // Steps that the page's tests share.
-import test_tabs { BrowserTab, TestColor, css, open_tab }
+import test_tabs { BrowserTab, TestColor, css, open_tab, wait }
 
-// Frames are costly to draw in a test, and the game doesn't depend on their rate.
+// Frames are costly to draw in a test, and the game doesn't depend on their size or their rate.
 pub fn open_game() -> BrowserTab {
   tab = open_tab("/")
+  tab.resize(760, 520)
   tab.set_frame_rate(11)
   tab
+}
+
+// The milliseconds between the beats of a perfect run, from setting off to the plant.
+pub const beats: List<Int> = [1582, 562, 536, 518, 498, 482, 466]
+
+// Sets off, and taps on every beat. She takes off about 100 ms after this returns.
+pub fn sprint(tap: fn()) {
+  tap()
+  for gap in beats {
+    wait(Duration.from_ms(gap))
+    tap()
+  }
+}
+
+pub fn prompt(tab: BrowserTab) -> Text { tab.texts(css(".prompt strong")).join("") }
+
+// Plays from the top of the runway until she's over the bar.
+pub fn vault_by_keys(tab: BrowserTab) {
+  sprint(() => tab.press("space"))
+  wait(600ms)
+  tab.key_down("up")
+  wait(1500ms)
+  tab.key_down("right")
+  wait(3s)
+  tab.key_up("up")
+  tab.key_up("right")
 }
 
 // The legend's speed, bend, height and lost energy.

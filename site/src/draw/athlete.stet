@@ -16,9 +16,9 @@ pub fn draw(brush: Brush, frame: Frame, gear: Gear) {
     skin: "#e3a074",
     shade: "#b0714f",
     top: "#ffffff",
-    shorts: "#c6f24e",
+    shorts: colors.lime,
     hair: "#4a2420",
-    shoes: "#c6f24e",
+    shoes: colors.lime,
   }
 
   pole = pole_curve(frame, gear)

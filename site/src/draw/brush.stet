@@ -79,6 +79,20 @@ pub fn Brush.disc(self, center: Vector, radius: F64, color: Str) {
   @pen.fill()
 }
 
+pub fn Brush.ring(self, center: Vector, radius: F64, width: F64, color: Str) {
+  @pen.begin_path()
+  @pen.arc(center.x, center.y, radius, 0, tau)
+  @pen.line_width = width
+  @pen.stroke_style = color
+  @pen.stroke()
+}
+
+pub fn Brush.arrow(self, from: Vector, to: Vector, width: F64, color: Str) {
+  back = (from - to).unit() * (width * 2.4)
+  @line([from, to], width, color)
+  @line([to + back + back.normal(), to, to + back - back.normal()], width, color)
+}
+
 // A rounded bar whose two ends have different radii.
 pub fn Brush.taper(self, from: Vector, to: Vector, radii: (F64, F64), color: Str) {
   angle = (to - from).angle()

@@ -8,7 +8,9 @@ import ./brush { Brush }
 import ./camera { Camera }
 import ./colors
 import ./landing { Bar }
+import ./marks
 import ./ribbon
+import ../rules/prompts
 import ./stadium
 
 pub fn draw(brush: Brush, vault: Vault, frame: Frame) {
@@ -17,13 +19,16 @@ pub fn draw(brush: Brush, vault: Vault, frame: Frame) {
   bar = Bar { height: F64(vault.bar) / 100.0, falling }
 
   stadium.draw(brush, view)
+  marks.draw_marks(brush, vault.approach, frame.center.x)
   landing.draw_far_side(brush, bar)
   trail_start = min(frame.seconds, vault.moments.takeoff else frame.seconds) - 0.55
   ribbon.draw_trail(brush, vault.frames, trail_start, frame)
   athlete.draw(brush, frame, vault.gear)
   landing.draw_near_side(brush, bar)
+  if prompts.ring(vault) is some(ring) { marks.draw_ring(brush, ring, frame.center) }
 
   brush.use_pixels()
+  marks.draw_verdict(brush, view, vault.approach, frame.center)
   brush.text(
     "{bar.height.to_fixed(2)} m",
     view.to_screen(at(pit.bar_x + 0.45, bar.height + 0.2)) + at(28, 0),

@@ -16,8 +16,8 @@ const stride_length = 4.0
 const lead_in = 6.0
 
 // Her speed without a single tap, and what each perfect tap adds, in meters a second.
-const jogging_speed = 6.6
-const stride_boost = 0.33
+const jogging_speed = 6.9
+const stride_boost = 0.28
 
 // A tap is perfect within the first distance of its beat, and worthless beyond the second.
 const perfect_error = 0.25

@@ -23,7 +23,7 @@ test "hammering earns nothing" {
     approach.tap()
   }
 
-  expect approach.earned_speed().is_near(6.6, 1e-9) and approach.quality(plant_mark) == 0.0
+  expect approach.earned_speed().is_near(6.9, 1e-9) and approach.quality(plant_mark) == 0.0
 }
 
 test "a tap as she sets off doesn't use up the first mark" {

@@ -5,7 +5,7 @@ import ./technique { Technique }
 import ./vault { Vault }
 
 pub fn demonstrate() -> Vault {
-  technique.perform(Technique { stride_error: 0.75, plant_error: -0.45 }, Gear { grip: 375 }, 420)
+  technique.perform(Technique { stride_error: 0.85, plant_error: -0.45 }, Gear { grip: 375 }, 420)
 }
 
 expect 420 <= demonstrate().splits.reached < 440

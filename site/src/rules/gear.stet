@@ -14,7 +14,8 @@ pub const highest_grip = 460
 // How far up the pole her top hand is, in centimeters.
 pub type Grip = Int where lowest_grip <= it <= highest_grip
 
-pub data Gear { pole: Pole = :willow, grip: Grip = 395 }
+// The default is a forgiving choice, which gets over the opening heights at almost any speed.
+pub data Gear { pole: Pole = :willow, grip: Grip = 380 }
 
 // A pole's force builds up over this many meters of squeeze, and then it buckles.
 const buckling_squeeze = 0.12

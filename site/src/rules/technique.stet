@@ -1,6 +1,7 @@
 // Vaults that nobody steers by hand, such as the coach's.
 import ./approach { plant_mark }
 import ./gear { Gear }
+import ./prompts
 import ./vault { Vault }
 
 pub data Technique {
@@ -9,8 +10,8 @@ pub data Technique {
   plant_error: F64? = 0.0,
 
   // She swings this many seconds after takeoff, and turns this many before she gets to the bar.
-  swing_delay: F64 = 0.2,
-  turn_lead: F64 = 0.45,
+  swing_delay: F64 = prompts.swing_delay,
+  turn_lead: F64 = prompts.turn_lead,
 }
 
 pub fn perform(technique: Technique, gear: Gear, bar: Int) -> Vault {
@@ -23,7 +24,7 @@ pub fn perform(technique: Technique, gear: Gear, bar: Int) -> Vault {
   vault
 }
 
-fn Technique.steer(self, edit vault: Vault) {
+pub fn Technique.steer(self, edit vault: Vault) {
   seconds = vault.flight?.seconds else return @tap(edit vault)
   if seconds < @swing_delay { return }
   is_turning = vault.progress() > 1.0 or (vault.seconds_to_bar() else 0.0) <= @turn_lead

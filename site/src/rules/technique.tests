@@ -4,14 +4,22 @@ import ./stages { Stage }
 import ./vault { Command }
 
 const sound = Technique { stride_error: 0.5 }
+const suited = Gear { grip: 395 }
 
-fn reach(technique: Technique, gear: Gear = Gear {}) -> Int {
+fn reach(technique: Technique, gear: Gear = suited) -> Int {
   perform(technique, gear, 400).splits.reached
 }
 
 test "a sound vault clears well over the opening height, and doing nothing doesn't" {
   expect 440 <= reach(sound) <= 480
   expect reach(Technique { stride_error: none, plant_error: none, swing_delay: 99.0 }) < 310
+}
+
+test "the default gear clears the opening height after a ragged run or a perfect one" {
+  expect reach(
+    Technique { stride_error: each(0.0, 0.5, 1.0), plant_error: each(0.0, 0.7) },
+    Gear {},
+  ) >= 310
 }
 
 test "five meters takes a sprint, a stiff pole and a high grip" {
@@ -21,9 +29,9 @@ test "five meters takes a sprint, a stiff pole and a high grip" {
 }
 
 test "a slip in one stage is measured as the largest loss in that stage" {
-  best = perform(sound, Gear {}, 400).splits
+  best = perform(sound, suited, 400).splits
   slips: List<(Stage, Technique)> = [
-    (:run, Technique { ..sound, stride_error: 0.9 }),
+    (:run, Technique { ..sound, stride_error: 1.0 }),
     (:plant, Technique { ..sound, plant_error: -1.0 }),
     (:swing, Technique { ..sound, swing_delay: 0.45 }),
     (:turn, Technique { ..sound, turn_lead: 0.2 }),
@@ -31,7 +39,7 @@ test "a slip in one stage is measured as the largest loss in that stage" {
   ]
 
   for (stage, slip) in slips {
-    expect stages.weakest(perform(slip, Gear {}, 400).splits, best) == stage
+    expect stages.weakest(perform(slip, suited, 400).splits, best) == stage
   }
 
   expect stages.weakest(perform(sound, Gear { pole: :oak, grip: 460 }, 400).splits, best) == :rise
@@ -39,13 +47,13 @@ test "a slip in one stage is measured as the largest loss in that stage" {
 
 test "the run is worth her height plus what her speed could lift her" {
   // A perfect run is 8.58 m/s, and 1.05 + 8.58² / (2 × 9.81) is 4.802 m.
-  expect perform(Technique {}, Gear {}, 400).splits.before_plant == 480
+  expect perform(Technique {}, suited, 400).splits.before_plant == 480
 }
 
 test "the bar falls when it's a centimeter above her reach, and not before" {
   reached = reach(sound)
-  expect perform(sound, Gear {}, reached).moments.knock is none
-  expect perform(sound, Gear {}, reached + 1).moments.knock is not none
+  expect perform(sound, suited, reached).moments.knock is none
+  expect perform(sound, suited, reached + 1).moments.knock is not none
 }
 
 test "however she's steered, she lands, and no higher than she worked for" (

@@ -174,6 +174,12 @@ fn Vault.running_frame(self) -> Frame {
 }
 
 pub fn Vault.frame_at(self, seconds: F64) -> Frame {
+  // While she's on her way, the latest few ticks aren't on the film yet.
+  latest = @frames[@frames.size - 1]
+  if seconds > latest.seconds {
+    return film.seek([latest, @frame()], seconds, frame => frame.seconds)
+  }
+
   film.seek(@frames, seconds, frame => frame.seconds)
 }
 

@@ -1,2 +1,35 @@
-.stage { grid-area: stage; position: relative; min-height: 0; overflow: hidden; user-select: none }
-canvas { position: absolute; inset: 0; width: 100%; height: 100% }
+.stage { grid-area: stage; position: relative; min-height: 0; overflow: hidden; outline: none; user-select: none }
+canvas { position: absolute; inset: 0; width: 100%; height: 100%; -webkit-tap-highlight-color: transparent }
+canvas.live { cursor: pointer; touch-action: none }
+
+.prompt {
+  position: absolute;
+  inset: 1rem 0 auto;
+  display: grid;
+  text-align: center;
+  text-shadow: 0 2px 10px var(--night);
+  pointer-events: none;
+}
+
+.prompt strong { font-size: clamp(1.4rem, 3vw, 2.2rem); font-style: italic; font-weight: 800; line-height: 1.15 }
+.prompt span { color: var(--ghost) }
+.is-swing strong, .is-turn strong, .is-cleared strong { color: var(--lime) }
+.is-plant strong, .is-missed strong { color: var(--bend) }
+.is-cleared strong, .is-missed strong { font-size: clamp(2.2rem, 5vw, 3.6rem) }
+
+.onward {
+  position: absolute;
+  right: 1rem;
+  bottom: 1rem;
+  height: 3rem;
+  padding-inline: 1.6rem;
+  border: 0;
+  border-radius: 2rem;
+  background: var(--lime);
+  color: var(--night);
+  font-size: 1.1rem;
+  font-weight: 800;
+  box-shadow: 0 6px 24px rgb(12 16 51 / 0.6);
+}
+
+.onward:hover { background: #dcff7a }

@@ -1,24 +1,50 @@
-// The stadium's canvas.
+// The stadium's canvas, and the words and the button that lie over it.
 import browser
 import ../draw/brush
 import ../draw/scene
 import ../game
+import ../rules/prompts
 
 pub view Stage() {
-  <div class="stage">
+  <div class="stage" id="stage" tabindex="-1">
     <canvas
       id="scene"
       role="img"
       aria-label="The runway and the bar"
+      class.live={game.mode != :replay}
       on.mount={await paint(element)}
+      on.pointerdown={if event.button == 0 { game.tap(event.time_stamp) }}
     ></canvas>
+    if game.mode == :replay { <Onward/> } else { <Prompt/> }
   </div>
+}
+
+view Prompt() {
+  live prompt = prompts.prompt(game.shown)
+
+  <div class="prompt is-{@prompt.name}">
+    <strong>{@prompt.title}</strong>
+    <span>{@prompt.hint}</span>
+  </div>
+}
+
+view Onward() {
+  <button
+    class="onward"
+    autofocus
+    on.click={
+      game.get_ready()
+      Window.focus("stage")
+    }
+  >
+    "Vault"
+  </button>
 }
 
 fn paint(canvas: HTMLCanvasElement) {
   loop {
     _ = await Window.next_frame()
     ready = brush.prepare(canvas) else continue
-    scene.draw(ready, game.vault, game.frame)
+    scene.draw(ready, game.shown, game.frame)
   }
 }

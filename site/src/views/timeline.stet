@@ -15,6 +15,7 @@ pub view Timeline() {
       <button
         class="ghost icon small"
         aria-label={if game.is_paused { "Play the replay" } else { "Pause the replay" }}
+        disabled={game.mode != :replay}
         on.click={game.toggle_pause()}
       >
         <Icon name={if game.is_paused { icons.play } else { icons.pause }}/>
@@ -38,6 +39,7 @@ pub view Timeline() {
         aria-label="Moment in the replay"
         min="0"
         max={scrub_steps}
+        disabled={game.mode != :replay}
         value={@place}
         on.input={game.scrub(F64(value) / F64(scrub_steps))}
       />
@@ -56,6 +58,6 @@ fn paint(canvas: HTMLCanvasElement) {
   loop {
     _ = await Window.next_frame()
     ready = brush.prepare(canvas) else continue
-    ribbon.draw_flat(ready, game.vault.frames, game.frame, [])
+    ribbon.draw_flat(ready, game.shown.frames, game.frame, [])
   }
 }

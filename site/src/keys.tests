@@ -1,0 +1,46 @@
+import test_tabs { wait }
+import ./helpers { joules, open_game, prompt, sprint, vault_by_keys }
+
+with test_tabs
+
+test "a whole vault can be played from the keyboard" {
+  tab = open_game()
+  tab.press("enter")
+  wait(2s)
+  expect prompt(tab) == "Tap to set off" and joules(tab)[0] == 0.0
+  vault_by_keys(tab)
+  expect prompt(tab) == "Cleared!"
+  wait(4s)
+  expect tab.is_focused("Vault")
+}
+
+test "perfect taps bring her to the plant at 8.58 m/s" {
+  tab = open_game()
+  tab.click("Vault")
+  sprint(() => tab.press("space"))
+
+  // 60 kg × 8.58² / 2
+  expect joules(tab)[0] == 2208.0 and prompt(tab) == "Plant on the pink"
+}
+
+test "she waits while the tab is hidden" {
+  tab = open_game()
+  tab.click("Vault")
+  tab.press("space")
+  wait(1s)
+  tab.hide()
+  wait(1m)
+  tab.show()
+  wait(500ms)
+  expect prompt(tab) == "Tap on each mark"
+}
+
+test "Space that's still held from the plant doesn't skip the replay" {
+  tab = open_game()
+  tab.click("Vault")
+  tab.key_down("space")
+  wait(13s)
+  tab.key_repeat("space")
+  tab.key_up("space")
+  expect tab.is_visible("Vault")
+}

@@ -1,0 +1,62 @@
+// What the player should be doing at each moment of a vault.
+import ./approach { plant_mark }
+import ./contest { Attempt }
+import ./flight { Flight }
+import ./vault { Vault, swing_done, turn_begun }
+import ./vector { ramp }
+
+// The best moments to move, in seconds after the takeoff and before the bar.
+pub const swing_delay = 0.2
+pub const turn_lead = 0.45
+
+// Words take time to read, so they change this much sooner, in the vault's slowed seconds.
+const reaction = 0.08
+
+pub table Prompt | title: Str          | hint: Str {
+  set_off        | "Tap to set off"    | "Then tap as each ring closes on its mark"
+  run            | "Tap on each mark"  | "As its ring closes"
+  plant          | "Plant on the pink" | "Press, and keep holding"
+  hang           | "Hang…"             | "Let the pole take her speed"
+  swing          | "Drag up"           | "Swing her hips over her head"
+  ride           | "Ride it…"          | "The pole is paying her back"
+  turn           | "Drag right"        | "Push off, and turn over the bar"
+  cleared        | "Cleared!"          | ""
+  missed         | "Miss"              | ""
+}
+
+pub fn prompt(vault: Vault) -> Prompt {
+  flight = vault.flight else return on_the_runway(vault)
+  if Attempt { bar: vault.bar, reached: vault.splits.reached }.is_cleared() { return :cleared }
+  if vault.moments.knock is not none or has_fallen_short(vault, flight) { return :missed }
+  if flight.progress < swing_done {
+    return if flight.seconds < swing_delay - reaction { :hang } else { :swing }
+  }
+
+  is_near_bar = (vault.seconds_to_bar() else 0.0) <= turn_lead + reaction
+  if is_near_bar or flight.progress > turn_begun { :turn } else { :ride }
+}
+
+// She's coming down, and is already too low for any of her to be above the bar.
+fn has_fallen_short(vault: Vault, flight: Flight) -> Bool {
+  is_too_low = vault.ledger.elevation() < F64(vault.bar) / 100.0 - 1.3
+  flight.has_landed or (is_too_low and flight.velocity(vault.ledger).y < 0.0)
+}
+
+fn on_the_runway(vault: Vault) -> Prompt {
+  if vault.ticks == 0 { return :set_off }
+  if vault.approach.x > vault.approach.beat_x(plant_mark - 1) + 0.6 { :plant } else { :run }
+}
+
+// In the air, a ring closes around her as the moment to move comes. `opening` goes from 1 to 0.
+pub type Ring = up(opening: F64) | right(opening: F64)
+
+pub fn ring(vault: Vault) -> Ring? {
+  flight = try vault.flight
+  match prompt(vault) {
+    :hang | :swing => :up(ramp(flight.seconds, swing_delay, 0.0))
+    :ride | :turn if flight.progress < 1.6 => {
+      :right(ramp(try vault.seconds_to_bar(), turn_lead, turn_lead + 0.3))
+    }
+    else => none
+  }
+}
