@@ -4,6 +4,7 @@ import ./helpers { joules, open_game, prompt, sprint, vault_by_keys }
 with test_tabs
 
 test "a whole vault can be played from the keyboard" {
+  set_time_limit(2m)
   tab = open_game()
   tab.press("enter")
   wait(2s)
@@ -15,6 +16,7 @@ test "a whole vault can be played from the keyboard" {
 }
 
 test "perfect taps bring her to the plant at 8.58 m/s" {
+  set_time_limit(2m)
   tab = open_game()
   tab.click("Vault")
   sprint(() => tab.press("space"))
@@ -24,6 +26,7 @@ test "perfect taps bring her to the plant at 8.58 m/s" {
 }
 
 test "she waits while the tab is hidden" {
+  set_time_limit(2m)
   tab = open_game()
   tab.click("Vault")
   tab.press("space")
@@ -36,6 +39,7 @@ test "she waits while the tab is hidden" {
 }
 
 test "Space that's still held from the plant doesn't skip the replay" {
+  set_time_limit(2m)
   tab = open_game()
   tab.click("Vault")
   tab.key_down("space")

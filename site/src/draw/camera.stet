@@ -7,7 +7,7 @@ pub data Camera { width: F64, height: F64, scale: F64, center_x: F64 }
 // The camera stays close as she runs, then pulls back and comes to rest with the whole vault in
 // view.
 pub fn following(x: F64, width: F64, height: F64) -> Camera {
-  wide = min(height / 7.5, width / 8.2)
+  wide = min(height / 7.1, width / 8.2)
   close = min(height / 6.3, width / 8.2)
   scale = close + (wide - close) * ease(x, -14.0, -4.0)
   ahead = x + 0.24 * width / scale

@@ -2,7 +2,9 @@
 import browser
 import ../draw/brush
 import ../draw/scene
+import ../draw/guide
 import ../game
+import ../pointer
 import ../rules/prompts
 
 pub view Stage() {
@@ -13,7 +15,10 @@ pub view Stage() {
       aria-label="The runway and the bar"
       class.live={game.mode != :replay}
       on.mount={await paint(element)}
-      on.pointerdown={if event.button == 0 { game.tap(event.time_stamp) }}
+      on.pointerdown={pointer.press(event)}
+      on.pointermove={pointer.move(event)}
+      on.pointerup={pointer.release(event)}
+      on.pointercancel={pointer.release(event)}
     ></canvas>
     if game.mode == :replay { <Onward/> } else { <Prompt/> }
   </div>
@@ -46,5 +51,8 @@ fn paint(canvas: HTMLCanvasElement) {
     _ = await Window.next_frame()
     ready = brush.prepare(canvas) else continue
     scene.draw(ready, game.shown, game.frame)
+    if prompts.prompt(game.shown).is_steering and pointer.gesture is some(drag) {
+      guide.draw(ready, drag, game.shown.progress())
+    }
   }
 }

@@ -1,0 +1,81 @@
+import test_tabs { BrowserTab, css, wait }
+import ./helpers { open_game, prompt, sprint }
+
+with test_tabs
+
+const scene = css("#scene")
+
+// Taps her down the runway, and leaves the finger down from the plant.
+fn sprint_by_touch(tab: BrowserTab) {
+  tab.click("Vault")
+  var is_down = false
+  sprint(() => {
+    if is_down { tab.finger_up() }
+    tab.finger_down(scene, 100.0, 300.0)
+    is_down = true
+  })
+}
+
+test "a mouse plays a whole vault, even if its button is let go at the plant" {
+  set_time_limit(2m)
+  tab = open_game()
+  tab.click("Vault")
+  tab.point_at(scene, 100.0, 300.0)
+  sprint(() => {
+    tab.pointer_down()
+    tab.pointer_up()
+  })
+
+  wait(200ms)
+  expect prompt(tab) == "Hang…"
+  wait(400ms)
+  expect prompt(tab) == "Drag up"
+  tab.point_at(scene, 100.0, 150.0)
+  wait(2s)
+  expect prompt(tab) == "Drag right"
+  tab.point_at(scene, 260.0, 150.0)
+  wait(2500ms)
+  expect prompt(tab) == "Cleared!"
+}
+
+test "the last vault's drag doesn't swing her in the next one" {
+  set_time_limit(2m)
+  tab = open_game()
+  tab.click("Vault")
+  tab.point_at(scene, 100.0, 300.0)
+  sprint(() => tab.press("space"))
+  wait(600ms)
+  tab.point_at(scene, 100.0, 290.0)
+  tab.point_at(scene, 100.0, 150.0)
+  wait(7s)
+  tab.press("enter")
+  sprint(() => tab.press("space"))
+  wait(600ms)
+  tab.point_at(scene, 100.0, 149.0)
+  wait(4s)
+  expect prompt(tab) == "Miss"
+}
+
+test "a touch that's interrupted in the swing can be picked up somewhere else" {
+  set_time_limit(2m)
+  tab = open_game()
+  sprint_by_touch(tab)
+  wait(600ms)
+  tab.finger_move(scene, 100.0, 250.0)
+  wait(500ms)
+  tab.cancel_touch()
+  tab.finger_down(scene, 200.0, 280.0)
+  tab.finger_move(scene, 200.0, 150.0)
+  wait(1500ms)
+  tab.finger_move(scene, 360.0, 150.0)
+  wait(2500ms)
+  expect prompt(tab) == "Cleared!"
+}
+
+test "a pointer that never moves leaves her hanging, and she misses" {
+  set_time_limit(2m)
+  tab = open_game()
+  sprint_by_touch(tab)
+  wait(4500ms)
+  expect prompt(tab) == "Miss"
+}
