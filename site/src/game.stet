@@ -1,5 +1,6 @@
 // The page's state: the vault that's showing, and the clock that moves it.
 import ./rules/coach
+import ./rules/contest { Contest }
 import ./rules/gear { Gear }
 import ./rules/playback
 import ./rules/vault { Command, Vault }
@@ -11,6 +12,8 @@ const longest_gap_ms = 100.0
 pub type Mode = ready | vaulting | replay
 
 pub var mode = Mode.replay
+pub var contest = Contest()
+pub var chosen = Gear {}
 pub var shown = coach.demonstrate()
 
 // The moment that's showing, in the vault's own seconds.
@@ -41,6 +44,7 @@ fn advance_vault(real_seconds: F64) {
 }
 
 fn finish() {
+  @contest.record(@shown.splits.reached)
   @mode = :replay
   @playhead = playback.replay_start(@shown)
   @is_paused = false
@@ -48,9 +52,22 @@ fn finish() {
 
 pub fn get_ready() {
   if @mode == :vaulting { return }
-  @shown = Vault(Gear {}, 310)
+  if @contest.is_over() { @contest = Contest() }
+  @shown = Vault(@chosen, @contest.bar)
   @playhead = 0.0
   @mode = :ready
+}
+
+pub fn choose(gear: Gear) {
+  if @mode == :vaulting { return }
+  @chosen = gear
+  if @mode == :ready { get_ready() }
+}
+
+pub fn pass() {
+  if @mode == :vaulting { return }
+  @contest.pass()
+  if @mode == :ready { get_ready() }
 }
 
 // The first tap sets her off.

@@ -4,7 +4,7 @@ import test_tabs { BrowserTab, TestColor, css, open_tab, wait }
 // Frames are costly to draw in a test, and the game doesn't depend on their size or their rate.
 pub fn open_game() -> BrowserTab {
   tab = open_tab("/")
-  tab.resize(760, 520)
+  tab.resize(1000, 520)
   tab.set_frame_rate(11)
   tab
 }
@@ -43,3 +43,17 @@ pub fn joules(tab: BrowserTab) -> List<F64> {
 }
 
 pub fn hex(color: TestColor) -> Text { "#{color.r.hex(2)}{color.g.hex(2)}{color.b.hex(2)}" }
+
+// Sends her down the runway with no help at all, and waits for the replay.
+pub fn miss(tab: BrowserTab) {
+  tab.click(css(".onward"))
+  tab.press("space")
+  wait(12s)
+}
+
+// Plays the next bar well, and waits for the replay.
+pub fn vault_well(tab: BrowserTab) {
+  tab.click(css(".onward"))
+  vault_by_keys(tab)
+  wait(3s)
+}

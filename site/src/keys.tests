@@ -12,13 +12,13 @@ test "a whole vault can be played from the keyboard" {
   vault_by_keys(tab)
   expect prompt(tab) == "Cleared!"
   wait(4s)
-  expect tab.is_focused("Vault")
+  expect tab.is_focused("Vault 3.40 m")
 }
 
 test "perfect taps bring her to the plant at 8.58 m/s" {
   set_time_limit(2m)
   tab = open_game()
-  tab.click("Vault")
+  tab.click("Vault 3.10 m")
   sprint(() => tab.press("space"))
 
   // 60 kg × 8.58² / 2
@@ -28,7 +28,7 @@ test "perfect taps bring her to the plant at 8.58 m/s" {
 test "she waits while the tab is hidden" {
   set_time_limit(2m)
   tab = open_game()
-  tab.click("Vault")
+  tab.click("Vault 3.10 m")
   tab.press("space")
   wait(1s)
   tab.hide()
@@ -41,10 +41,10 @@ test "she waits while the tab is hidden" {
 test "Space that's still held from the plant doesn't skip the replay" {
   set_time_limit(2m)
   tab = open_game()
-  tab.click("Vault")
+  tab.click("Vault 3.10 m")
   tab.key_down("space")
   wait(13s)
   tab.key_repeat("space")
   tab.key_up("space")
-  expect tab.is_visible("Vault")
+  expect tab.is_visible("Vault 3.10 m")
 }

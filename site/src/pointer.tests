@@ -7,7 +7,7 @@ const scene = css("#scene")
 
 // Taps her down the runway, and leaves the finger down from the plant.
 fn sprint_by_touch(tab: BrowserTab) {
-  tab.click("Vault")
+  tab.click("Vault 3.10 m")
   var is_down = false
   sprint(() => {
     if is_down { tab.finger_up() }
@@ -19,7 +19,7 @@ fn sprint_by_touch(tab: BrowserTab) {
 test "a mouse plays a whole vault, even if its button is let go at the plant" {
   set_time_limit(2m)
   tab = open_game()
-  tab.click("Vault")
+  tab.click("Vault 3.10 m")
   tab.point_at(scene, 100.0, 300.0)
   sprint(() => {
     tab.pointer_down()
@@ -41,7 +41,7 @@ test "a mouse plays a whole vault, even if its button is let go at the plant" {
 test "the last vault's drag doesn't swing her in the next one" {
   set_time_limit(2m)
   tab = open_game()
-  tab.click("Vault")
+  tab.click("Vault 3.10 m")
   tab.point_at(scene, 100.0, 300.0)
   sprint(() => tab.press("space"))
   wait(600ms)

@@ -3,6 +3,7 @@ import ../rules/film { Frame }
 import ../rules/pit
 import ../rules/vault { Vault }
 import ../rules/vector { at }
+import ../words { meters }
 import ./athlete
 import ./brush { Brush }
 import ./camera { Camera }
@@ -30,7 +31,7 @@ pub fn draw(brush: Brush, vault: Vault, frame: Frame) {
   brush.use_pixels()
   marks.draw_verdict(brush, view, vault.approach, frame.center)
   brush.text(
-    "{bar.height.to_fixed(2)} m",
+    meters(vault.bar),
     view.to_screen(at(pit.bar_x + 0.45, bar.height + 0.2)) + at(28, 0),
     15.0,
     colors.chalk,

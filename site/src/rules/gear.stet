@@ -1,11 +1,13 @@
 // The poles, and how hard one pushes back as it bends.
 
-// `strength` is the force in newtons that buckles the pole when it's gripped at four meters.
-pub table Pole | label: Str | feel: Str | strength: F64 {
-  reed         | "Reed"     | "soft"    | 620.0
-  willow       | "Willow"   | "medium"  | 700.0
-  ash          | "Ash"      | "firm"    | 790.0
-  oak          | "Oak"      | "stiff"   | 890.0
+// `strength` is the force in newtons that buckles the pole when it's gripped at four meters. The
+// last two columns are fitted to trial vaults: the run that it needs at the lowest grip and the
+// highest.
+pub table Pole | label: Str | feel: Str | strength: F64 | low_speed: F64 | high_speed: F64 {
+  reed         | "Reed"     | "soft"    | 620.0         | 6.9            | 8.4
+  willow       | "Willow"   | "medium"  | 700.0         | 7.1            | 8.4
+  ash          | "Ash"      | "firm"    | 790.0         | 7.4            | 8.5
+  oak          | "Oak"      | "stiff"   | 890.0         | 7.9            | 8.5
 }
 
 pub const lowest_grip = 360
@@ -25,6 +27,12 @@ const hardening = 1.5
 
 // The length of pole between the box and her top hand, in meters.
 pub fn Gear.length(self) -> F64 { F64(@grip) / 100.0 }
+
+// About how fast she has to run to get this gear upright, in meters a second.
+pub fn Gear.needed_speed(self) -> F64 {
+  share = F64(@grip - lowest_grip) / F64(highest_grip - lowest_grip)
+  @pole.low_speed + (@pole.high_speed - @pole.low_speed) * share
+}
 
 // A longer length of the same pole buckles more easily, by Euler's law.
 fn Gear.buckling_force(self) -> F64 { @pole.strength * 16.0 / (@length() * @length()) }

@@ -12,16 +12,16 @@ pub const turn_lead = 0.45
 // Words take time to read, so they change this much sooner, in the vault's slowed seconds.
 const reaction = 0.08
 
-pub table Prompt | is_steering: Bool | title: Str | hint: Str {
-  set_off | false | "Tap to set off" | "Then tap as each ring closes on its mark"
-  run | false | "Tap on each mark" | "As its ring closes"
-  plant | true | "Plant on the pink" | "Press, and keep holding"
-  hang | true | "Hang…" | "Let the pole take her speed"
-  swing | true | "Drag up" | "Swing her hips over her head"
-  ride | true | "Ride it…" | "The pole is paying her back"
-  turn | true | "Drag right" | "Push off, and turn over the bar"
-  cleared | false | "Cleared!" | ""
-  missed | false | "Miss" | ""
+pub table Prompt | is_steering: Bool | key: Str | title: Str          | hint: Str {
+  set_off        | false             | "Space"  | "Tap to set off"    | "Then tap as each ring closes"
+  run            | false             | "Space"  | "Tap on each mark"  | "Just as its ring closes"
+  plant          | true              | "Space"  | "Plant on the pink" | "Press, and keep holding"
+  hang           | true              | ""       | "Hang…"             | "Let the pole take her speed"
+  swing          | true              | "hold ↑" | "Drag up"           | "Swing her hips over her head"
+  ride           | true              | ""       | "Ride it…"          | "The pole is paying her back"
+  turn           | true              | "hold →" | "Drag right"        | "Push off, and turn over the bar"
+  cleared        | false             | ""       | "Cleared!"          | ""
+  missed         | false             | ""       | "Miss"              | ""
 }
 
 pub fn prompt(vault: Vault) -> Prompt {

@@ -1,5 +1,6 @@
 // Whole vaults, which check that the parts add up to a game that's fair and can be won.
 import ./energy
+import ./gear { Pole }
 import ./stages { Stage }
 import ./vault { Command }
 
@@ -20,6 +21,19 @@ test "the default gear clears the opening height after a ragged run or a perfect
     Technique { stride_error: each(0.0, 0.5, 1.0), plant_error: each(0.0, 0.7) },
     Gear {},
   ) >= 310
+}
+
+// Taps that are late by just enough to give this speed.
+fn running_at(speed: F64) -> Technique {
+  Technique { stride_error: max(0.0, 1.4 - 1.15 * (speed - 6.9) / 1.68) }
+}
+
+test "the speed that each gear is said to need is about right" {
+  gear = Gear { pole: each(Pole.all), grip: each(380, 400, 420, 440, 460) }
+  expect reach(running_at(gear.needed_speed() + 0.05), gear) >= 370
+  if gear.needed_speed() >= 7.6 {
+    expect reach(running_at(gear.needed_speed() - 0.7), gear) < 310
+  }
 }
 
 test "five meters takes a sprint, a stiff pole and a high grip" {

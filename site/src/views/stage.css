@@ -4,15 +4,15 @@ canvas.live { cursor: pointer; touch-action: none }
 
 .prompt {
   position: absolute;
-  inset: 1rem 0 auto;
+  inset: 1rem auto auto 1.25rem;
   display: grid;
-  text-align: center;
   text-shadow: 0 2px 10px var(--night);
   pointer-events: none;
 }
 
 .prompt strong { font-size: clamp(1.4rem, 3vw, 2.2rem); font-style: italic; font-weight: 800; line-height: 1.15 }
 .prompt span { color: var(--ghost) }
+.prompt kbd { margin-left: 0.6em; padding: 0 0.45em; border: 1px solid var(--quiet); background: none; color: inherit }
 .is-swing strong, .is-turn strong, .is-cleared strong { color: var(--lime) }
 .is-plant strong, .is-missed strong { color: var(--bend) }
 .is-cleared strong, .is-missed strong { font-size: clamp(2.2rem, 5vw, 3.6rem) }
@@ -33,3 +33,10 @@ canvas.live { cursor: pointer; touch-action: none }
 }
 
 .onward:hover { background: #dcff7a }
+
+@media (hover: none) { .prompt kbd { display: none } }
+
+@media (width < 720px) {
+  .prompt { inset: 3.6rem auto auto 0.75rem }
+  .onward { right: 0.75rem; bottom: 0.5rem; height: 2.75rem }
+}

@@ -1,5 +1,7 @@
 // The stadium's canvas, and the words and the button that lie over it.
 import browser
+import ./scoreboard { Scoreboard }
+import ../words { meters }
 import ../draw/brush
 import ../draw/scene
 import ../draw/guide
@@ -20,6 +22,7 @@ pub view Stage() {
       on.pointerup={pointer.release(event)}
       on.pointercancel={pointer.release(event)}
     ></canvas>
+    <Scoreboard/>
     if game.mode == :replay { <Onward/> } else { <Prompt/> }
   </div>
 }
@@ -29,7 +32,10 @@ view Prompt() {
 
   <div class="prompt is-{@prompt.name}">
     <strong>{@prompt.title}</strong>
-    <span>{@prompt.hint}</span>
+    <span>
+      {@prompt.hint}
+      if not @prompt.key.is_empty() { <kbd>{@prompt.key}</kbd> }
+    </span>
   </div>
 }
 
@@ -42,7 +48,7 @@ view Onward() {
       Window.focus("stage")
     }
   >
-    "Vault"
+    if game.contest.is_over() { "New contest" } else { "Vault {meters(game.contest.bar)}" }
   </button>
 }
 

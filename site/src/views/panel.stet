@@ -1,0 +1,51 @@
+// The panel beside the stadium.
+import ../game
+import ../rules/contest { next_height }
+import ../words { meters }
+import ./locker { Locker }
+
+pub view Panel() {
+  <aside class="panel">
+    <h1>"Bend " <span>"Toward the"</span> " Bar"</h1>
+    if game.contest.is_over() { <Result/> }
+    <Locker/>
+    <Scorecard/>
+  </aside>
+}
+
+view Result() {
+  <section class="result">
+    <h2>"Three misses. Contest over"</h2>
+    <p>
+      if game.contest.score is some(score) {
+        "You cleared {meters(score)}"
+      } else {
+        "No height cleared"
+      }
+    </p>
+  </section>
+}
+
+view Scorecard() {
+  <section class="scorecard">
+    <header>
+      <h2>"Scorecard"</h2>
+      if game.contest.can_pass() {
+        <button class="small" disabled={game.mode == :vaulting} on.click={game.pass()}>
+          "Pass to {meters(next_height(game.contest.bar))}"
+        </button>
+      }
+    </header>
+    if game.contest.attempts.is_empty() {
+      <p>"Only cleared bars count. Three misses in a row end the contest."</p>
+    } else {
+      <ol>
+        for line in game.contest.scorecard() {
+          <li class.cleared={line.marks.ends_with("O")}>
+            "{meters(line.bar)} " <b>{line.marks}</b>
+          </li>
+        }
+      </ol>
+    }
+  </section>
+}

@@ -1,0 +1,49 @@
+import test_tabs { css, role, wait }
+import ../helpers { miss, open_game, vault_well }
+
+with test_tabs
+
+test "three misses in a row end the contest, even across a pass, and only the cleared bar counts" {
+  set_time_limit(4m)
+  tab = open_game()
+  vault_well(tab)
+  miss(tab)
+  miss(tab)
+  expect tab.is_visible(role(:img, "2 of 3 misses")) and tab.count(css(".result")) == 0
+  tab.click("Pass to 3.70 m")
+  miss(tab)
+  expect tab.texts(css(".scorecard li")) == ["3.10 m O", "3.40 m XX", "3.70 m X"]
+  expect tab.texts(css(".result p")) == ["You cleared 3.10 m"]
+    and tab.texts(css("#score")) == ["3.10 m"]
+  expect tab.count(css(".scorecard button")) == 0
+
+  tab.click("New contest")
+  expect tab.is_visible(role(:img, "0 of 3 misses")) and tab.texts(css("#score")) == ["–"]
+  expect tab.is_visible("Pass to 3.40 m")
+}
+
+test "the gear and the bar can be changed until she sets off, and not after" {
+  tab = open_game()
+  tab.click("Vault 3.10 m")
+  tab.click("Oak, stiff")
+  tab.type("Grip", "410")
+  tab.click("Pass to 3.40 m")
+  expect tab.texts(css("output")) == ["4.10 m"] and tab.texts(css("#needed b")) == ["8.2 m/s"]
+
+  // The focus is still on the last button, which Space mustn't press again.
+  tab.press("space")
+  wait(500ms)
+  expect tab.is_disabled("Reed, soft") and tab.is_disabled("Grip")
+  expect tab.is_disabled("Pass to 3.70 m")
+}
+
+test "a bar that's raised while she waits is the one that she has to clear" {
+  set_time_limit(2m)
+  tab = open_game()
+  tab.click("Vault 3.10 m")
+  for _ in 0..6 { tab.click(css(".scorecard button")) }
+  helpers.vault_by_keys(tab)
+  expect helpers.prompt(tab) == "Miss"
+  wait(3s)
+  expect tab.texts(css(".scorecard li")) == ["4.50 m X"]
+}

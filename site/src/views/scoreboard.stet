@@ -1,0 +1,23 @@
+// The figures in the stadium's corner.
+import ../game
+import ../rules/contest { misses_allowed }
+import ../words { meters }
+
+pub view Scoreboard() {
+  live misses = game.contest.misses
+
+  <dl class="scoreboard">
+    <div>
+      <dt>"Misses"</dt>
+      <dd>
+        <span class="misses" role="img" aria-label="{@misses} of {misses_allowed} misses">
+          for i in 0..misses_allowed { <span class.used={i < @misses}></span> }
+        </span>
+      </dd>
+    </div>
+    <div>
+      <dt>"Cleared"</dt>
+      <dd id="score">{game.contest.score.map(meters) else "–"}</dd>
+    </div>
+  </dl>
+}

@@ -1,0 +1,9 @@
+// How heights and speeds are written.
+
+pub fn meters(centimeters: Int) -> Text {
+  "{centimeters / 100}.{(centimeters % 100).zero_pad(2)} m"
+}
+
+pub fn speed(meters_a_second: F64) -> Text { "{meters_a_second.to_fixed(1)} m/s" }
+
+expect meters(405) == "4.05 m"
