@@ -3,6 +3,7 @@ import ./rules/coach
 import ./rules/contest { Contest }
 import ./rules/gear { Gear }
 import ./rules/playback
+import ./rules/review { Review }
 import ./rules/vault { Command, Vault }
 
 // A hidden tab gets no frames, so a longer gap than this counts as a pause.
@@ -15,6 +16,14 @@ pub var mode = Mode.replay
 pub var contest = Contest()
 pub var chosen = Gear {}
 pub var shown = coach.demonstrate()
+
+var best = @shown
+var is_best_own = false
+
+// The last attempt's note, and the best vault that came before it.
+pub var review: Review? = none
+pub var ghost: Vault? = none
+pub var is_ghost_own = false
 
 // The moment that's showing, in the vault's own seconds.
 var playhead = playback.replay_start(@shown)
@@ -45,6 +54,9 @@ fn advance_vault(real_seconds: F64) {
 
 fn finish() {
   @contest.record(@shown.splits.reached)
+  note = Review.of(@shown, @best)
+  (@review, @ghost, @is_ghost_own) = (note, @best, @is_best_own)
+  if note.is_new_best() { (@best, @is_best_own) = (@shown, true) }
   @mode = :replay
   @playhead = playback.replay_start(@shown)
   @is_paused = false
@@ -54,6 +66,7 @@ pub fn get_ready() {
   if @mode == :vaulting { return }
   if @contest.is_over() { @contest = Contest() }
   @shown = Vault(@chosen, @contest.bar)
+  @ghost = none
   @playhead = 0.0
   @mode = :ready
 }

@@ -51,15 +51,16 @@ pub fn draw_trail(brush: Brush, frames: [Frame], since: F64, now: Frame) {
   brush.faded(0.85, () => draw_strands(brush, ribs))
 }
 
-// What's still to come in a replay is drawn faintly, and the ghost's total is a dashed line.
-pub fn draw_flat(brush: Brush, frames: [Frame], now: Frame, ghost: [Frame]) {
-  brush.faded(0.2, () => draw_flat_strands(brush, frames))
+// The top edge of another vault's flat ribbon, up to its landing.
+pub fn draw_outline(brush: Brush, frames: [Frame]) {
+  ribs = flat_ribs(brush, frames.filter(frame => frame.energy.speed > 0.0))
+  brush.dashes(ribs.map(rib => rib.start + rib.joule * rib.energy.in_play()), 1.5, colors.chalk)
+}
+
+// What's still to come in a replay is drawn faintly.
+pub fn draw_flat(brush: Brush, frames: [Frame], now: Frame) {
+  brush.faded(0.25, () => draw_flat_strands(brush, frames))
   draw_flat_strands(brush, recent(frames, 0.0, now))
-
-  airborne = ghost.filter(frame => frame.energy.speed > 0.0)
-  outline = flat_ribs(brush, airborne).map(rib => rib.start + rib.joule * rib.energy.in_play())
-  brush.dashes(outline, 1.5, colors.chalk)
-
   for stage in Stage.all { draw_stage(brush, frames, stage, now) }
   x = now.along * brush.width
   brush.line([at(x, label_height), at(x, brush.height)], 2.0, colors.chalk)

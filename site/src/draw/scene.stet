@@ -2,7 +2,7 @@
 import ../rules/film { Frame }
 import ../rules/pit
 import ../rules/vault { Vault }
-import ../rules/vector { at }
+import ../rules/vector { Vector, at }
 import ../words { meters }
 import ./athlete
 import ./brush { Brush }
@@ -11,10 +11,11 @@ import ./colors
 import ./landing { Bar }
 import ./marks
 import ./ribbon
+import ../rules/playback
 import ../rules/prompts
 import ./stadium
 
-pub fn draw(brush: Brush, vault: Vault, frame: Frame) {
+pub fn draw(brush: Brush, vault: Vault, frame: Frame, ghost: Vault?) {
   view = camera.following(frame.center.x, brush.width, brush.height)
   falling = max(0.0, frame.seconds - (vault.moments.knock else frame.seconds))
   bar = Bar { height: F64(vault.bar) / 100.0, falling }
@@ -24,6 +25,11 @@ pub fn draw(brush: Brush, vault: Vault, frame: Frame) {
   landing.draw_far_side(brush, bar)
   trail_start = min(frame.seconds, vault.moments.takeoff else frame.seconds) - 0.55
   ribbon.draw_trail(brush, vault.frames, trail_start, frame)
+  if ghost is some(best) {
+    brush.faded(0.4, () => brush.dashes(flight_path(best), 0.025, colors.ghost))
+    athlete.draw_ghost(brush, playback.ghost_frame(best, vault, frame.seconds), best.gear)
+  }
+
   athlete.draw(brush, frame, vault.gear)
   landing.draw_near_side(brush, bar)
   if prompts.ring(vault) is some(ring) { marks.draw_ring(brush, ring, frame.center) }
@@ -36,4 +42,9 @@ pub fn draw(brush: Brush, vault: Vault, frame: Frame) {
     15.0,
     colors.chalk,
   )
+}
+
+fn flight_path(vault: Vault) -> List<Vector> {
+  takeoff = vault.moments.takeoff else return []
+  vault.frames.filter(frame => frame.seconds >= takeoff).map(frame => frame.center)
 }

@@ -1,5 +1,6 @@
 // How fast a vault plays. It takes little more than a second, so it's slowed until she's over the
 // top.
+import ./film { Frame }
 import ./vault { Vault, tick_seconds }
 import ./vector { ease }
 
@@ -31,6 +32,11 @@ pub fn play(edit vault: Vault, seconds: F64, real_seconds: F64) -> F64 {
 }
 
 pub fn replay_start(vault: Vault) -> F64 { (vault.moments.takeoff else lead_in) - lead_in }
+
+// The ghost is kept in step, so that the two take off together.
+pub fn ghost_frame(ghost: Vault, vault: Vault, seconds: F64) -> Frame {
+  ghost.frame_at(seconds - replay_start(vault) + replay_start(ghost))
+}
 
 // Moves a replay on, and starts it again after a pause on the last frame.
 pub fn advance(vault: Vault, seconds: F64, real_seconds: F64) -> F64 {

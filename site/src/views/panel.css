@@ -12,6 +12,7 @@
 h1 { margin: 0; color: var(--bend); font-size: 1.4rem; font-style: italic; font-weight: 800; letter-spacing: -0.01em }
 h1 span { color: var(--chalk) }
 
+.news { display: grid; gap: 0.6rem }
 .result { padding: 0.6rem 0.9rem; border-radius: 0.6rem; background: var(--lime); color: var(--night) }
 .result h2 { color: inherit }
 .result p { margin: 0; font-size: 1.35rem; font-style: italic; font-weight: 800; line-height: 1.25 }
@@ -24,6 +25,8 @@ h1 span { color: var(--chalk) }
 .scorecard li { margin: 0; padding: 0.1rem 0.5rem; border-radius: 0.35rem; background: var(--night); font-size: 0.82rem }
 .scorecard b { color: var(--bend); letter-spacing: 0.08em }
 .scorecard .cleared b { color: var(--lime) }
+
+details { border-color: var(--edge); font-size: 0.85rem }
 
 @media (width < 720px) {
   .panel { padding-inline: 0.75rem; border-left: 0 }

@@ -2,14 +2,29 @@
 import ../game
 import ../rules/contest { next_height }
 import ../words { meters }
+import ./lesson { Lesson }
 import ./locker { Locker }
+import ./note { Note }
 
 pub view Panel() {
   <aside class="panel">
     <h1>"Bend " <span>"Toward the"</span> " Bar"</h1>
-    if game.contest.is_over() { <Result/> }
+    <div class="news" aria-live="polite">
+      if game.contest.is_over() { <Result/> }
+      if game.review is some(review) {
+        <Note review={review} rival={if game.is_ghost_own { "your" } else { "the coach's" }}/>
+      } else {
+        <Lesson/>
+      }
+    </div>
     <Locker/>
     <Scorecard/>
+    if game.review is not none {
+      <details>
+        <summary>"How to play"</summary>
+        <Lesson/>
+      </details>
+    }
   </aside>
 }
 

@@ -17,6 +17,8 @@ canvas.live { cursor: pointer; touch-action: none }
 .is-plant strong, .is-missed strong { color: var(--bend) }
 .is-cleared strong, .is-missed strong { font-size: clamp(2.2rem, 5vw, 3.6rem) }
 
+.caption strong { font-size: clamp(1.15rem, 2vw, 1.5rem) }
+
 .onward {
   position: absolute;
   right: 1rem;

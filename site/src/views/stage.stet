@@ -23,7 +23,12 @@ pub view Stage() {
       on.pointercancel={pointer.release(event)}
     ></canvas>
     <Scoreboard/>
-    if game.mode == :replay { <Onward/> } else { <Prompt/> }
+    if game.mode == :replay {
+      <Caption/>
+      <Onward/>
+    } else {
+      <Prompt/>
+    }
   </div>
 }
 
@@ -36,6 +41,20 @@ view Prompt() {
       {@prompt.hint}
       if not @prompt.key.is_empty() { <kbd>{@prompt.key}</kbd> }
     </span>
+  </div>
+}
+
+view Caption() {
+  <div class="prompt caption">
+    if game.review is none {
+      <strong>"The coach's vault"</strong>
+      <span>"Watch her speed turn into height"</span>
+    } else {
+      <strong>"Replay"</strong>
+      <span>
+        "The pale ghost is {if game.is_ghost_own { "your best vault" } else { "the coach's vault" }}"
+      </span>
+    }
   </div>
 }
 
@@ -56,7 +75,7 @@ fn paint(canvas: HTMLCanvasElement) {
   loop {
     _ = await Window.next_frame()
     ready = brush.prepare(canvas) else continue
-    scene.draw(ready, game.shown, game.frame)
+    scene.draw(ready, game.shown, game.frame, game.ghost)
     if prompts.prompt(game.shown).is_steering and pointer.gesture is some(drag) {
       guide.draw(ready, drag, game.shown.progress())
     }

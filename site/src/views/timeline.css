@@ -16,6 +16,10 @@ header { display: flex; align-items: center; gap: 0.75rem; min-height: 2.25rem }
   background: var(--strand);
 }
 
+.ghost-key { margin-left: auto; color: var(--quiet); font-size: 0.8rem; white-space: nowrap }
+.ghost-key::before { content: ""; display: inline-block; width: 1.4rem; margin: 0 0.4rem 0.25em 0; border-top: 2px dashed var(--chalk) }
+@media (width < 1100px) { .ghost-key { display: none } }
+
 .speed { --strand: var(--speed) }
 .bend { --strand: var(--bend) }
 .height { --strand: var(--height) }
@@ -24,6 +28,8 @@ header { display: flex; align-items: center; gap: 0.75rem; min-height: 2.25rem }
 .ribbon { position: relative; height: clamp(72px, 14dvh, 120px); border-radius: 0.4rem; background: var(--panel) }
 .ribbon:has(:focus-visible) { outline: 2px solid var(--ring); outline-offset: 2px }
 canvas { display: block; width: 100%; height: 100%; border-radius: inherit }
+
+p { position: absolute; inset: 0; display: grid; place-items: center; margin: 0; padding: 0 1rem; color: var(--quiet); font-size: 0.85rem; text-align: center }
 
 /* The slider is invisible, and lies over the ribbon, whose own line shows its place. */
 input { position: absolute; inset: 0; width: 100%; height: 100%; margin: 0; opacity: 0; cursor: ew-resize }

@@ -1,0 +1,93 @@
+// What the coach says went wrong in a stage, and what to do about it.
+import ../words { speed }
+import ./approach { plant_mark, stride_marks }
+import ./pit
+import ./stages { Stage }
+import ./vault { Vault, turn_begun }
+
+pub fn about(stage: Stage, vault: Vault) -> Text {
+  match stage {
+    :run => about_run(vault)
+    :plant => about_plant(vault)
+    :swing => about_swing(vault)
+    :rise => about_rise(vault)
+    :turn => about_turn(vault)
+  }
+}
+
+fn about_run(vault: Vault) -> Text {
+  errors = vault.approach.taps[..stride_marks].filter_map(tap => tap?.error)
+  skipped = stride_marks - errors.size
+  fault = if skipped > 0 {
+    "{skipped.with_noun("mark", "marks")} went by with no tap"
+  } else if errors.sum() > 0.0 {
+    "your taps ran late"
+  } else {
+    "your taps ran early"
+  }
+
+  "She only got to {speed(vault.moments.run_speed)}, because {fault}. Tap once as each ring closes."
+}
+
+fn about_plant(vault: Vault) -> Text {
+  tap = vault.approach.taps[plant_mark]
+    else return "She never planted, so the pole snatched her off the ground. Press on the pink mark."
+  if tap.quality() == 1.0 {
+    return "The plant was clean. A faster run just loses more in the jolt."
+  }
+
+  distance = (tap.error.abs() * 100.0).to_fixed(0)
+  side = if tap.error < 0.0 { "early" } else { "late" }
+  "The plant came {distance} cm {side}, and the jolt ate her speed. Press as the pink ring closes."
+}
+
+fn about_swing(vault: Vault) -> Text {
+  start = vault.moments.swing_start
+    else return "She hung from the pole and never swung. Drag up as the green ring closes."
+  if start > 0.33 {
+    return "She swung late, when the pole was already springing back. Drag up sooner."
+  }
+
+  if vault.splits.is_swing_unfinished {
+    return "The pole was straight before she was upside down. Drag up in one quick stroke, or "
+      + "grip higher to give her more time."
+  }
+
+  if start < 0.15 {
+    return "She swung before the pole had bent, which braked her. Hang a moment longer."
+  }
+
+  "The timing was good, but she put less into the pole. A stiffer one gives her more to work against."
+}
+
+fn about_rise(vault: Vault) -> Text {
+  if fell_short(vault) { return about_falling_short(vault) }
+  "She left the pole still traveling forward, and that speed never became height. Grip higher."
+}
+
+fn about_turn(vault: Vault) -> Text {
+  if fell_short(vault) { return about_falling_short(vault) }
+  progress = vault.moments.progress_at_the_bar else 0.0
+  if progress <= turn_begun {
+    "She got to the bar without turning, so her head trailed low. Drag right as the ring closes."
+  } else if progress < 1.72 {
+    "She turned late, with little push off the pole. Drag right sooner, or grip higher for more time."
+  } else if progress > 1.93 {
+    "She turned early, and her legs dropped before the bar. Ride the pole a moment longer."
+  } else {
+    "The timing was good, but she got less from her push. A stiffer pole is firmer to push from."
+  }
+}
+
+fn fell_short(vault: Vault) -> Bool { vault.moments.peak_x < pit.bar_x - 0.2 }
+
+fn about_falling_short(vault: Vault) -> Text {
+  (ran, needed) = (vault.moments.run_speed, vault.gear.needed_speed())
+  cause = if ran < needed - 0.05 {
+    "She ran {speed(ran)}, and this gear needs {speed(needed)}. Run faster"
+  } else {
+    "Plant cleanly and hang before you swing"
+  }
+
+  "The pole stalled short of the bar. {cause}, or take a lower grip or a softer pole."
+}

@@ -1,0 +1,48 @@
+import ./gear { Gear }
+import ./technique { Technique, perform }
+
+const sound = Technique { stride_error: 0.5 }
+
+fn says(stage: Stage, technique: Technique, words: Str, gear: Gear = Gear { grip: 395 }) -> Bool {
+  about(stage, perform(technique, gear, 400)).contains(words)
+}
+
+test "the run" {
+  expect says(:run, Technique { stride_error: none }, "6.9 m/s, because 6 marks went by")
+  expect says(:run, Technique { stride_error: 0.8 }, "7.8 m/s, because your taps ran late")
+  expect says(:run, Technique { stride_error: -0.8 }, "your taps ran early")
+}
+
+test "the plant" {
+  expect says(:plant, Technique { plant_error: none }, "never planted")
+  expect says(:plant, Technique { plant_error: -0.9 }, "cm early")
+  expect says(:plant, Technique { plant_error: 0.7 }, "cm late")
+  expect says(:plant, Technique {}, "was clean")
+}
+
+test "the swing" {
+  expect says(:swing, Technique { ..sound, swing_delay: 99.0 }, "never swung")
+  expect says(:swing, Technique { ..sound, swing_delay: 0.45 }, "swung late")
+  expect says(:swing, Technique { ..sound, swing_delay: 0.0 }, "Hang a moment longer")
+  expect says(:swing, Technique {}, "grip higher", gear: Gear { grip: 360 })
+  expect says(:swing, sound, "timing was good")
+}
+
+test "the rise" {
+  stiff = Gear { pole: :oak, grip: 460 }
+  expect says(
+    :rise,
+    Technique { stride_error: none },
+    "ran 6.9 m/s, and this gear needs 8.5",
+    gear: stiff,
+  )
+  expect says(:rise, Technique { plant_error: none }, "Plant cleanly", gear: stiff)
+  expect says(:rise, Technique {}, "Grip higher")
+}
+
+test "the turn" {
+  expect says(:turn, Technique { ..sound, turn_lead: -9.0 }, "without turning")
+  expect says(:turn, Technique { ..sound, turn_lead: 0.25 }, "turned late")
+  expect says(:turn, Technique { ..sound, turn_lead: 0.65 }, "turned early")
+  expect says(:turn, sound, "timing was good")
+}

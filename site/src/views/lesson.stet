@@ -1,0 +1,28 @@
+// How to play. The step that the stadium is showing lights up.
+import ../game
+import ../rules/stages { Stage }
+
+table instruction(stage: Stage) -> Str {
+  :run   => "Tap as each ring closes on its mark, to build speed."
+  :plant => "Press and hold on the pink mark. Her speed bends the pole."
+  :swing => "Hang a moment, then drag up to lift her hips."
+  :rise  => "Wait, as the pole straightens and the bend becomes height."
+  :turn  => "Drag right to push off and wrap over the bar."
+}
+
+pub view Lesson() {
+  live current = game.frame.stage
+
+  <section class="lesson">
+    <h2>"One motion, five stages"</h2>
+    <dl>
+      for stage in Stage.all {
+        <div class.current={stage == @current}>
+          <dt>{stage.label}</dt>
+          <dd>{instruction(stage)}</dd>
+        </div>
+      }
+    </dl>
+    <p>"Or use the keys: Space to run and plant, then hold ↑ and →."</p>
+  </section>
+}

@@ -1,0 +1,85 @@
+import test_tabs { BrowserTab, css, wait }
+import ../draw/camera
+import ../helpers { miss, open_game, sprint, vault_well }
+import ../rules/coach
+import ../rules/gear { Gear }
+import ../rules/technique { Technique }
+import ../rules/vector { Vector }
+
+with test_tabs
+
+// Each stage's centimeters against the ghost.
+fn gains(tab: BrowserTab) -> List<Int> {
+  tab.texts(css(".note li b")).map(text => {
+    text.replace("−", "-").replace(" cm", "").to_int() else panic("not centimeters")
+  })
+}
+
+test "a stalled vault is set against the coach's, stage by stage" {
+  set_time_limit(2m)
+  tab = open_game()
+  expect tab.count(css(".note")) == 0
+  miss(tab)
+  expect tab.texts(css(".note h2")) == ["Missed 3.10 m"]
+  expect tab.texts(css(".summary"))
+    == ["She never got past the bar. The ghost is the coach's 4.29 m."]
+
+  // A jog of 6.9 m/s is worth 347 cm, and the coach's 7.7 m/s is worth 406. With no plant, the jolt
+  // takes 30% of her 243 cm of speed, which is 73 cm, where the coach lost 40.
+  expect gains(tab)[..2] == [-59, -33]
+  expect gains(tab).sum() == -429 and gains(tab).min() == gains(tab)[3]
+  expect tab.texts(css(".advice strong")) == ["The rise lost most: {-gains(tab)[3]} cm."]
+  expect tab.texts(css(".weakest b")) == ["−{-gains(tab)[3]} cm"]
+  expect tab.has_text(css(".advice"), "She ran 6.9 m/s, and this gear needs 7.4 m/s.")
+}
+
+test "a sprint with no swing is blamed on the swing" {
+  set_time_limit(2m)
+  tab = open_game()
+  tab.click("Vault 3.10 m")
+  sprint(() => tab.press("space"))
+  wait(8s)
+
+  // A perfect run is worth 480 cm.
+  expect gains(tab)[0] == 480 - 406
+  expect tab.has_text(css(".advice"), "The swing lost most")
+  expect tab.has_text(css(".advice"), "never swung")
+  expect tab.has_text(css("#needed"), "Her last was 8.6 m/s.")
+}
+
+test "a vault that beats the coach's is the ghost from the next attempt on" {
+  set_time_limit(3m)
+  tab = open_game()
+  tab.type("Grip", "400")
+  vault_well(tab)
+  expect tab.has_text(css(".summary"), "a new best! The ghost is the coach's 4.29 m.")
+  reach = words.meters(429 + gains(tab).sum())
+  expect tab.has_text(css(".summary"), "Good for {reach},")
+  miss(tab)
+  expect tab.has_text(css(".summary"), "The ghost is your {reach}.")
+  expect tab.is_visible("The pale ghost is your best vault")
+  expect gains(tab)[0] == 347 - 480
+}
+
+// How bright the stadium is at a point in meters, when the camera is following her at `x`.
+fn brightness(tab: BrowserTab, point: Vector, x: F64) -> Int {
+  box = tab.bounding_box(css("#scene"))
+  pixel = camera.following(x, box.width, box.height).to_screen(point)
+  tab.color_at(css("#scene"), pixel.x, pixel.y).g
+}
+
+test "the replay draws her and the ghost where each was at the same time after takeoff" {
+  set_time_limit(2m)
+  idle = Technique { stride_error: none, plant_error: none, swing_delay: 99.0 }
+  her = technique.perform(idle, Gear {}, 310).frame_along(0.65).joints()
+  ghost = coach.demonstrate().frame_along(0.65).joints()
+  x = technique.perform(idle, Gear {}, 310).frame_along(0.65).center.x
+
+  tab = open_game()
+  miss(tab)
+  tab.type("Moment in the replay", "130")
+  wait(200ms)
+  expect brightness(tab, her.shoulder.blend(her.hip, 0.4), x) == 255
+  expect 100 < brightness(tab, ghost.hip, x) < 220
+  expect brightness(tab, ghost.hip + Vector { x: -1.0 }, x) < 70
+}
