@@ -3,6 +3,8 @@ import ./rules/coach
 import ./rules/contest { Contest }
 import ./rules/gear { Gear }
 import ./rules/playback
+import ./saved
+import ./rules/records { Script }
 import ./rules/review { Review }
 import ./rules/vault { Command, Vault }
 
@@ -14,16 +16,17 @@ pub type Mode = ready | vaulting | replay
 
 pub var mode = Mode.replay
 pub var contest = Contest()
-pub var chosen = Gear {}
+pub var chosen = saved.last_gear()
 pub var shown = coach.demonstrate()
 
-var best = @shown
-var is_best_own = false
+// The best vault is the coach's, until the player clears a bar with a higher one.
+pub data Best { vault: Vault, is_own: Bool }
+
+var best = first_best(@shown)
 
 // The last attempt's note, and the best vault that came before it.
 pub var review: Review? = none
-pub var ghost: Vault? = none
-pub var is_ghost_own = false
+pub var ghost: Best? = none
 
 // The moment that's showing, in the vault's own seconds.
 var playhead = playback.replay_start(@shown)
@@ -31,6 +34,18 @@ var clock_ms = 0.0
 pub var is_paused = false
 
 pub live frame = @shown.frame_at(@playhead)
+
+// The ghost stays away while she vaults.
+pub live visible_ghost = if @mode == :replay { @ghost?.vault } else { none }
+
+fn first_best(coachs: Vault) -> Best {
+  if saved.best_script() is some(script) {
+    own = script.perform()
+    if Review.of(own, coachs).is_new_best() { return Best { vault: own, is_own: true } }
+  }
+
+  Best { vault: coachs, is_own: false }
+}
 
 task keep_time {
   loop { catch_up(await Window.next_frame()) }
@@ -54,9 +69,10 @@ fn advance_vault(real_seconds: F64) {
 
 fn finish() {
   @contest.record(@shown.splits.reached)
-  note = Review.of(@shown, @best)
-  (@review, @ghost, @is_ghost_own) = (note, @best, @is_best_own)
-  if note.is_new_best() { (@best, @is_best_own) = (@shown, true) }
+  note = Review.of(@shown, @best.vault)
+  (@review, @ghost) = (note, @best)
+  if note.is_new_best() { @best = Best { vault: @shown, is_own: true } }
+  saved.add_attempt(Script.of(@shown))
   @mode = :replay
   @playhead = playback.replay_start(@shown)
   @is_paused = false
@@ -66,7 +82,6 @@ pub fn get_ready() {
   if @mode == :vaulting { return }
   if @contest.is_over() { @contest = Contest() }
   @shown = Vault(@chosen, @contest.bar)
-  @ghost = none
   @playhead = 0.0
   @mode = :ready
 }
@@ -74,6 +89,7 @@ pub fn get_ready() {
 pub fn choose(gear: Gear) {
   if @mode == :vaulting { return }
   @chosen = gear
+  saved.set_gear(gear)
   if @mode == :ready { get_ready() }
 }
 

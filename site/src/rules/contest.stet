@@ -1,5 +1,6 @@
 // A contest: the bar only goes up, three misses in a row end it, and only cleared heights count.
 // Heights are in centimeters.
+import json { Json }
 
 pub const opening_height = 310
 pub const misses_allowed = 3
@@ -9,6 +10,7 @@ const highest_pass = 550
 
 // `reached` is the highest bar that the vault would have cleared.
 pub data Attempt { bar: Int, reached: Int }
+pub Attempt is Json
 
 pub fn Attempt.is_cleared(self) -> Bool { @reached >= @bar }
 

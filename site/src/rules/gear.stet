@@ -1,4 +1,5 @@
 // The poles, and how hard one pushes back as it bends.
+import json { Json }
 
 // `strength` is the force in newtons that buckles the pole when it's gripped at four meters. The
 // last two columns are fitted to trial vaults: the run that it needs at the lowest grip and the
@@ -18,6 +19,8 @@ pub type Grip = Int where lowest_grip <= it <= highest_grip
 
 // The default is a forgiving choice, which gets over the opening heights at almost any speed.
 pub data Gear { pole: Pole = :willow, grip: Grip = 380 }
+pub Gear is Json
+pub Pole is Json
 
 // A pole's force builds up over this many meters of squeeze, and then it buckles.
 const buckling_squeeze = 0.12

@@ -1,5 +1,6 @@
 // One attempt, from the first step to the landing. It moves in fixed ticks, so the same commands
 // at the same ticks always make the same vault.
+import json { Json }
 import ./approach { Approach, plant_mark, running_height }
 import ./crossing { Crossing, centimeters }
 import ./energy { Ledger }
@@ -29,6 +30,8 @@ pub type Aim = Int where 0 <= it <= 200
 
 pub type Command = tap | aim(Aim)
 pub data Cue { tick: Int, command: Command }
+pub Command is Json
+pub Cue is Json
 
 // What the coach noticed along the way.
 pub data Moments {

@@ -12,7 +12,10 @@ pub view Panel() {
     <div class="news" aria-live="polite">
       if game.contest.is_over() { <Result/> }
       if game.review is some(review) {
-        <Note review={review} rival={if game.is_ghost_own { "your" } else { "the coach's" }}/>
+        <Note
+          review={review}
+          rival={if game.ghost?.is_own == true { "your" } else { "the coach's" }}
+        />
       } else {
         <Lesson/>
       }

@@ -1,6 +1,7 @@
 // The figures in the stadium's corner.
 import ../game
 import ../rules/contest { misses_allowed }
+import ../saved
 import ../words { meters }
 
 pub view Scoreboard() {
@@ -19,5 +20,11 @@ pub view Scoreboard() {
       <dt>"Cleared"</dt>
       <dd id="score">{game.contest.score.map(meters) else "–"}</dd>
     </div>
+    if saved.highest_bar is some(highest) {
+      <div>
+        <dt>"Record"</dt>
+        <dd id="record">{meters(highest)}</dd>
+      </div>
+    }
   </dl>
 }

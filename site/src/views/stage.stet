@@ -52,7 +52,7 @@ view Caption() {
     } else {
       <strong>"Replay"</strong>
       <span>
-        "The pale ghost is {if game.is_ghost_own { "your best vault" } else { "the coach's vault" }}"
+        "The pale ghost is {if game.ghost?.is_own == true { "your best vault" } else { "the coach's vault" }}"
       </span>
     }
   </div>
@@ -75,7 +75,7 @@ fn paint(canvas: HTMLCanvasElement) {
   loop {
     _ = await Window.next_frame()
     ready = brush.prepare(canvas) else continue
-    scene.draw(ready, game.shown, game.frame, game.ghost)
+    scene.draw(ready, game.shown, game.frame, game.visible_ghost)
     if prompts.prompt(game.shown).is_steering and pointer.gesture is some(drag) {
       guide.draw(ready, drag, game.shown.progress())
     }

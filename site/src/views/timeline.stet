@@ -26,7 +26,7 @@ pub view Timeline() {
         <Account name="Height" tone="height" joules={game.frame.energy.height}/>
         <Account name="Lost" tone="lost" joules={game.frame.energy.lost}/>
       </dl>
-      if game.ghost is not none { <span class="ghost-key">"Ghost's total"</span> }
+      if game.visible_ghost is not none { <span class="ghost-key">"Ghost's total"</span> }
     </header>
     <div class="ribbon">
       <canvas
@@ -35,7 +35,9 @@ pub view Timeline() {
         aria-label="Her energy through the vault, as speed, bend and height"
         on.mount={await paint(element)}
       ></canvas>
-      if game.mode == :ready { <p>"Her energy will be drawn here, as it moves between speed, bend and height."</p> }
+      if game.mode == :ready {
+        <p>"Her energy will be drawn here, as it moves between speed, bend and height."</p>
+      }
       <input
         type="range"
         aria-label="Moment in the replay"
@@ -61,6 +63,6 @@ fn paint(canvas: HTMLCanvasElement) {
     _ = await Window.next_frame()
     ready = brush.prepare(canvas) else continue
     ribbon.draw_flat(ready, game.shown.frames, game.frame)
-    if game.ghost is some(ghost) { ribbon.draw_outline(ready, ghost.frames) }
+    if game.visible_ghost is some(ghost) { ribbon.draw_outline(ready, ghost.frames) }
   }
 }

@@ -1,0 +1,48 @@
+// What's kept from one visit to the next: the highest bar cleared, and the best vault.
+import json { Json }
+import ./contest { Attempt }
+import ./gear { Gear }
+import ./vault { Cue, Vault }
+
+// A vault is kept as the commands that made it, which take far less room than its frames.
+pub data Script { gear: Gear, attempt: Attempt, cues: List<Cue> }
+pub Script is Json
+
+pub fn Script.of(vault: Vault) -> Script {
+  attempt = Attempt { bar: vault.bar, reached: vault.splits.reached }
+  Script { gear: vault.gear, attempt, cues: vault.cues }
+}
+
+pub fn Script.perform(self) -> Vault {
+  var vault = Vault(@gear, @attempt.bar)
+  for cue in @cues {
+    while vault.ticks < cue.tick and not vault.is_finished() { vault.tick() }
+    vault.obey(cue.command)
+  }
+
+  while not vault.is_finished() { vault.tick() }
+  vault
+}
+
+pub data Records { highest_bar: Int? = none, best: Script? = none }
+pub Records is Json
+
+pub fn Records.add(edit self, script: Script) {
+  // A miss sets no record, however high it flew.
+  claim if script.attempt.reached < script.attempt.bar {
+    identical(self, old self)
+  } else {
+    @highest_bar == max(script.attempt.bar, (old @highest_bar) else script.attempt.bar)
+  }
+
+  // A record is never lost to a lower vault.
+  claim if old @best is some(before) {
+    @best is some(after) and after.attempt.reached >= before.attempt.reached
+  }
+
+  attempt = script.attempt
+  if not attempt.is_cleared() { return }
+  @highest_bar = max(attempt.bar, @highest_bar else attempt.bar)
+  if @best is some(best) and best.attempt.reached >= attempt.reached { return }
+  @best = script
+}
