@@ -9,6 +9,7 @@
   background: var(--panel);
 }
 
+header { display: flex; align-items: center; justify-content: space-between }
 h1 { margin: 0; color: var(--bend); font-size: 1.4rem; font-style: italic; font-weight: 800; letter-spacing: -0.01em }
 h1 span { color: var(--chalk) }
 
@@ -18,7 +19,6 @@ h1 span { color: var(--chalk) }
 .result p { margin: 0; font-size: 1.35rem; font-style: italic; font-weight: 800; line-height: 1.25 }
 
 .scorecard { display: grid; gap: 0.5rem }
-.scorecard header { display: flex; align-items: center; justify-content: space-between }
 .scorecard button { border-color: var(--edge); background: var(--night) }
 .scorecard p { margin: 0; color: var(--quiet); font-size: 0.82rem; line-height: 1.4 }
 .scorecard ol { display: flex; flex-wrap: wrap; gap: 0.3rem; margin: 0; padding: 0; list-style: none }

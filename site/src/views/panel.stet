@@ -1,14 +1,21 @@
 // The panel beside the stadium.
 import ../game
 import ../rules/contest { next_height }
+import ../sound
 import ../words { meters }
 import ./lesson { Lesson }
 import ./locker { Locker }
 import ./note { Note }
+import icons { Icon }
 
 pub view Panel() {
   <aside class="panel">
-    <h1>"Bend " <span>"Toward the"</span> " Bar"</h1>
+    <header>
+      <h1>"Bend " <span>"Toward the"</span> " Bar"</h1>
+      <button class="ghost icon small" aria-label={if sound.is_muted { "Turn sound on" } else { "Turn sound off" }} on.click={sound.toggle()}>
+        <Icon name={if sound.is_muted { icons.volume_x } else { icons.volume_2 }}/>
+      </button>
+    </header>
     <div class="news" aria-live="polite">
       if game.contest.is_over() { <Result/> }
       if game.review is some(review) {
