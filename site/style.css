@@ -28,9 +28,9 @@ body { background: var(--night) }
   color: var(--chalk);
 }
 
-/* On a phone the panel goes underneath, and the page scrolls. */
-@media (width < 720px) {
-  .game { grid-template: "stage" max(17rem, min(58svh, 125vw)) "timeline" auto "panel" 1fr / minmax(0, 1fr); height: auto; min-height: 100dvh }
+/* On a phone or a tablet the panel goes underneath, and the page scrolls. */
+@media (width < 960px) {
+  .game { grid-template: "stage" max(17rem, min(56svh, 125vw)) "timeline" auto "panel" 1fr / minmax(0, 1fr); height: auto; min-height: 100dvh }
 }
 
 h2 { margin: 0; color: var(--quiet); font-size: 0.75rem; font-weight: 700; letter-spacing: 0.08em; text-transform: uppercase }

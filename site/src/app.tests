@@ -1,8 +1,45 @@
-import test_tabs { css, open_tab, wait }
+import test_tabs { css, open_blank_tab, wait }
+import ./helpers { joules, open_game }
 
-test "the stadium is drawn, with a dark sky above the runway" with test_tabs {
-  tab = open_tab("/")
+with test_tabs
+
+test "the stadium is drawn, with a dark sky above the runway" {
+  tab = open_game()
   wait(100ms)
   sky = tab.color_at(css("#scene"), 300.0, 5.0)
   expect sky.a == 255 and sky.r < sky.b < 90
+}
+
+test "the lesson follows the coach's vault" {
+  tab = open_game()
+  for (moment, stage) in [("10", "Run"), ("40", "Plant"), ("70", "Swing"), ("150", "Turn")] {
+    tab.type("Moment in the replay", moment)
+    expect tab.texts(css(".current dt")) == [stage]
+  }
+}
+
+test "the page fits a phone either way up, and a tablet" {
+  tab = open_game()
+  for (width, height) in [(340, 700), (844, 390), (768, 1024), (960, 600)] {
+    tab.resize(width, height)
+    expect not tab.overflows_horizontally(css("html"))
+      and not tab.overflows_horizontally(css(".timeline"))
+    expect not tab.bounding_box(css(".caption")).overlaps(tab.bounding_box(css(".scoreboard")))
+    button = tab.bounding_box("Vault 3.10 m")
+    expect button.y + button.height < F64(height)
+  }
+}
+
+test "for someone who prefers less motion, the coach's vault is a still at its peak" {
+  tab = open_blank_tab()
+  tab.set_reduced_motion(true)
+  tab.visit("/")
+  before = joules(tab)
+  wait(300ms)
+  expect joules(tab) == before and before[2] > 2500.0 and tab.is_visible("Play the replay")
+}
+
+test "random clicks and keys break nothing" {
+  set_time_limit(3m)
+  open_game().run_random_steps(40)
 }

@@ -29,9 +29,9 @@ pub var review: Review? = none
 pub var ghost: Best? = none
 
 // The moment that's showing, in the vault's own seconds.
-var playhead = playback.replay_start(@shown)
+var playhead = opening_moment(@shown)
 var clock_ms = 0.0
-pub var is_paused = false
+pub var is_paused = prefers_stillness()
 
 pub live frame = @shown.frame_at(@playhead)
 
@@ -45,6 +45,13 @@ fn first_best(coachs: Vault) -> Best {
   }
 
   Best { vault: coachs, is_own: false }
+}
+
+fn prefers_stillness() -> Bool { Window.matches_media("(prefers-reduced-motion: reduce)") }
+
+// For someone who prefers less motion, a replay opens as a still of the top of the vault.
+fn opening_moment(replayed: Vault) -> F64 {
+  if prefers_stillness() { replayed.moments.peak } else { playback.replay_start(replayed) }
 }
 
 task keep_time {
@@ -74,8 +81,8 @@ fn finish() {
   if note.is_new_best() { @best = Best { vault: @shown, is_own: true } }
   saved.add_attempt(Script.of(@shown))
   @mode = :replay
-  @playhead = playback.replay_start(@shown)
-  @is_paused = false
+  @playhead = opening_moment(@shown)
+  @is_paused = prefers_stillness()
 }
 
 pub fn get_ready() {

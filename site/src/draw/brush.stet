@@ -4,7 +4,7 @@ import math { tau }
 import ../rules/vector { Vector }
 import ./camera { Camera }
 
-pub const font = "system-ui, sans-serif"
+const font = "system-ui, sans-serif"
 
 pub data Brush { pen: CanvasRenderingContext2D, width: F64, height: F64, pixel_ratio: F64 }
 
@@ -108,6 +108,9 @@ pub fn Brush.text(self, words: Str, center: Vector, size: F64, color: Str) {
   @pen.font = "700 {size.to_fixed(1)}px {font}"
   @pen.text_align = :center
   @pen.text_baseline = :middle
+  @pen.line_width = size / 5.0
+  @pen.stroke_style = "rgb(12 16 51 / 0.6)"
+  @pen.stroke_text(words, center.x, center.y)
   @pen.fill_style = color
   @pen.fill_text(words, center.x, center.y)
 }

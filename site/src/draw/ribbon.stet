@@ -91,10 +91,10 @@ fn draw_stage(brush: Brush, frames: [Frame], stage: Stage, now: Frame) {
   last = frames.last_where(frame => frame.stage == stage) else return
   (left, right) = (first.along * brush.width, last.along * brush.width)
   if stage != :run {
-    brush.line([at(left, 3), at(left, brush.height)], 1.0, "rgb(12 16 51 / 0.55)")
+    brush.line([at(left, label_height), at(left, brush.height)], 1.0, "rgb(12 16 51 / 0.55)")
   }
 
-  if right - left < 16.0 { return }
+  if right - left < 20.0 { return }
   color = if stage == now.stage { colors.chalk } else { "#9a9fd0" }
   brush.text(stage.label, at((left + right) / 2.0, label_height / 2.0), 11.5, color)
 }

@@ -28,6 +28,6 @@ h1 span { color: var(--chalk) }
 
 details { border-color: var(--edge); font-size: 0.85rem }
 
-@media (width < 720px) {
-  .panel { padding-inline: 0.75rem; border-left: 0 }
+@media (width < 960px) {
+  .panel { padding-inline: max(0.75rem, 50% - 18rem); border-left: 0 }
 }

@@ -1,4 +1,5 @@
 // The panel beside the stadium.
+import icons { Icon }
 import ../game
 import ../rules/contest { next_height }
 import ../sound
@@ -6,13 +7,16 @@ import ../words { meters }
 import ./lesson { Lesson }
 import ./locker { Locker }
 import ./note { Note }
-import icons { Icon }
 
 pub view Panel() {
   <aside class="panel">
     <header>
       <h1>"Bend " <span>"Toward the"</span> " Bar"</h1>
-      <button class="ghost icon small" aria-label={if sound.is_muted { "Turn sound on" } else { "Turn sound off" }} on.click={sound.toggle()}>
+      <button
+        class="ghost icon small"
+        aria-label={if sound.is_muted { "Turn sound on" } else { "Turn sound off" }}
+        on.click={sound.toggle()}
+      >
         <Icon name={if sound.is_muted { icons.volume_x } else { icons.volume_2 }}/>
       </button>
     </header>

@@ -11,6 +11,7 @@ canvas.live { cursor: pointer; touch-action: none }
 }
 
 .prompt strong { font-size: clamp(1.4rem, 3vw, 2.2rem); font-style: italic; font-weight: 800; line-height: 1.15 }
+.prompt small { color: var(--quiet); font-size: 0.72rem; font-weight: 700; letter-spacing: 0.04em }
 .prompt span { color: var(--ghost) }
 .prompt kbd { margin-left: 0.6em; padding: 0 0.45em; border: 1px solid var(--quiet); background: none; color: inherit }
 .is-swing strong, .is-turn strong, .is-cleared strong { color: var(--lime) }
@@ -40,5 +41,5 @@ canvas.live { cursor: pointer; touch-action: none }
 
 @media (width < 720px) {
   .prompt { inset: 3.6rem auto auto 0.75rem }
-  .onward { right: 0.75rem; bottom: 0.5rem; height: 2.75rem }
+  .onward { right: auto; left: 0.75rem; bottom: 0.5rem; padding-inline: 1.2rem; font-size: 1rem; height: 2.75rem }
 }

@@ -36,6 +36,7 @@ view Prompt() {
   live prompt = prompts.prompt(game.shown)
 
   <div class="prompt is-{@prompt.name}">
+    <small>"Bar at {meters(game.shown.bar)}"</small>
     <strong>{@prompt.title}</strong>
     <span>
       {@prompt.hint}
@@ -50,7 +51,9 @@ view Caption() {
       <strong>"The coach's vault"</strong>
       <span>"Watch her speed turn into height"</span>
     } else {
-      <strong>"Replay"</strong>
+      <strong>
+        if game.contest.is_over() { "Contest over" } else { "Replay" }
+      </strong>
       <span>
         "The pale ghost is {if game.ghost?.is_own == true { "your best vault" } else { "the coach's vault" }}"
       </span>

@@ -37,6 +37,7 @@ input:disabled { cursor: default }
 
 @media (width < 720px) {
   .timeline { padding-inline: 0.75rem }
+  .ribbon { height: 5.25rem }
   .legend { flex: 1; font-size: 0.75rem; line-height: 1.25 }
   .legend div { flex: 1; flex-direction: column; gap: 0; width: auto }
 }
