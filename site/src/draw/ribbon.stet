@@ -7,10 +7,10 @@ import ./brush { Brush }
 import ./colors
 
 // The flat ribbon's full height stands for this many joules.
-pub const full_joules = 3700.0
+const full_joules = 4400.0
 
 // The stages are named in a row this high, above the flat ribbon.
-pub const label_height = 20.0
+const label_height = 20.0
 
 const trail_meters_a_joule = 0.00011
 

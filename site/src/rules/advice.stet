@@ -1,9 +1,10 @@
 // What the coach says went wrong in a stage, and what to do about it.
 import ../words { speed }
 import ./approach { plant_mark, stride_marks }
+import ./gear { highest_grip }
 import ./pit
 import ./stages { Stage }
-import ./vault { Vault, turn_begun }
+import ./vault { Vault }
 
 pub fn about(stage: Stage, vault: Vault) -> Text {
   match stage {
@@ -44,7 +45,7 @@ fn about_plant(vault: Vault) -> Text {
 fn about_swing(vault: Vault) -> Text {
   start = vault.moments.swing_start
     else return "She hung from the pole and never swung. Drag up as the green ring closes."
-  if start > 0.33 {
+  if swung_late(vault) {
     return "She swung late, when the pole was already springing back. Drag up sooner."
   }
 
@@ -62,22 +63,30 @@ fn about_swing(vault: Vault) -> Text {
 
 fn about_rise(vault: Vault) -> Text {
   if fell_short(vault) { return about_falling_short(vault) }
-  "She left the pole still traveling forward, and that speed never became height. Grip higher."
+  cure = if vault.gear.grip < highest_grip { "Grip higher." } else { "A little always has to." }
+  "Some of her speed carried her forward, and never became height. {cure}"
 }
 
 fn about_turn(vault: Vault) -> Text {
+  if turned_early(vault) {
+    return "She turned while the pole still had more to give. Ride it until the green ring closes."
+  }
+
   if fell_short(vault) { return about_falling_short(vault) }
-  progress = vault.moments.progress_at_the_bar else 0.0
-  if progress <= turn_begun {
+  lead = vault.moments.turn_lead else 0.0
+  if lead <= 0.0 {
     "She got to the bar without turning, so her head trailed low. Drag right as the ring closes."
-  } else if progress < 1.72 {
+  } else if lead < 0.37 and swung_late(vault) {
+    "She was still swinging when it was time to turn. Drag up sooner."
+  } else if lead < 0.37 {
     "She turned late, with little push off the pole. Drag right sooner, or grip higher for more time."
-  } else if progress > 1.93 {
-    "She turned early, and her legs dropped before the bar. Ride the pole a moment longer."
   } else {
     "The timing was good, but she got less from her push. A stiffer pole is firmer to push from."
   }
 }
+
+fn swung_late(vault: Vault) -> Bool { (vault.moments.swing_start else 0.0) > 0.33 }
+fn turned_early(vault: Vault) -> Bool { (vault.moments.turn_lead else 0.0) > 0.48 }
 
 fn fell_short(vault: Vault) -> Bool { vault.moments.peak_x < pit.bar_x - 0.2 }
 
@@ -85,6 +94,8 @@ fn about_falling_short(vault: Vault) -> Text {
   (ran, needed) = (vault.moments.run_speed, vault.gear.needed_speed())
   cause = if ran < needed - 0.05 {
     "She ran {speed(ran)}, and this gear needs {speed(needed)}. Run faster"
+  } else if turned_early(vault) {
+    "Ride it longer before you turn"
   } else {
     "Plant cleanly and hang before you swing"
   }

@@ -38,11 +38,23 @@ test "the rise" {
   )
   expect says(:rise, Technique { plant_error: none }, "Plant cleanly", gear: stiff)
   expect says(:rise, Technique {}, "Grip higher")
+  expect says(:rise, Technique {}, "always has to", gear: stiff)
 }
 
 test "the turn" {
   expect says(:turn, Technique { ..sound, turn_lead: -9.0 }, "without turning")
   expect says(:turn, Technique { ..sound, turn_lead: 0.25 }, "turned late")
-  expect says(:turn, Technique { ..sound, turn_lead: 0.65 }, "turned early")
+  expect says(
+    :turn,
+    Technique { stride_error: 1.0, swing_delay: 0.5 },
+    "still swinging",
+    gear: Gear {},
+  )
+  expect says(:turn, Technique { ..sound, turn_lead: 0.65 }, "more to give")
+  expect says(:turn, Technique { turn_lead: 99.0 }, "more to give", gear: Gear {
+    pole: :oak,
+    grip: 440,
+  })
+
   expect says(:turn, sound, "timing was good")
 }

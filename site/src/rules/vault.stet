@@ -39,11 +39,11 @@ pub data Moments {
   knock: F64? = none,
   peak: F64 = 0.0,
 
-  // This one is counted from the takeoff.
+  // The swing's start is in seconds after the takeoff, and the turn's is in seconds before the bar.
   swing_start: F64? = none,
+  turn_lead: F64? = none,
   run_speed: F64 = 0.0,
   progress_off_the_pole: F64 = 0.0,
-  progress_at_the_bar: F64? = none,
   peak_x: F64 = 0.0,
 }
 
@@ -116,6 +116,7 @@ fn Vault.fly(edit self) {
 fn Vault.measure(edit self, before: Flight, after: Flight) {
   center = after.center(@ledger)
   if before.progress < 0.05 <= after.progress { @moments.swing_start = after.seconds }
+  if before.progress <= turn_begun < after.progress { @moments.turn_lead = @seconds_to_bar() }
   if after.peak > before.peak { (@moments.peak, @moments.peak_x) = (@seconds(), center.x) }
   if before.is_on_pole() {
     if after.progress <= turn_begun { @splits.after_swing = @usable_height() }
@@ -123,10 +124,9 @@ fn Vault.measure(edit self, before: Flight, after: Flight) {
     @moments.progress_off_the_pole = after.progress
   }
 
-  if center.x >= pit.bar_x and @moments.progress_at_the_bar is none {
+  if center.x >= pit.bar_x and @splits.at_the_bar == 0 {
     @splits.at_the_bar = Centimeters(centimeters(center.y))
     @splits.is_swing_unfinished = @moments.progress_off_the_pole < swing_done
-    @moments.progress_at_the_bar = after.progress
   }
 
   @crossing.watch(after.joints(@ledger))

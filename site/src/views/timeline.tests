@@ -7,7 +7,7 @@ with test_tabs
 // The flat ribbon's color at this share of its width, and this many joules up.
 fn color_at(tab: BrowserTab, along: F64, level: F64) -> Text {
   box = tab.bounding_box(css("#ribbon"))
-  y = box.height - (box.height - 20.0) * level / 3700.0
+  y = box.height - (box.height - 20.0) * level / 4400.0
   hex(tab.color_at(css("#ribbon"), along * box.width - 3.0, y))
 }
 
@@ -36,6 +36,9 @@ test "her speed goes into the pole, and comes back as height" {
 
 test "the ribbon's strands are as thick as the legend says" {
   tab = open_game()
+
+  // In a tall window, 100 J is over two pixels of ribbon, which is clear of a blurred edge.
+  tab.resize(1400, 900)
   tab.type("Moment in the replay", "70")
   wait(200ms)
   [speed, bend, height, _] = joules(tab) else panic("the legend has four figures")
