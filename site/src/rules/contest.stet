@@ -65,6 +65,7 @@ pub fn Contest.record(edit self, reached: Int) {
   }
 
   claim if reached < old @bar { @score == old @score and @bar == old @bar }
+  claim if reached >= old @bar and not old @is_over() { @score == old @bar and @misses == 0 }
 
   if @is_over() { return }
   attempt = Attempt { bar: @bar, reached }
