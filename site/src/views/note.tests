@@ -1,10 +1,5 @@
 import test_tabs { BrowserTab, css, wait }
-import ../draw/camera
 import ../helpers { miss, open_game, sprint, vault_well }
-import ../rules/coach
-import ../rules/gear { Gear }
-import ../rules/technique { Technique }
-import ../rules/vector { Vector }
 
 with test_tabs
 
@@ -59,27 +54,4 @@ test "a vault that beats the coach's is the ghost from the next attempt on" {
   expect tab.has_text(css(".summary"), "The ghost is your {reach}.")
   expect tab.is_visible("The pale ghost is your best vault")
   expect gains(tab)[0] == 347 - 480
-}
-
-// How bright the stadium is at a point in meters, when the camera is following her at `x`.
-fn brightness(tab: BrowserTab, point: Vector, x: F64) -> Int {
-  box = tab.bounding_box(css("#scene"))
-  pixel = camera.following(x, box.width, box.height).to_screen(point)
-  tab.color_at(css("#scene"), pixel.x, pixel.y).g
-}
-
-test "the replay draws her and the ghost where each was at the same time after takeoff" {
-  set_time_limit(2m)
-  idle = Technique { stride_error: none, plant_error: none, swing_delay: 99.0 }
-  her = technique.perform(idle, Gear {}, 310).frame_along(0.65).joints()
-  ghost = coach.demonstrate().frame_along(0.65).joints()
-  x = technique.perform(idle, Gear {}, 310).frame_along(0.65).center.x
-
-  tab = open_game()
-  miss(tab)
-  tab.type("Moment in the replay", "130")
-  wait(200ms)
-  expect brightness(tab, her.shoulder.blend(her.hip, 0.4), x) == 255
-  expect 100 < brightness(tab, ghost.hip, x) < 220
-  expect brightness(tab, ghost.hip + Vector { x: -1.0 }, x) < 70
 }

@@ -1,0 +1,65 @@
+import test_tabs { BrowserTab, TestColor, css, wait }
+import ../draw/camera
+import ../draw/colors
+import ../helpers { hex, miss, open_game, vault_well }
+import ../rules/coach
+import ../rules/gear { Gear }
+import ../rules/technique { Technique }
+import ../rules/vector { Vector, at }
+
+with test_tabs
+
+// The color at a point in meters, when the camera is following her at `x`.
+fn color_at(tab: BrowserTab, point: Vector, x: F64) -> TestColor {
+  box = tab.bounding_box(css("#scene"))
+  pixel = camera.following(x, box.width, box.height).to_screen(point)
+  tab.color_at(css("#scene"), pixel.x, pixel.y)
+}
+
+fn show_moment(tab: BrowserTab, step: Int) {
+  tab.resize(1400, 900)
+  tab.type("Moment in the replay", "{step}")
+  wait(200ms)
+}
+
+test "the replay draws her and the ghost where each was at the same time after takeoff" {
+  set_time_limit(2m)
+  idle = Technique { stride_error: none, plant_error: none, swing_delay: 99.0 }
+  frame = technique.perform(idle, Gear {}, 310).frame_along(0.65)
+  (her, ghost) = (frame.joints(), coach.demonstrate().frame_along(0.65).joints())
+
+  tab = open_game()
+  miss(tab)
+  show_moment(tab, 130)
+  expect hex(color_at(tab, her.shoulder.blend(her.hip, 0.4), frame.center.x)) == "#ffffff"
+  expect 100 < color_at(tab, ghost.hip, frame.center.x).g < 220
+  expect color_at(tab, ghost.hip - at(1, 0), frame.center.x).g < 70
+}
+
+test "a bar that she clears stays at its height, and one that she strikes falls" {
+  set_time_limit(3m)
+  tab = open_game()
+  vault_well(tab)
+  show_moment(tab, 200)
+  expect hex(color_at(tab, at(0.8, 3.1), 2.5)) == colors.chalk
+
+  for _ in 0..4 { tab.click(css(".scorecard button")) }
+  tab.resize(1000, 520)
+  vault_well(tab)
+  expect tab.texts(css(".note h2")) == ["Missed 4.40 m"]
+  show_moment(tab, 200)
+
+  // Her trail passes through where the bar was, and unlike the bar it has little red in it.
+  expect color_at(tab, at(0.8, 4.4), 2.5).r < 130
+}
+
+test "her trail is mostly speed as she takes off, and mostly height near the top" {
+  vault = coach.demonstrate()
+  tab = open_game()
+  show_moment(tab, 170)
+  x = vault.frame_along(0.85).center.x
+  low = color_at(tab, vault.frame_along(0.21).center, x)
+  high = color_at(tab, vault.frame_along(0.6).center, x)
+  expect low.r > 200 and low.b < 100
+  expect high.r < 100 and high.b > 200
+}
