@@ -26,6 +26,10 @@ test "a stalled vault is set against the coach's, stage by stage" {
   expect tab.texts(css(".advice strong")) == ["The rise lost most: {-gains(tab)[3]} cm."]
   expect tab.texts(css(".weakest b")) == ["−{-gains(tab)[3]} cm"]
   expect tab.has_text(css(".advice"), "She ran 6.9 m/s, and this gear needs 7.4 m/s.")
+
+  // The miss hasn't become the ghost.
+  miss(tab)
+  expect tab.has_text(css(".summary"), "The ghost is the coach's 4.29 m.")
 }
 
 test "a sprint with no swing is blamed on the swing" {
@@ -40,6 +44,13 @@ test "a sprint with no swing is blamed on the swing" {
   expect tab.has_text(css(".advice"), "The swing lost most")
   expect tab.has_text(css(".advice"), "never swung")
   expect tab.has_text(css("#needed"), "Her last was 8.6 m/s.")
+
+  // The gain's bar goes right from the middle and the loss's goes left, each as long as its figure.
+  bars = tab.bounding_boxes(css(".track i"))
+  (run, swing) = (bars[0], bars[2])
+  expect (swing.x + swing.width).is_near(run.x, 1.0)
+  expect (run.width / swing.width).is_near(F64(gains(tab)[0]) / F64(-gains(tab)[2]), 0.01)
+  expect run.x > tab.bounding_boxes(css(".track"))[0].x + swing.width - 1.0
 }
 
 test "a vault that beats the coach's is the ghost from the next attempt on" {
