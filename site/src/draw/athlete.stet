@@ -6,7 +6,7 @@ import ../rules/vector { Vector, at, ramp, toward }
 import ./brush { Brush }
 import ./colors
 
-pub data Kit { skin: Str, shade: Str, top: Str, shorts: Str, hair: Str, shoes: Str }
+data Kit { skin: Str, shade: Str, top: Str, shorts: Str, hair: Str, shoes: Str }
 
 const arm_bone = 0.3
 const pole_segments = 24
@@ -41,7 +41,7 @@ pub fn draw_ghost(brush: Brush, frame: Frame, gear: Gear) {
 }
 
 // An arc from the tip to her grip that's as long as the pole, and then the end beyond her hand.
-pub fn pole_curve(frame: Frame, gear: Gear) -> List<Vector> {
+fn pole_curve(frame: Frame, gear: Gear) -> List<Vector> {
   chord = frame.pole_top - frame.pole_tip
   half_turn = half_turn_of(chord.length() / gear.length())
   var points: List<Vector> = [frame.pole_tip], direction = Vector {}

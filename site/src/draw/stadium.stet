@@ -32,7 +32,7 @@ fn cells(camera: Camera, spacing: F64) -> List<Int> {
 }
 
 // A number from 0 to 1 that looks random, and is the same in every frame.
-pub fn scatter(index: Int, salt: Int) -> F64 {
+fn scatter(index: Int, salt: Int) -> F64 {
   ((F64(index) * 12.9898 + F64(salt) * 78.233).sin() * 43758.5453).floor_mod(1.0)
 }
 

@@ -15,11 +15,11 @@ const pole_efficiency = 0.93
 const muscle_share = 0.6
 
 // How long her quickest swing and her quickest turn take.
-pub const swing_seconds = 0.6
-pub const turn_seconds = 0.7
+const swing_seconds = 0.6
+const turn_seconds = 0.7
 
 // A swing that starts before she has hung this long brakes her.
-pub const hang_seconds = 0.26
+const hang_seconds = 0.26
 const early_swing_drag = 0.5
 
 // The most that her arms can steer the pole, in meters a second squared.

@@ -18,7 +18,7 @@ const ticks_a_frame = 5
 const resting_ticks = 200
 
 // The run takes up this much of the ribbon, and the rest of it spans this many seconds.
-pub const run_share = 0.2
+const run_share = 0.2
 const ribbon_seconds = 2.4
 
 // A hand is never exact, so these are a little to either side of upside down.
@@ -53,7 +53,7 @@ pub type Vault {
   pub readonly ledger: Ledger,
   pub readonly approach: Approach,
   pub readonly flight: Flight? = none,
-  pub readonly crossing: Crossing = Crossing(),
+  crossing: Crossing = Crossing(),
   pub readonly splits: Splits = Splits {},
   pub readonly moments: Moments = Moments {},
   pub readonly cues: List<Cue> = [],
