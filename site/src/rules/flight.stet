@@ -37,12 +37,18 @@ pub type Flight {
   pub readonly release: Release? = none,
   pub readonly has_landed: Bool = false,
 }
+  // The motion has an end, give or take a rounding.
+  claim 0.0 <= @progress <= poses.turned + 1e-9
 
 // When she let go, and the pole's angle then.
 pub data Release { seconds: F64, pole_angle: F64 }
 
 // `plant` is the quality of the plant, from 0 to 1. A poor one jars her, and she jumps flatter.
 pub fn Flight.new(gear: Gear, x: F64, plant: F64, edit ledger: Ledger) -> Flight {
+  // The plant only takes energy away, and the pole starts as it was.
+  claim ledger.worked == old ledger.worked and ledger.carried() <= old ledger.carried()
+  claim ledger.stored == old ledger.stored and ledger.returned == old ledger.returned
+
   ledger.transfer(:speed, :lost, share_of(ledger.speed, 0.30 - 0.20 * plant))
   Flight { gear, x, heading: toward((14.0 + 3.0 * plant).to_radians()) }
 }
@@ -93,10 +99,53 @@ fn Flight.chord(self, center: Vector) -> Vector {
 
 fn Flight.squeeze(self, center: Vector) -> F64 { @gear.length() - @chord(center).length() }
 
-fn Flight.strain(self, center: Vector) -> Int { millijoules(@gear.strain(@squeeze(center))) }
+fn Flight.strain(self, center: Vector) -> Int {
+  claim result == strain_in(@gear, @progress, center)
+
+  millijoules(@gear.strain(@squeeze(center)))
+}
+
+// The millijoules in a pole that reaches from the box to her hand.
+spec fn strain_in(gear: Gear, progress: F64, center: Vector) -> Int {
+  opaque
+
+  hand = poses.vaulting(progress).joints(center).hand
+  millijoules(gear.strain(gear.length() - (hand - pit.box).length()))
+}
+
+// Her muscles work only while she holds the pole and moves her body, and do no more than that move
+// bends it. She can't take a move back and be paid for it again.
+spec fn is_earned(effort: Int, before: Flight, after: Flight, center: Vector) -> Bool {
+  bent_by_her =
+    strain_in(before.gear, after.progress, center) - strain_in(before.gear, before.progress, center)
+  (effort == 0 or (before.is_on_pole() and after.progress > before.progress))
+    and 0 <= effort <= max(0, bent_by_her)
+    and after.progress >= before.progress
+}
+
+// Her muscles' work counts as stored, and all that she gains counts as returned, whoever paid.
+spec fn goes_through_pole(was: Ledger, now: Ledger) -> Bool {
+  now.stored - was.stored >= now.worked - was.worked
+    and now.returned - was.returned >= max(0, now.carried() - was.carried())
+}
+
+// What one step in the air may do, where `was` and `now` are the books before and after it. Once
+// she has let go, the pole takes nothing and gives nothing.
+pub spec fn is_fair_step(before: Flight, was: Ledger, after: Flight, now: Ledger) -> Bool {
+  is_pole_idle = not after.is_on_pole() and (now.stored, now.returned) == (was.stored, was.returned)
+  is_earned(now.worked - was.worked, before, after, before.center(was))
+    and goes_through_pole(was, now)
+    and (before.is_on_pole() or is_pole_idle)
+}
 
 // `aim` is the progress that the player asks for.
 pub fn Flight.advance(edit self, edit ledger: Ledger, aim: F64, seconds: F64) {
+  proved require 0.0 <= aim <= poses.turned and 0.0 < seconds <= 1.0
+  claim is_fair_step(old self, old ledger, self, ledger)
+
+  // In the air her muscles can only bend the pole, so it has stored all that they give her.
+  claim before Ledger.transfer(_, from, to, _) { from != :muscle or to == :bend }
+
   @seconds += seconds
   if @has_landed { return }
   if @bracing(ledger) == 0.0 { @move_body(edit ledger, aim, seconds) }
@@ -111,8 +160,13 @@ pub fn Flight.advance(edit self, edit ledger: Ledger, aim: F64, seconds: F64) {
 
 // Lifting her hips against a loaded pole bends it further, which is how her muscles add energy.
 fn Flight.move_body(edit self, edit ledger: Ledger, aim: F64, seconds: F64) {
+  proved require 0.0 <= aim <= poses.turned and 0.0 < seconds <= 1.0
+  claim is_fair_step(old self, old ledger, self, ledger)
+  claim identical(self, Flight { ..old self, progress: @progress })
+
   quickest = if @progress < poses.inverted { swing_seconds } else { turn_seconds }
   step = (aim - @progress).clamp(0.0, seconds / quickest)
+  if @progress + step == @progress { return }
   strain_before = @strain(@center(ledger))
   @progress += step
   if not @is_on_pole() { return }
@@ -125,12 +179,19 @@ fn Flight.move_body(edit self, edit ledger: Ledger, aim: F64, seconds: F64) {
 
 // When she's nearly still she has no momentum to spare, and it's all muscle.
 fn load_pole(edit ledger: Ledger, work: Int) {
+  claim 0 <= ledger.worked - old ledger.worked <= work and goes_through_pole(old ledger, ledger)
+
   from_speed = min(share_of(work, 1.0 - muscle_share), ledger.speed / 100)
   ledger.transfer(:speed, :bend, from_speed)
   ledger.transfer(:muscle, :bend, work - from_speed)
 }
 
 fn Flight.travel(edit self, edit ledger: Ledger, seconds: F64) {
+  claim ledger.worked == old ledger.worked and goes_through_pole(old ledger, ledger)
+  claim @is_on_pole()
+    or (ledger.stored, ledger.returned) == (old ledger.stored, old ledger.returned)
+  claim identical(self, Flight { ..old self, x: @x, heading: @heading })
+
   before = @velocity(ledger)
   after = before + @acceleration(ledger) * seconds
   target = @center(ledger) + (before + after) * (seconds / 2.0)

@@ -1,4 +1,5 @@
 import ./approach { Approach, running_height }
+import ./gear { Pole }
 
 const tick = 0.002
 
@@ -16,9 +17,17 @@ fn take_off(gear: Gear, speed: Int) -> Jump {
   Jump { flight, ledger }
 }
 
-fn Jump.step(edit self, swing_at: F64) {
+fn Jump.step(edit self, swing_at: F64, turn_at: F64 = 99.0) {
   expect @flight.seconds < 5.0
-  @flight.advance(edit @ledger, if @flight.seconds >= swing_at { 1.0 } else { 0.0 }, tick)
+  aim = if @flight.seconds >= turn_at {
+    2.0
+  } else if @flight.seconds >= swing_at {
+    1.0
+  } else {
+    0.0
+  }
+
+  @flight.advance(edit @ledger, aim, tick)
 }
 
 fn landed(gear: Gear, speed: Int, swing_at: F64) -> Jump {
@@ -27,11 +36,16 @@ fn landed(gear: Gear, speed: Int, swing_at: F64) -> Jump {
   jump
 }
 
-test "the books match the motion that's drawn" (gear: Gear, speed: Speed, swing: Hundredths) {
+test "the books match the motion that's drawn" (
+  gear: Gear,
+  speed: Speed,
+  swing: Hundredths,
+  turn: Hundredths?,
+) {
   var jump = take_off(gear, speed)
   loop {
     before = jump.flight.center(jump.ledger)
-    jump.step(F64(swing) / 100.0)
+    jump.step(F64(swing) / 100.0, turn_at: F64(turn else 9900) / 100.0)
     if jump.flight.has_landed { return }
     ledger = jump.ledger
     measured_speed = (jump.flight.center(ledger) - before).length() / tick
@@ -39,6 +53,45 @@ test "the books match the motion that's drawn" (gear: Gear, speed: Speed, swing:
     squeeze = gear.length() - (jump.flight.pole_top(ledger) - pit.box).length()
     expect gear.strain(squeeze).is_near(energy.joules(ledger.bend), 1.0)
   }
+}
+
+// Her hand, measured from her center of mass.
+fn Jump.reach(self) -> Vector { @flight.joints(@ledger).hand - @flight.center(@ledger) }
+
+// The joules that her muscles add between takeoff and landing. No step may add more than the pole's
+// force times the distance that she moved her hand.
+fn effort_in_the_air(gear: Gear, speed: Int, swing: Int, turn: Int) -> F64 {
+  var jump = take_off(gear, speed)
+  run_work = jump.ledger.worked
+  while not jump.flight.has_landed {
+    before = copy jump
+    jump.step(F64(swing) / 100.0, turn_at: F64(turn) / 100.0)
+    moved = (jump.reach() - before.reach()).length()
+    squeeze = gear.length() - (before.flight.pole_top(before.ledger) - pit.box).length()
+    force = if before.flight.is_on_pole() { gear.force(squeeze + moved) } else { 0.0 }
+    expect energy.joules(jump.ledger.worked - before.ledger.worked) <= force * moved + 0.001
+  }
+
+  energy.joules(jump.ledger.worked - run_work)
+}
+
+test "in the air, her muscles add no more than a push on the pole could" (
+  gear: Gear,
+  speed: Speed,
+  swing: Hundredths,
+  turn: Hundredths,
+) {
+  expect effort_in_the_air(gear, speed, swing, turn) < 1350.0
+}
+
+test "if she only hangs, her muscles add nothing on any pole" {
+  gear = Gear { pole: each(Pole.all), grip: each(360, 410, 460) }
+  expect effort_in_the_air(gear, each(69, 86), 9900, 9900) == 0.0
+}
+
+// This was the most in a survey of 30,000 flights.
+test "her hardest pull adds about 1,300 J" {
+  expect effort_in_the_air(Gear { pole: :willow, grip: 360 }, 66, 20, 20).is_near(1304.0, 5.0)
 }
 
 test "without a swing, she can't rise above what her run paid for" (gear: Gear, speed: Speed) {

@@ -5,7 +5,7 @@ import ./approach { Approach, plant_mark, running_height }
 import ./crossing { Crossing, centimeters }
 import ./energy { Ledger }
 import ./film { Energy, Frame }
-import ./flight { Flight, usable_energy }
+import ./flight { Flight, is_fair_step, usable_energy }
 import ./gear { Gear }
 import ./pit
 import ./stages { Centimeters, Splits, Stage }
@@ -62,6 +62,17 @@ pub type Vault {
   aim: Aim = 0,
   ticks_at_rest: Int = 0,
 }
+  // The pole is empty on the runway, and still is as she leaves the ground.
+  claim if @flight is none { @ledger.stored == 0 }
+  claim every pub method {
+    if old @flight is none { @ledger.stored == 0 }
+  }
+  // From then on, the books change only by a fair step.
+  claim every pub method {
+    if old @flight is some(before) {
+      @flight is some(after) and is_fair_step(before, old @ledger, after, @ledger)
+    }
+  }
 
 pub fn Vault.new(gear: Gear, bar: Int) -> Vault {
   var ledger = Ledger()
