@@ -25,6 +25,9 @@ const early_swing_drag = 0.5
 // The most that her arms can steer the pole, in meters a second squared.
 const steering_limit = 8.0
 
+// She can hold on to the pole for this long. A sound vault needs little more than a second.
+const longest_hold_seconds = 3.5
+
 const landing_height = 0.87
 
 pub type Flight {
@@ -240,9 +243,12 @@ fn Flight.steering(self, ledger: Ledger) -> F64 {
 }
 
 // The pole has nothing more for her once it's straight again, or once she stops rising. A soft one
-// can balance her weight, and would otherwise hold her in the air for good.
+// can balance her weight, and would otherwise hold her in the air for good. One that nearly does
+// lifts her at a crawl, until her hands give out.
 fn Flight.is_pole_spent(self, ledger: Ledger) -> Bool {
-  @velocity(ledger).y < 0.1 or (@seconds > 0.1 and @squeeze(@center(ledger)) <= 0.0)
+  @velocity(ledger).y < 0.1
+    or (@seconds > 0.1 and @squeeze(@center(ledger)) <= 0.0)
+    or @seconds > longest_hold_seconds
 }
 
 fn Flight.let_go(edit self, edit ledger: Ledger) {

@@ -122,3 +122,8 @@ test "on a pole too soft to lift her, she sinks and doesn't hang in the air" {
   expect landed(Gear { pole: :reed, grip: 441 }, 71, 0.44).flight.seconds < 3.0
   expect landed(Gear { pole: :reed, grip: 460 }, 81, 0.04).flight.seconds < 4.5
 }
+
+test "on a pole that lifts her at a crawl, she lets go after three and a half seconds" {
+  flight = landed(Gear { pole: :reed, grip: 445 }, 71, 1.42).flight
+  expect (flight.release?.seconds else 0.0).is_near(3.5, 0.005) and flight.seconds < 4.5
+}
