@@ -1,6 +1,7 @@
 // Watches her pass between the uprights, to find the highest bar that she would have cleared.
 import ./body { Joints }
 import ./pit { bar_x }
+import ./vector { Vector }
 
 // Half the thickness of a limb, in meters.
 const limb_radius = 0.07
@@ -12,6 +13,7 @@ pub type Crossing {
   // A bone that's through isn't watched, since a foot may swing back under the bar without fault.
   bones_through: Set<Int> = Set(),
   is_past: Bool = false,
+  last_bones: List<(Vector, Vector)> = [],
 }
 
 pub fn Crossing.new() -> Crossing { Crossing {} }
@@ -19,14 +21,28 @@ pub fn Crossing.new() -> Crossing { Crossing {} }
 pub fn Crossing.watch(edit self, joints: Joints) {
   bones = joints.bones()
   for i, (from, to) in bones {
+    if @bones_through.has(i) { continue }
+    @measure(from, to)
+
+    // A steep bone's end goes through between two looks, so the path of each end is measured too.
+    if @last_bones.get(i) is some((last_from, last_to)) {
+      @measure(last_from, from)
+      @measure(last_to, to)
+    }
+
     if from.x >= bar_x and to.x >= bar_x { @bones_through.add(i) }
-    if @bones_through.has(i) or (from.x < bar_x and to.x < bar_x) { continue }
-    y = from.blend(to, (bar_x - from.x) / (to.x - from.x)).y
-    (low, high) = @span else (y, y)
-    @span = (min(low, y - limb_radius), max(high, y + limb_radius))
   }
 
   @is_past = @bones_through.size == bones.size
+  @last_bones = bones
+}
+
+// Notes the height at which a line meets the plane of the bar, if it does.
+fn Crossing.measure(edit self, from: Vector, to: Vector) {
+  if (from.x < bar_x) == (to.x < bar_x) { return }
+  y = from.blend(to, (bar_x - from.x) / (to.x - from.x)).y
+  (low, high) = @span else (y, y)
+  @span = (min(low, y - limb_radius), max(high, y + limb_radius))
 }
 
 // In whole centimeters. It's 0 until all of her is through.

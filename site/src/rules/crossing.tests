@@ -31,3 +31,10 @@ test "a foot that swings back under the bar afterward is no fault" {
   crossing.watch(plank.joints(at(pit.bar_x, 1.0)))
   expect crossing.clearance() == slid_to(300).clearance()
 }
+
+test "an upright limb is measured, though it goes through between two looks" {
+  hanging = Pose { ..plank, hand: at(each(0.0, 0.001, -0.001, 0.03), -0.5) }
+  var crossing = Crossing()
+  for x in -100..=300 { crossing.watch(hanging.joints(at(F64(x) / 100.0, 3.985))) }
+  expect 343 <= crossing.clearance() <= 345
+}

@@ -1,8 +1,10 @@
 // Whole vaults, which check that the parts add up to a game that's fair and can be won.
+import ./body { Joints }
 import ./energy
 import ./gear { Pole }
 import ./stages { Stage }
 import ./vault { Command }
+import ./vector { Vector }
 
 const sound = Technique { stride_error: 0.5 }
 const suited = Gear { grip: 395 }
@@ -94,4 +96,39 @@ test "however she's steered, she lands, and no higher than she worked for" (
   expect F64(vault.splits.reached) / 100.0 < energy.meters_of_lift(vault.ledger.worked)
   expect vault.splits.reached < 550
   expect vault.moments.knock is none or vault.splits.reached < 400
+}
+
+fn ends_of(joints: Joints) -> List<Vector> {
+  [joints.hand, joints.head, joints.shoulder, joints.hip]
+    + [joints.lead_knee, joints.lead_foot, joints.trail_knee, joints.trail_foot]
+}
+
+// The height of her lowest joint as each first gets to the bar, or none if one never does.
+fn lowest_joint(technique: Technique, edit vault: Vault) -> F64? {
+  var heights = Map<Int, F64>()
+  while not vault.is_finished() {
+    before = ends_of(vault.frame().joints())
+    technique.steer(edit vault)
+    vault.tick()
+    for i, now in ends_of(vault.frame().joints()) {
+      if now.x < 0.8 or heights.has(i) { continue }
+      heights[i] = before[i].blend(now, (0.8 - before[i].x) / (now.x - before[i].x)).y
+    }
+  }
+
+  if heights.size == 8 { heights.values().min_by(y => (y * 1e6).to_int_clamped()) } else { none }
+}
+
+test "she's never credited with a bar that one of her joints would have touched" {
+  technique = Technique {
+    ..sound,
+    swing_delay: each(0.1, 0.3),
+    turn_lead: each(-9.0, 0.3, 0.45, 0.6),
+  }
+
+  var vault = Vault(Gear { pole: each(Pole.all), grip: each(380, 420) }, 400)
+  lowest = lowest_joint(technique, edit vault)
+
+  // A limb is 14 cm thick.
+  expect F64(vault.splits.reached) <= (lowest.map(y => 100.0 * y - 7.0) else 0.0) + 0.01
 }
