@@ -4,21 +4,31 @@ import ./contest { Attempt }
 import ./stages { Splits, Stage }
 import ./vault { Vault }
 
-pub data Review {
-  attempt: Attempt,
-  run_speed: F64,
-  splits: Splits,
-  best: Splits,
-  weakest: Stage?,
-  advice: Text,
+// Only `Review.of` makes one, and no other module can edit it.
+pub type Review {
+  pub readonly attempt: Attempt,
+  pub readonly run_speed: F64,
+  pub readonly splits: Splits,
+  pub readonly best: Splits,
+  pub readonly weakest: Stage?,
+  pub readonly advice: Text,
 }
 
 pub fn Review.of(vault: Vault, best: Vault) -> Review {
   claim result.splits == vault.splits and result.best == best.splits
+  claim result.attempt == Attempt { bar: vault.bar, reached: vault.splits.reached }
   claim if result.weakest is some(named) {
     every other: Stage { result.loss(other) <= result.loss(named) }
   } else {
     every stage: Stage { result.loss(stage) <= 0 }
+  }
+
+  // The advice is for the stage that's named, and about her vault and not the ghost's.
+  claim result.weakest == stages.weakest(vault.splits, best.splits)
+  claim if result.weakest is some(named) {
+    result.advice == advice.about(named, vault)
+  } else {
+    result.advice == ""
   }
 
   weakest = stages.weakest(vault.splits, best.splits)
@@ -32,10 +42,18 @@ pub fn Review.of(vault: Vault, best: Vault) -> Review {
   }
 }
 
-pub fn Review.loss(self, stage: Stage) -> Int { stages.loss(@splits, @best, stage) }
+pub fn Review.loss(self, stage: Stage) -> Int {
+  claim result == @best.worth(stage) - @splits.worth(stage)
+
+  stages.loss(@splits, @best, stage)
+}
 
 // How many centimeters higher than the best vault this one went.
 pub fn Review.lead(self) -> Int { Int(@splits.reached) - @best.reached }
 
 // A miss never becomes the best vault, however high it flew.
-pub fn Review.is_new_best(self) -> Bool { @attempt.is_cleared() and @lead() > 0 }
+pub fn Review.is_new_best(self) -> Bool {
+  claim result == (@attempt.reached >= @attempt.bar and @splits.reached > @best.reached)
+
+  @attempt.is_cleared() and @lead() > 0
+}

@@ -14,3 +14,50 @@ test "a vault that only equals the best doesn't replace it, and has no fault" {
   review = Review.of(coach.demonstrate(), coach.demonstrate())
   expect not review.is_new_best() and review.weakest is none and review.advice == ""
 }
+
+const sound = Technique { stride_error: 0.5 }
+const suited = Gear { grip: 395 }
+
+test "a slip in each stage gets that stage's name and advice" {
+  slips: List<(Stage, Technique, Gear, Text)> = [
+    (:run, Technique { ..sound, stride_error: 1.0 }, suited, "She only got to 7.5 m/s"),
+    (:plant, Technique { ..sound, plant_error: -1.0 }, suited, "The plant came 100 cm early"),
+    (:swing, Technique { ..sound, swing_delay: 0.45 }, suited, "She swung late"),
+    (:rise, sound, Gear { pole: :oak, grip: 460 }, "The pole stalled short of the bar. She ran"),
+    (:turn, Technique { ..sound, turn_lead: 0.2 }, suited, "She turned late"),
+  ]
+
+  (stage, slip, gear, opening) = each(slips)
+  review = Review.of(perform(slip, gear, 400), perform(sound, suited, 400))
+  expect review.weakest == stage and review.advice.starts_with(opening)
+}
+
+// Words that only this stage's advice has. A stall can be the fault of the rise or of the turn.
+table phrases(stage: Stage) -> List<Text> {
+  :run   => ["She only got to"]
+  :plant => ["never planted", "The plant"]
+  :swing => ["swung", "upside down", "less into the pole"]
+  :rise  => ["stalled", "never became height"]
+  :turn  => ["stalled", "She turned", "without turning", "time to turn", "from her push"]
+}
+
+type Hundredths = Int where 0 <= it <= 120
+
+test "however she vaults, the advice is about the stage that's named" (
+  gear: Gear,
+  stride: Hundredths?,
+  plant: Hundredths?,
+  swing: Hundredths,
+  turn: Hundredths,
+) {
+  technique = Technique {
+    stride_error: stride.map(error => F64(error) / 100.0),
+    plant_error: plant.map(error => F64(error) / -100.0),
+    swing_delay: F64(swing) / 200.0,
+    turn_lead: F64(turn) / 100.0,
+  }
+
+  review = Review.of(perform(technique, gear, 400), coach.demonstrate())
+  named = review.weakest else return
+  expect phrases(named).any(phrase => review.advice.contains(phrase))
+}

@@ -68,6 +68,13 @@ pub fn weakest(vault: Splits, best: Splits) -> Stage? {
     every other: Stage { loss(vault, best, other) <= loss(vault, best, named) }
   }
 
+  // No earlier stage lost as much.
+  claim if result is some(named) {
+    every other: Stage {
+      Int(other) >= Int(named) or loss(vault, best, other) < loss(vault, best, named)
+    }
+  }
+
   // She's never blamed for a stage that went as well as the best vault's, and a lower vault is
   // never left without an explanation.
   claim if result is some(named) { vault.worth(named) < best.worth(named) }

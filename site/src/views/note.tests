@@ -1,5 +1,5 @@
-import test_tabs { BrowserTab, css, wait }
-import ../helpers { miss, open_game, sprint, vault_well }
+import test_tabs { BrowserTab, becomes_true, css, wait }
+import ../helpers { beats, miss, open_game, prompt, sprint, vault_well }
 
 with test_tabs
 
@@ -65,4 +65,28 @@ test "a vault that beats the coach's is the ghost from the next attempt on" {
   expect tab.has_text(css(".summary"), "The ghost is your {reach}.")
   expect tab.is_visible("The pale ghost is your best vault")
   expect gains(tab)[0] == 347 - 480
+}
+
+test "a missed plant gets the plant's name, its row and its advice" {
+  set_time_limit(2m)
+  tab = open_game()
+  tab.click("Vault 3.10 m")
+  tab.press("space")
+  for gap in beats[..6] {
+    wait(Duration.from_ms(gap))
+    tab.press("space")
+  }
+
+  // She's slower off the ground, so the turn comes later than after a clean plant.
+  wait(1300ms)
+  tab.key_down("up")
+  expect becomes_true(5s, () => prompt(tab) == "Drag right")
+  wait(250ms)
+  tab.key_down("right")
+  wait(6s)
+
+  // With no plant, the jolt takes 30% of her 375 cm of speed. That's 113 cm, and the coach lost 40.
+  expect tab.texts(css(".advice strong")) == ["The plant lost most: 73 cm."]
+  expect tab.texts(css(".weakest b")) == ["−73 cm"] and gains(tab)[1] == -73
+  expect tab.has_text(css(".advice"), "She never planted")
 }
