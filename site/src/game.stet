@@ -1,4 +1,5 @@
 // The page's state: the vault that's showing, and the clock that moves it.
+import ./rules/best { Best }
 import ./rules/coach
 import ./rules/contest { Contest }
 import ./rules/gear { Gear }
@@ -19,9 +20,6 @@ pub var contest = Contest()
 pub var chosen = saved.last_gear()
 pub var shown = coach.demonstrate()
 
-// The best vault is the coach's, until the player clears a bar with a higher one.
-pub data Best { vault: Vault, is_own: Bool }
-
 var best = first_best(@shown)
 
 // The last attempt's note, and the best vault that came before it.
@@ -39,12 +37,9 @@ pub live frame = @shown.frame_at(@playhead)
 pub live visible_ghost = if @mode == :replay { @ghost?.vault } else { none }
 
 fn first_best(coachs: Vault) -> Best {
-  if saved.best_script() is some(script) {
-    own = script.perform()
-    if Review.of(own, coachs).is_new_best() { return Best { vault: own, is_own: true } }
-  }
-
-  Best { vault: coachs, is_own: false }
+  var first = Best(coachs)
+  if saved.best_script() is some(script) { first.consider(script.perform()) }
+  first
 }
 
 fn prefers_stillness() -> Bool { Window.matches_media("(prefers-reduced-motion: reduce)") }
@@ -78,7 +73,7 @@ fn finish() {
   @contest.record(@shown.splits.reached)
   note = Review.of(@shown, @best.vault)
   (@review, @ghost) = (note, @best)
-  if note.is_new_best() { @best = Best { vault: @shown, is_own: true } }
+  @best.consider(@shown)
   saved.add_attempt(Script.of(@shown))
   @mode = :replay
   @playhead = opening_moment(@shown)
