@@ -1,30 +1,22 @@
 // The page's state: the vault that's showing, and the clock that moves it.
-import ./rules/best { Best }
-import ./rules/coach
-import ./rules/contest { Contest }
 import ./rules/gear { Gear }
+import ./rules/meet { Meet }
 import ./rules/playback
 import ./saved
 import ./rules/records { Script }
-import ./rules/review { Review }
 import ./rules/vault { Command, Vault }
 
 // A hidden tab gets no frames, so a longer gap than this counts as a pause.
 const longest_gap_ms = 100.0
 
-// She waits at the top of the runway, or is on her way, or her last vault is being replayed.
-pub type Mode = ready | vaulting | replay
+var meet = first_meet()
 
-pub var mode = Mode.replay
-pub var contest = Contest()
-pub var chosen = saved.last_gear()
-pub var shown = coach.demonstrate()
-
-var best = first_best(@shown)
-
-// The last attempt's note, and the best vault that came before it.
-pub var review: Review? = none
-pub var ghost: Best? = none
+pub live mode = @meet.mode
+pub live contest = @meet.contest
+pub live chosen = @meet.chosen
+pub live shown = @meet.shown
+pub live review = @meet.review
+pub live ghost = @meet.ghost
 
 // The moment that's showing, in the vault's own seconds.
 var playhead = opening_moment(@shown)
@@ -36,9 +28,9 @@ pub live frame = @shown.frame_at(@playhead)
 // The ghost stays away while she vaults.
 pub live visible_ghost = if @mode == :replay { @ghost?.vault } else { none }
 
-fn first_best(coachs: Vault) -> Best {
-  var first = Best(coachs)
-  if saved.best_script() is some(script) { first.consider(script.perform()) }
+fn first_meet() -> Meet {
+  var first = Meet(saved.last_gear())
+  if saved.best_script() is some(script) { first.recall(script.perform()) }
   first
 }
 
@@ -65,51 +57,37 @@ fn catch_up(now_ms: F64) {
 }
 
 fn advance_vault(real_seconds: F64) {
-  @playhead = playback.play(edit @shown, @playhead, real_seconds)
-  if @shown.is_finished() { finish() }
+  @playhead = @meet.play(@playhead, real_seconds)
+  if @mode == :replay { finish() }
 }
 
 fn finish() {
-  @contest.record(@shown.splits.reached)
-  note = Review.of(@shown, @best.vault)
-  (@review, @ghost) = (note, @best)
-  @best.consider(@shown)
   saved.add_attempt(Script.of(@shown))
-  @mode = :replay
   @playhead = opening_moment(@shown)
   @is_paused = prefers_stillness()
 }
 
 pub fn get_ready() {
-  if @mode == :vaulting { return }
-  if @contest.is_over() { @contest = Contest() }
-  @shown = Vault(@chosen, @contest.bar)
-  @playhead = 0.0
-  @mode = :ready
+  @meet.get_ready()
+  if @mode == :ready { @playhead = 0.0 }
 }
 
 pub fn choose(gear: Gear) {
-  if @mode == :vaulting { return }
-  @chosen = gear
-  saved.set_gear(gear)
-  if @mode == :ready { get_ready() }
+  @meet.choose(gear)
+  saved.set_gear(@chosen)
 }
 
-pub fn pass() {
-  if @mode == :vaulting { return }
-  @contest.pass()
-  if @mode == :ready { get_ready() }
-}
+pub fn pass() { @meet.pass() }
 
 // The first tap sets her off.
 pub fn tap(now_ms: F64) {
   catch_up(now_ms)
-  if @mode == :ready { @mode = :vaulting } else { command(:tap, now_ms) }
+  if @mode == :ready { @meet.set_off() } else { command(:tap, now_ms) }
 }
 
 pub fn command(given: Command, now_ms: F64) {
   catch_up(now_ms)
-  if @mode == :vaulting { @shown.obey(given) }
+  @meet.obey(given)
 }
 
 pub fn toggle_pause() { @is_paused = not @is_paused }
