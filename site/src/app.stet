@@ -1,9 +1,19 @@
 // A pole vaulting game. The rules are in rules/, the state is in game.stet, and the canvas
 // drawings are in draw/.
+import ./game
 import ./keys
+import ./rules/energy { Ledger }
+import ./rules/meet { Meet }
+import ./rules/vault { Vault }
 import ./views/panel { Panel }
 import ./views/stage { Stage }
 import ./views/timeline { Timeline }
+
+// A vault's books are written only by its own ticks.
+claim never uses Ledger.transfer except [Vault.new, Vault.tick]
+
+// The meet is made once, as the page opens, so no handler can get around its rules with a new one.
+claim never uses Meet.new except [game.meet]
 
 view Page() {
   <main class="game dark" on.keydown={keys.press(event)} on.keyup={keys.release(event)}>

@@ -43,3 +43,13 @@ test "the game goes on when what was saved is damaged, and nothing more can be" 
   vault_well(tab)
   expect tab.value("Grip") == "400" and tab.texts(css("#score")) == ["3.10 m"]
 }
+
+test "a saved vault that's lower than the coach's isn't the ghost" {
+  set_time_limit(3m)
+  tab = open_game()
+  vault_well(tab)
+  tab.reload()
+  expect tab.texts(css("#record")) == ["3.10 m"]
+  miss(tab)
+  expect tab.has_text(css(".summary"), "The ghost is the coach's 4.29 m.")
+}

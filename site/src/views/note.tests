@@ -90,3 +90,25 @@ test "a missed plant gets the plant's name, its row and its advice" {
   expect tab.texts(css(".weakest b")) == ["−73 cm"] and gains(tab)[1] == -73
   expect tab.has_text(css(".advice"), "She never planted")
 }
+
+test "her best stays the ghost after a lower clearance and after a higher miss" {
+  set_time_limit(4m)
+  tab = open_game()
+  tab.type("Grip", "390")
+  vault_well(tab)
+  best = 429 + gains(tab).sum()
+  ghost = "The ghost is your {words.meters(best)}."
+
+  tab.type("Grip", "380")
+  vault_well(tab)
+  expect tab.texts(css(".note h2")) == ["Cleared 3.40 m"] and gains(tab).sum() < 0
+
+  tab.type("Grip", "400")
+  for _ in 0..12 { tab.click(css(".scorecard button")) }
+  vault_well(tab)
+  expect tab.texts(css(".note h2")) == ["Missed 5.05 m"] and gains(tab).sum() > 0
+  expect tab.texts(css(".summary")) == ["Good for {words.meters(best + gains(tab).sum())}. {ghost}"]
+
+  miss(tab)
+  expect tab.has_text(css(".summary"), ghost)
+}

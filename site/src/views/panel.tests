@@ -47,3 +47,27 @@ test "a bar that's raised while she waits is the one that she has to clear" {
   wait(3s)
   expect tab.texts(css(".scorecard li")) == ["4.50 m X"]
 }
+
+test "no control wipes out her misses, in the replay or on the runway" {
+  set_time_limit(4m)
+  tab = open_game()
+  miss(tab)
+  miss(tab)
+  tab.click("Pause the replay")
+  tab.type("Moment in the replay", "70")
+  for (pole, grip, switch) in [("Oak, stiff", "410", "off"), ("Willow, medium", "380", "on")] {
+    tab.click(pole)
+    tab.type("Grip", grip)
+    tab.click("Turn sound {switch}")
+    tab.click(css(".scorecard button"))
+    tab.hide()
+    tab.show()
+    if tab.count(css(".onward")) == 1 { tab.click(css(".onward")) }
+    expect tab.is_visible(role(:img, "2 of 3 misses"))
+  }
+
+  tab.press("space")
+  wait(12s)
+  expect tab.texts(css(".scorecard li")) == ["3.10 m XX", "3.70 m X"]
+  expect tab.texts(css(".result p")) == ["No height cleared"]
+}
