@@ -9,7 +9,7 @@ import ./rules/vault { Command, Vault }
 // A hidden tab gets no frames, so a longer gap than this counts as a pause.
 const longest_gap_ms = 100.0
 
-var meet = first_meet()
+var meet = Meet(saved.last_gear())
 
 pub live mode = @meet.mode
 pub live contest = @meet.contest
@@ -28,10 +28,20 @@ pub live frame = @shown.frame_at(@playhead)
 // The ghost stays away while she vaults.
 pub live visible_ghost = if @mode == :replay { @ghost?.vault } else { none }
 
-fn first_meet() -> Meet {
-  var first = Meet(saved.last_gear())
-  if saved.best_script() is some(script) { first.recall(script.perform()) }
-  first
+// The saved height is corrected only as the page opens. Otherwise tabs of two versions would
+// correct each other without end.
+task recall_saved_best {
+  script = saved.best_script else return
+  replayed = script.perform()
+  @meet.recall(replayed)
+  saved.remeasure(script, replayed.splits.reached)
+}
+
+task follow_other_tabs {
+  restart on saved.best_script
+
+  script = saved.best_script else return
+  if script.attempt.reached > @meet.best.reached() { @meet.recall(script.perform()) }
 }
 
 fn prefers_stillness() -> Bool { Window.matches_media("(prefers-reduced-motion: reduce)") }

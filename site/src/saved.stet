@@ -1,4 +1,4 @@
-// What the browser remembers. The game copies these as it opens, so it plays on if a save fails.
+// What the browser remembers. The game keeps its own copies, so it plays on if a save fails.
 import storage
 import ./rules/gear { Gear }
 import ./rules/records { Records, Script }
@@ -7,9 +7,13 @@ live record_slot = storage.slot("vault-records", Records {})
 live gear_slot = storage.slot("vault-gear", Gear {})
 
 pub live highest_bar = @record_slot.value.highest_bar
+pub live best_script = @record_slot.value.best
 
-pub fn best_script() -> Script? { @record_slot.value.best }
 pub fn last_gear() -> Gear { @gear_slot.value }
 
 pub fn add_attempt(script: Script) { @record_slot.change(it => it.add(script)) }
 pub fn set_gear(chosen: Gear) { @gear_slot.set(chosen) }
+
+pub fn remeasure(script: Script, reached: Int) {
+  if reached != script.attempt.reached { @record_slot.change(it => it.remeasure(script, reached)) }
+}

@@ -1,5 +1,8 @@
-import test_tabs { css }
+import json
+import test_tabs { BrowserTab, css }
 import ./helpers { miss, open_game, vault_well }
+import ./rules/contest { Attempt }
+import ./rules/technique { Technique }
 
 with test_tabs
 
@@ -11,7 +14,7 @@ test "the record, the gear and the ghost outlast a reload, and the contest doesn
   tab.click("Pass to 3.40 m")
   vault_well(tab)
   expect tab.has_text(css(".summary"), "a new best!")
-  reach = tab.texts(css(".summary"))[0]["Good for ".size..][.."4.00 m".size]
+  reach = reach_of(tab)
 
   tab.reload()
   expect tab.texts(css("#record")) == ["3.40 m"] and tab.texts(css("#score")) == ["–"]
@@ -52,4 +55,43 @@ test "a saved vault that's lower than the coach's isn't the ghost" {
   expect tab.texts(css("#record")) == ["3.10 m"]
   miss(tab)
   expect tab.has_text(css(".summary"), "The ghost is the coach's 4.29 m.")
+}
+
+// What the last attempt was good for, as in "4.74 m".
+fn reach_of(tab: BrowserTab) -> Text {
+  tab.texts(css(".summary"))[0]["Good for ".size..][.."4.00 m".size]
+}
+
+test "a best that's set in one tab is the ghost in another that's already open" {
+  set_time_limit(3m)
+  (first, second) = (open_game(), open_game())
+  first.type("Grip", "400")
+  second.type("Grip", "390")
+
+  // The tab that isn't being played is hidden, and so draws nothing.
+  second.hide()
+  vault_well(first)
+  first.hide()
+  second.show()
+  vault_well(second)
+  expect "4.29 m" < reach_of(second) < reach_of(first)
+  expect second.texts(css(".summary"))
+    == ["Good for {reach_of(second)}. The ghost is your {reach_of(first)}."]
+}
+
+test "a saved best that claims more than it replays to doesn't keep a new one from being saved" {
+  set_time_limit(3m)
+  played = Script.of(technique.perform(Technique {}, Gear { grip: 400 }, 310))
+  inflated = Script { ..played, attempt: Attempt { bar: 310, reached: 540 } }
+  tab = open_game()
+  tab.store(:local, "vault-records", json.encode(Records { highest_bar: 310, best: inflated }))
+  tab.reload()
+  tab.type("Grip", "400")
+  vault_well(tab)
+  expect tab.has_text(css(".summary"), "a new best! The ghost is your 4.50 m.")
+  reach = reach_of(tab)
+
+  tab.reload()
+  miss(tab)
+  expect tab.has_text(css(".summary"), "The ghost is your {reach}.")
 }

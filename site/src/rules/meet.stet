@@ -55,7 +55,7 @@ pub fn Meet.new(chosen: Gear) -> Meet {
   Meet { mode: :replay, contest: Contest(), chosen, shown, best, review: none, ghost: none }
 }
 
-// Offers a vault from another visit as the best.
+// Offers a vault from another visit or tab as the best.
 pub fn Meet.recall(edit self, earlier: Vault) {
   claim if earlier.splits.reached >= earlier.bar { @best.reached() >= earlier.splits.reached }
   claim identical(@best, old @best) or identical(@best.vault, earlier)

@@ -27,3 +27,16 @@ test "a script that was edited by hand still ends" {
   ]
   expect Script { ..script(310, 900), cues }.perform().splits.reached == 0
 }
+
+test "a best that replays lower takes its new height, and goes if it now misses" {
+  var records = Records { highest_bar: 440, best: script(440, 470) }
+  records.remeasure(script(440, 470), 440)
+  expect records.best == script(440, 440)
+
+  // Another tab has replaced the one that this was about.
+  records.remeasure(script(440, 470), 0)
+  expect records.best == script(440, 440)
+
+  records.remeasure(script(440, 440), 439)
+  expect records == Records { highest_bar: 440, best: none }
+}
