@@ -36,6 +36,7 @@ pub type Approach {
   pub readonly takeoff_x: F64,
   pub readonly taps: List<Tap?>,
 }
+  claim @taps.size == plant_mark + 1
 
 pub fn Approach.new(gear: Gear) -> Approach {
   hand = poses.takeoff.joints(at(0, running_height)).hand - pit.box

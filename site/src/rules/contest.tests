@@ -12,6 +12,7 @@ test "the score is the bar that she cleared, however high she flew" {
 test "a vault that reaches the bar exactly clears it" {
   expect after([310]).score == 310
   expect after([309]).score is none
+  expect after([309, 310]).scorecard() == [Line { bar: 310, marks: "XO" }]
 }
 
 test "a clearance wipes out the misses before it" {

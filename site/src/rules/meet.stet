@@ -92,19 +92,23 @@ pub fn Meet.pass(edit self) {
 }
 
 pub fn Meet.set_off(edit self) {
-  claim (@mode == :vaulting) == (old @mode != :replay)
+  claim (@mode == :vaulting) == (old @mode != :replay) and identical(@shown, old @shown)
 
   if @mode == :ready { @mode = :vaulting }
 }
 
 pub fn Meet.obey(edit self, command: Command) {
-  claim @mode == old @mode and @shown.ticks == old @shown.ticks
+  claim identical(self, Meet { ..old self, shown: @shown })
+  claim @shown.ticks == old @shown.ticks and @shown.splits == old @shown.splits
 
   if @mode == :vaulting { @shown.obey(command) }
 }
 
 // Plays her vault on from the moment `seconds`, judges it if it ends, and returns the new moment.
 pub fn Meet.play(edit self, seconds: F64, real_seconds: F64) -> F64 {
+  // It's the same vault that goes on, however badly it's going.
+  claim @shown.ticks >= old @shown.ticks and @shown.cues == old @shown.cues
+
   claim if old @mode != :vaulting {
     identical(self, old self)
   } else if not @shown.is_finished() {

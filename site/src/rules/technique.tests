@@ -132,3 +132,15 @@ test "she's never credited with a bar that one of her joints would have touched"
   // A limb is 14 cm thick.
   expect F64(vault.splits.reached) <= (lowest.map(y => 100.0 * y - 7.0) else 0.0) + 0.01
 }
+
+test "the ribbon shows the books, and adds up to the work that she has done" {
+  var vault = Vault(Gear { pole: each(Pole.all), grip: 400 }, 400)
+  while not vault.is_finished() {
+    sound.steer(edit vault)
+    vault.tick()
+    (shown, books) = (vault.frame().energy, vault.ledger)
+    expect [shown.speed, shown.bend, shown.height]
+      == [books.speed, books.bend, books.height].map(n => F64(n) / 1000.0)
+    expect (shown.in_play() + shown.lost).is_near(F64(books.worked) / 1000.0, 1e-6)
+  }
+}

@@ -67,7 +67,14 @@ pub type Vault {
   claim every pub method {
     if old @flight is none { @ledger.stored == 0 }
   }
-  // From then on, the books change only by a fair step.
+  // On the runway, her muscles pay for no more than the speed that her taps have earned.
+  claim every pub method {
+    if old @flight is none {
+      @ledger.worked - old @ledger.worked
+        <= max(0, energy.of_speed(old @approach.earned_speed()) - old @ledger.speed)
+    }
+  }
+  // In the air, the books change only by a fair step.
   claim every pub method {
     if old @flight is some(before) {
       @flight is some(after) and is_fair_step(before, old @ledger, after, @ledger)
