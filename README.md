@@ -27,29 +27,38 @@ A stiffer pole and a higher grip can go higher, but need a faster run. Five mete
 
 **The pole never returns more energy than it stored.** A vault's energy is kept in a ledger of whole millijoules, and her speed and height are read back from it.
 - Proved: the ledger's pole never gives back more than went into it, those two totals count every transfer, and her speed, bend, height and losses always add up to the work that she has done.
-- Only tested: that the simulation asks for the right transfers, so that the ledger matches the motion and the bend that are drawn.
+- Proved: on the runway the pole is empty, and her muscles pay for no more than the speed that she has earned. In the air, all the energy that she gains is counted as returned by the pole. Once she lets go, it gives nothing more.
+- Proved: in the air her muscles work only while she holds the pole and moves her body. That work all goes into the pole, and is no more than the move bends it. She can't take a move back and be paid for it again.
+- Only tested: the formulas that those proofs take as given, for the speed that taps earn, where her hand is and what a bent pole holds. So is the total that her muscles add in the air, which stays under 1,350 J, and that the ledger matches the motion, the bend and the ribbon that are drawn.
 
 **The note names the stage with the largest measured loss against the best vault.**
-- Proved: no stage lost more than the one that's named, and none is named just when none lost anything. The five losses add up to the difference between the two vaults' heights, so a lower vault always gets a note.
-- Only tested: taking the measurements, how they're divided among the stages, the wording of the advice, and which vault is the ghost.
+- Proved: no stage lost more than the one that's named, a tie goes to the earlier one, and none is named just when none lost anything. The five losses add up to the difference between the two vaults' heights, so a lower vault always gets a note. The advice is the one that's written for the named stage.
+- Proved: the note compares the vault that just ended with the best one before it, which is also the ghost. The best starts as the coach's, and gives way only to a higher vault that cleared its bar, whether that was just played or was saved. No clearance in the contest is higher than it.
+- Only tested: taking the measurements, how they're divided among the stages, and the wording of each stage's advice. So is saving the best vault, replaying it, and hearing of one from another tab.
 
 **Three misses in a row end the contest, and only cleared heights count.**
-- Proved: a contest is over just when its last three attempts missed, and nothing is recorded after that. The score is the highest bar that was cleared. A miss changes no saved record.
-- Only tested: measuring how high a vault passed, and that the page records each vault once.
+- Proved: a contest is over just when its last three attempts missed, and nothing is recorded after that. The score is the highest bar that was cleared. Adding a miss to the saved records changes nothing.
+- Proved: her attempts stand, and the bar never comes down, until the contest is over. Once she has set off she can't back out, and the vault is recorded once, against the contest's bar.
+- Only tested: measuring how high a vault passed, and the scorecard's marks.
+
+The proofs about the ghost and about keeping her attempts are of one record, `Meet`, which the handlers change through its methods. The compiler checks that no handler or task makes a new one. One could still put back an earlier copy, and only a test of the page's controls would notice that.
+
+The proofs are about calls that return. That the physics never panics, as it would on an energy that isn't a number, and that she always lands, are only tested.
 
 What the page shows is only tested. The tests play whole vaults by mouse, touch and keys, and read back the figures and some of the canvas's pixels. Nothing checks how the sounds sound.
 
 ## Where the brief was silent
 
 - A vault is *good for* the highest bar that all of her would have passed over. It clears the bar if it's good for that height or more, but it only scores the bar's height.
-- The best vault is the one that was good for the most, among those that cleared their bar. It's the coach's until you beat hers, so the first attempt has a ghost too. A new best is compared with the one before it.
+- The best vault is the one that was good for the most, among those that cleared their bar. It's the coach's until you beat hers, so the first attempt has a ghost too. A new best is compared with the one before it, and of two that are as good, the earlier stays.
 - Stages are measured in centimeters, and a tie goes to the earlier one. If she leaves the pole before she's upside down and still gets to the bar, all that follows counts as the swing.
 - You may pass to a higher bar. Your misses go with you, and the bar never comes down.
-- The browser keeps your highest bar, your best vault, your gear and the sound switch. A reload starts a new contest.
-- The physics is a model for play. Her arms steer a little toward the bar, which adds no energy. Her muscles do add some in the swing and the turn, which is why the ribbon grows.
+- The browser keeps your highest bar, your best vault, your gear and the sound switch. A reload starts a new contest. Open tabs share the best vault.
+- The best vault is saved as its commands, and measured again as the page opens. If a change to the physics has made it miss its bar, it's forgotten, though your highest bar stays.
+- The physics is a model for play. Her arms steer a little toward the bar, which adds no energy. Her muscles do add some in the swing and the turn, which is why the ribbon grows. They add it by bending the pole, so it counts as stored. She lets go after three and a half seconds, if a soft pole is still lifting her.
 
 ## The code
 
-In site/src, rules/ has the simulation and the rules, with no vars or views. game.stet has the state, pointer.stet and keys.stet the input, draw/ the canvas, and views/ the markup.
+In site/src, rules/ has the simulation and the rules, with no vars or views. meet.stet there ties them together. game.stet holds the page's `Meet` and its clock, pointer.stet and keys.stet have the input, draw/ the canvas, and views/ the markup.
 
 The page uses Stet's look, icons and storage. It leaves out extra/data_table, since the scorecard is a row of chips and the stages are a bar chart, with nothing to sort. It leaves out widgets/dialog, since a modal result would hide the last replay, and widgets/shortcuts, which doesn't hear a key being let go.

@@ -1,4 +1,4 @@
-// The page's state: the vault that's showing, and the clock that moves it.
+// The page's state: the meet, and the clock that moves it.
 import ./rules/gear { Gear }
 import ./rules/meet { Meet }
 import ./rules/playback
