@@ -144,3 +144,40 @@ test "the ribbon shows the books, and adds up to the work that she has done" {
     expect (shown.in_play() + shown.lost).is_near(F64(books.worked) / 1000.0, 1e-6)
   }
 }
+
+// Which side of a bone the bar is on, or none if it's beyond either end.
+fn side_of(bar: Vector, bone: (Vector, Vector)) -> Bool? {
+  (along, to_bar) = (bone.1 - bone.0, bar - bone.0)
+  share = (to_bar.x * along.x + to_bar.y * along.y) / (along.length() * along.length())
+  if 0.0 <= share <= 1.0 { along.x * to_bar.y > along.y * to_bar.x } else { none }
+}
+
+// Plays a vault to its end, and says whether one of her bones ever went through its bar.
+fn goes_through_bar(technique: Technique, edit vault: Vault) -> Bool {
+  bar = Vector { x: 0.8, y: F64(vault.bar) / 100.0 }
+  var has_gone_through = false, last_sides = List<Bool?>()
+  while not vault.is_finished() {
+    technique.steer(edit vault)
+    vault.tick()
+    if vault.flight is none { continue }
+    sides = vault.frame().joints().bones().map(bone => side_of(bar, bone))
+    for i, last in last_sides {
+      if last is some(side) and sides[i] == (not side) { has_gone_through = true }
+    }
+
+    last_sides = sides
+  }
+
+  has_gone_through
+}
+
+test "a leg that has gone over doesn't swing back through a bar that she's credited with" {
+  early_turn = Technique { plant_error: -0.2, swing_delay: 0.26, turn_lead: 0.65 }
+  (technique, gear, bar) = each(
+    (Technique { stride_error: 0.85, plant_error: -0.45 }, Gear { grip: 375 }, 370),
+    (early_turn, Gear { pole: :oak, grip: 415 }, 485),
+  )
+
+  var vault = Vault(gear, bar)
+  expect not goes_through_bar(technique, edit vault) or vault.splits.reached < bar
+}
