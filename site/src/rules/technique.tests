@@ -181,3 +181,48 @@ test "a leg that has gone over doesn't swing back through a bar that she's credi
   var vault = Vault(gear, bar)
   expect not goes_through_bar(technique, edit vault) or vault.splits.reached < bar
 }
+
+type Percent = Int where 0 <= it <= 100
+
+// The number that's this far from `low` to `high`.
+fn between(low: F64, high: F64, percent: Percent) -> F64 {
+  low + (high - low) * F64(percent) / 100.0
+}
+
+test "however she vaults, a bar that any of her goes through falls and doesn't count" (
+  gear: Gear,
+  swing: Percent,
+  turn: Percent,
+) {
+  technique = Technique {
+    swing_delay: between(0.0, 0.5, swing),
+    turn_lead: between(0.2, 0.9, turn),
+  }
+
+  reached = reach(technique, gear)
+  if reached < 310 { return }
+  for spare in [0, 10, 30, 60, 90] {
+    var vault = Vault(gear, max(310, reached - spare))
+    if goes_through_bar(technique, edit vault) {
+      expect vault.splits.reached < vault.bar and vault.moments.knock is not none
+    }
+  }
+}
+
+test "a well-timed vault clears the lower bars too, without touching them" (
+  gear: Gear,
+  swing: Percent,
+  turn: Percent,
+) {
+  technique = Technique {
+    swing_delay: between(0.15, 0.28, swing),
+    turn_lead: between(0.37, 0.47, turn),
+  }
+
+  reached = reach(technique, gear)
+  if reached < 310 { return }
+  for spare in [10, 30, 60, 90] {
+    var vault = Vault(gear, max(310, reached - spare))
+    expect not goes_through_bar(technique, edit vault) and vault.splits.reached == reached
+  }
+}
