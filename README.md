@@ -39,7 +39,8 @@ A stiffer pole and a higher grip can go higher, but need a faster run. Five mete
 **Three misses in a row end the contest, and only cleared heights count.**
 - Proved: a contest is over just when its last three attempts missed, and nothing is recorded after that. The score is the highest bar that was cleared. Adding a miss to the saved records changes nothing.
 - Proved: her attempts stand, and the bar never comes down, until the contest is over. Once she has set off she can't back out, and the vault is recorded once, against the contest's bar.
-- Only tested: measuring how high a vault passed, and the scorecard's marks.
+- Proved: a bar that she was measured as striking isn't cleared, and one that all of her was measured as passing over, and not coming back into, is.
+- Only tested: measuring where her limbs passed, handing that to the contest, and the scorecard's marks.
 
 The proofs about the ghost and about keeping her attempts are of one record, `Meet`, which the handlers change through its methods. The compiler checks that no handler or task makes a new one. One could still put back an earlier copy, and only a test of the page's controls would notice that.
 
@@ -49,7 +50,8 @@ What the page shows is only tested. The tests play whole vaults by mouse, touch 
 
 ## Where the brief was silent
 
-- A vault is *good for* the highest bar that all of her would have passed over. It clears the bar if it's good for that height or more, but it only scores the bar's height.
+- A vault is *good for* the highest bar that she would have passed over and left standing. It clears the bar if it's good for that height or more, but it only scores the bar's height.
+- A limb that has gone over may swing back under the bar, but not into it. If it does, the bar falls, and the vault is good only for a lower one.
 - The best vault is the one that was good for the most, among those that cleared their bar. It's the coach's until you beat hers, so the first attempt has a ghost too. A new best is compared with the one before it, and of two that are as good, the earlier stays.
 - Stages are measured in centimeters, and a tie goes to the earlier one. If she leaves the pole before she's upside down and still gets to the bar, all that follows counts as the swing.
 - You may pass to a higher bar. Your misses go with you, and the bar never comes down.

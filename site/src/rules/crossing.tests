@@ -13,28 +13,48 @@ fn slid_to(end: Int) -> Crossing {
 }
 
 test "the clearance is set by the lowest part of her, here a trailing hand" {
-  expect 343 <= slid_to(300).clearance() <= 345
+  expect 343 <= slid_to(300).clearance(310) <= 345
 }
 
 test "nothing is cleared until all of her is through" {
-  expect slid_to(90).has_struck(400) and slid_to(90).clearance() == 0
+  expect slid_to(90).has_struck(400) and slid_to(90).clearance(310) == 0
 }
 
 test "she strikes a bar that she goes through, but not one that she goes over or under" {
   crossing = slid_to(300)
-  expect crossing.has_struck(370) and crossing.has_struck(crossing.clearance() + 1)
-  expect not crossing.has_struck(crossing.clearance()) and not crossing.has_struck(420)
+  expect crossing.has_struck(370) and crossing.has_struck(crossing.clearance(310) + 1)
+  expect not crossing.has_struck(crossing.clearance(310)) and not crossing.has_struck(420)
 }
 
 test "a foot that swings back under the bar afterward is no fault" {
   var crossing = slid_to(300)
   crossing.watch(plank.joints(at(pit.bar_x, 1.0)))
-  expect crossing.clearance() == slid_to(300).clearance()
+  expect crossing.clearance(310) == slid_to(300).clearance(310)
+}
+
+// Once she's through, she drops to this many centimeters, and her hand swings back past the plane.
+fn swung_back_at(height: Int) -> Crossing {
+  var crossing = slid_to(300)
+  y = (F64(height) + 0.5) / 100.0
+  reaching = Pose { ..plank, hand: at(-0.5, 0) }
+  for x in reverse 150..=300 { crossing.watch(reaching.joints(at(F64(x) / 100.0, y))) }
+  crossing
+}
+
+test "a limb that swings back into the bar knocks it off, and she's good only for a lower one" {
+  crossing = swung_back_at(310)
+  expect crossing.has_struck(310) and crossing.clearance(310) == 303
+  expect not crossing.has_struck(340) and crossing.clearance(340) == slid_to(300).clearance(340)
+}
+
+test "she isn't good for a height at which a limb came back, even if the bar was lower" {
+  crossing = swung_back_at(345)
+  expect not crossing.has_struck(310) and crossing.clearance(310) == 338
 }
 
 test "an upright limb is measured, though it goes through between two looks" {
   hanging = Pose { ..plank, hand: at(each(0.0, 0.001, -0.001, 0.03), -0.5) }
   var crossing = Crossing()
   for x in -100..=300 { crossing.watch(hanging.joints(at(F64(x) / 100.0, 3.985))) }
-  expect 343 <= crossing.clearance() <= 345
+  expect 343 <= crossing.clearance(310) <= 345
 }

@@ -63,9 +63,11 @@ const vault: List<(F64, Pose)> = [
     1.7,
     Pose { hand: at(-0.50, 0.05), trunk: 85, lead: leg(16, 18), trail: leg(24, 34), facing: -1 },
   ),
+
+  // Her legs stay where they are as her chest comes up. Any further and they'd kick the bar.
   (
     turned,
-    Pose { hand: at(-0.15, 0.55), trunk: 20, lead: leg(-25, -5), trail: leg(-12, 16), facing: -1 },
+    Pose { hand: at(-0.15, 0.55), trunk: 20, lead: leg(16, 18), trail: leg(24, 34), facing: -1 },
   ),
 ]
 

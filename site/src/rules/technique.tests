@@ -182,6 +182,13 @@ test "a leg that has gone over doesn't swing back through a bar that she's credi
   expect not goes_through_bar(technique, edit vault) or vault.splits.reached < bar
 }
 
+test "a turn so late that her legs come back into the bar is a miss" {
+  late_turn = Technique { ..sound, swing_delay: 0.34, turn_lead: 0.0 }
+  var vault = Vault(Gear { grip: 425 }, 340)
+  expect goes_through_bar(late_turn, edit vault) and vault.moments.knock is not none
+  expect vault.splits.reached < 340 < reach(late_turn, vault.gear)
+}
+
 type Percent = Int where 0 <= it <= 100
 
 // The number that's this far from `low` to `high`.
@@ -201,7 +208,7 @@ test "however she vaults, a bar that any of her goes through falls and doesn't c
 
   reached = reach(technique, gear)
   if reached < 310 { return }
-  for spare in [0, 10, 30, 60, 90] {
+  for spare in [-10, 0, 10, 30, 60, 90] {
     var vault = Vault(gear, max(310, reached - spare))
     if goes_through_bar(technique, edit vault) {
       expect vault.splits.reached < vault.bar and vault.moments.knock is not none

@@ -148,7 +148,7 @@ fn Vault.measure(edit self, before: Flight, after: Flight) {
   }
 
   @crossing.watch(after.joints(@ledger))
-  @splits.reached = Centimeters(@crossing.clearance())
+  @splits.reached = Centimeters(@crossing.clearance(@bar))
   if @moments.knock is none and @crossing.has_struck(@bar) { @moments.knock = @seconds() }
 }
 
