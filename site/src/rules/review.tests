@@ -61,3 +61,11 @@ test "however she vaults, the advice is about the stage that's named" (
   named = review.weakest else return
   expect phrases(named).any(phrase => review.advice.contains(phrase))
 }
+
+test "a vault that matches or beats the ghost's in every stage isn't blamed for its rise" {
+  soft = Gear { pole: :reed, grip: 385 }
+  ghost = perform(Technique { swing_delay: 0.2, turn_lead: 0.42 }, soft, 400)
+  quicker = perform(Technique { swing_delay: 0.19, turn_lead: 0.42 }, soft, 400)
+  expect ghost.splits.is_swing_unfinished and not quicker.splits.is_swing_unfinished
+  expect Review.of(quicker, ghost).weakest is none
+}
