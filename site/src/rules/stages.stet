@@ -60,6 +60,25 @@ pub proof fn losses_add_up(vault: Splits, best: Splits) {
     == best.reached - vault.reached
 }
 
+// The two vaults are measured alike. So whether or not either swing was finished, the rise and the
+// turn are charged either the difference in their own measurements, or nothing.
+pub proof fn like_is_compared_with_like(vault: Splits, best: Splits) {
+  spec behind_off_the_pole = best.off_the_pole - vault.off_the_pole
+  spec behind_at_the_bar = best.at_the_bar - vault.at_the_bar
+  spec push = behind_off_the_pole - (best.after_swing - vault.after_swing)
+  spec wrap = (best.reached - vault.reached) - behind_at_the_bar
+  claim if vault.is_swing_unfinished {
+    loss(vault, best, :rise) == 0 and loss(vault, best, :turn) == 0
+  } else {
+    loss(vault, best, :rise) == behind_at_the_bar - behind_off_the_pole
+      and loss(vault, best, :turn) == push + wrap
+  }
+
+  // The run and the plant are always charged their own, which leaves the rest to the swing.
+  claim loss(vault, best, :run) == best.before_plant - vault.before_plant
+  claim loss(vault, best, :run) + loss(vault, best, :plant) == best.after_plant - vault.after_plant
+}
+
 // The stage with the largest loss. A tie goes to the earlier stage, which may have caused the
 // other.
 pub fn weakest(vault: Splits, best: Splits) -> Stage? {
