@@ -34,7 +34,8 @@ A stiffer pole and a higher grip can go higher, but need a faster run. Five mete
 **The note names the stage with the largest measured loss against the best vault.**
 - Proved: no stage lost more than the one that's named, a tie goes to the earlier one, and none is named just when none lost anything. The five losses add up to the difference between the two vaults' heights, so a lower vault always gets a note. The advice is the one that's written for the named stage.
 - Proved: the note compares the vault that just ended with the best one before it, which is also the ghost. The best starts as the coach's, and gives way only to a higher vault that cleared its bar, whether that was just played or was saved. No clearance in the contest is higher than it.
-- Only tested: taking the measurements, how they're divided among the stages, and the wording of each stage's advice. So is saving the best vault, replaying it, and hearing of one from another tab.
+- Proved: each stage's loss comes from the same measurements in both vaults.
+- Only tested: taking the measurements, and the wording of each stage's advice. So is saving the best vault, replaying it, and hearing of one from another tab.
 
 **Three misses in a row end the contest, and only cleared heights count.**
 - Proved: a contest is over just when its last three attempts missed, and nothing is recorded after that. The score is the highest bar that was cleared. Adding a miss to the saved records changes nothing.
@@ -53,7 +54,7 @@ What the page shows is only tested. The tests play whole vaults by mouse, touch 
 - A vault is *good for* the highest bar that she would have passed over and left standing. It clears the bar if it's good for that height or more, but it only scores the bar's height.
 - A limb that has gone over may swing back under the bar, but not into it. If it does, the bar falls, and the vault is good only for a lower one.
 - The best vault is the one that was good for the most, among those that cleared their bar. It's the coach's until you beat hers, so the first attempt has a ghost too. A new best is compared with the one before it, and of two that are as good, the earlier stays.
-- Stages are measured in centimeters, and a tie goes to the earlier one. If she leaves the pole before she's upside down and still gets to the bar, all that follows counts as the swing.
+- Stages are measured in centimeters, and a tie goes to the earlier one. If she leaves the pole before she's upside down and still gets to the bar, all that follows counts as the swing, in her vault and in the ghost's.
 - You may pass to a higher bar. Your misses go with you, and the bar never comes down.
 - The browser keeps your highest bar, your best vault, your gear and the sound switch. A reload starts a new contest. Open tabs share the best vault.
 - The best vault is saved as its commands, and measured again as the page opens. If a change to the physics has made it miss its bar, it's forgotten, though your highest bar stays.

@@ -43,7 +43,8 @@ pub fn Review.of(vault: Vault, best: Vault) -> Review {
 }
 
 pub fn Review.loss(self, stage: Stage) -> Int {
-  claim result == @best.worth(stage) - @splits.worth(stage)
+  spec is_all_swing = @splits.is_swing_unfinished
+  claim result == @best.worth(stage, is_all_swing) - @splits.worth(stage, is_all_swing)
 
   stages.loss(@splits, @best, stage)
 }

@@ -32,22 +32,23 @@ pub data Splits {
 }
 
 // The centimeters that a stage added, or took away. The turn has two parts: her push off the pole,
-// and how closely she wraps around the bar.
-pub fn Splits.worth(self, stage: Stage) -> Int {
+// and how closely she wraps around the bar. With `is_all_swing`, all after the plant is the swing.
+pub fn Splits.worth(self, stage: Stage, is_all_swing: Bool) -> Int {
   match stage {
     :run => @before_plant
     :plant => Int(@after_plant) - @before_plant
-    :swing if @is_swing_unfinished => Int(@reached) - @after_plant
-    :rise | :turn if @is_swing_unfinished => 0
+    :swing if is_all_swing => Int(@reached) - @after_plant
+    :rise | :turn if is_all_swing => 0
     :swing => Int(@after_swing) - @after_plant
     :rise => Int(@at_the_bar) - @off_the_pole
     :turn => (Int(@off_the_pole) - @after_swing) + (Int(@reached) - @at_the_bar)
   }
 }
 
-// This is negative where the vault did better than the best one.
+// This is negative where the vault did better than the best one. The best is divided into the same
+// stages as the vault, whatever became of its own swing.
 pub fn loss(vault: Splits, best: Splits, stage: Stage) -> Int {
-  best.worth(stage) - vault.worth(stage)
+  best.worth(stage, vault.is_swing_unfinished) - vault.worth(stage, vault.is_swing_unfinished)
 }
 
 // Every centimeter between two vaults is charged to exactly one stage.
@@ -96,7 +97,10 @@ pub fn weakest(vault: Splits, best: Splits) -> Stage? {
 
   // She's never blamed for a stage that went as well as the best vault's, and a lower vault is
   // never left without an explanation.
-  claim if result is some(named) { vault.worth(named) < best.worth(named) }
+  claim if result is some(named) {
+    vault.worth(named, vault.is_swing_unfinished) < best.worth(named, vault.is_swing_unfinished)
+  }
+
   claim if vault.reached < best.reached { result is not none }
 
   var worst = Stage.run

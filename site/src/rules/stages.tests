@@ -35,5 +35,5 @@ test "a weak push off the pole is charged to the turn, and not to the swing" {
 
 test "a swing that never ended is charged with all that followed" {
   thrown = Splits { ..splits([450, 410, 410, 410, 380, 260]), is_swing_unfinished: true }
-  expect losses(thrown) == [0, 0, 200, -30, 25]
+  expect losses(thrown) == [0, 0, 195, 0, 0]
 }
