@@ -13,6 +13,22 @@ test "the run" {
   expect says(:run, Technique { stride_error: -0.8 }, "your taps ran early")
 }
 
+// A run whose taps come this many centimeters late, mark by mark.
+fn run_with(errors: [Int]) -> Vault {
+  var vault = Vault(Gear {}, 400)
+  while vault.flight is none {
+    mark = min(vault.approach.nearest_mark() else 0, errors.size - 1)
+    Technique { stride_error: F64(errors[mark]) / 100.0 }.steer(edit vault)
+    vault.tick()
+  }
+
+  vault
+}
+
+test "five perfect taps and an early one aren't called late" {
+  expect about(:run, run_with([22, 22, 22, -100, 22, 22])).contains("your taps ran early")
+}
+
 test "the plant" {
   expect says(:plant, Technique { plant_error: none }, "never planted")
   expect says(:plant, Technique { plant_error: -0.9 }, "cm early")
