@@ -29,6 +29,19 @@ test "five perfect taps and an early one aren't called late" {
   expect about(:run, run_with([22, 22, 22, -100, 22, 22])).contains("your taps ran early")
 }
 
+type Lateness = Int where -60 <= it <= 60
+
+test "the run is blamed on the side whose taps cost her more speed" (drawn: [Lateness; 6]) {
+  errors = drawn.map(error => Int(error))
+  without_late_taps = run_with(errors.map(error => min(error, 0))).moments.run_speed
+  without_early_taps = run_with(errors.map(error => max(error, 0))).moments.run_speed
+
+  // A tap waits for the next tick, so a close call could go either way.
+  if without_late_taps.is_near(without_early_taps, 0.03) { return }
+  side = if without_late_taps > without_early_taps { "late" } else { "early" }
+  expect about(:run, run_with(errors)).contains("your taps ran {side}")
+}
+
 test "the plant" {
   expect says(:plant, Technique { plant_error: none }, "never planted")
   expect says(:plant, Technique { plant_error: -0.9 }, "cm early")
