@@ -17,11 +17,15 @@ pub fn about(stage: Stage, vault: Vault) -> Text {
 }
 
 fn about_run(vault: Vault) -> Text {
-  errors = vault.approach.taps[..stride_marks].filter_map(tap => tap?.error)
-  skipped = stride_marks - errors.size
+  taps = vault.approach.taps[..stride_marks].filter_map(tap => tap)
+  skipped = stride_marks - taps.size
+
+  // A tap counts by what it cost her, so a perfect one is neither early nor late.
+  lateness =
+    taps.sum(tap => if tap.error > 0.0 { 1.0 - tap.quality() } else { tap.quality() - 1.0 })
   fault = if skipped > 0 {
     "{skipped.with_noun("mark", "marks")} went by with no tap"
-  } else if errors.sum() > 0.0 {
+  } else if lateness > 0.0 {
     "your taps ran late"
   } else {
     "your taps ran early"
