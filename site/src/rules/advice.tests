@@ -87,3 +87,8 @@ test "the turn" {
 
   expect says(:turn, sound, "timing was good")
 }
+
+test "a stall on the softest pole isn't told to take a softer one" {
+  slow = perform(Technique { stride_error: none }, Gear { pole: :reed, grip: 420 }, 400)
+  expect about(:rise, slow).ends_with("Run faster, or take a lower grip.")
+}
