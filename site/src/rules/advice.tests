@@ -1,4 +1,4 @@
-import ./gear { Gear }
+import ./gear { Gear, Pole }
 import ./technique { Technique, perform }
 
 const sound = Technique { stride_error: 0.5 }
@@ -91,4 +91,27 @@ test "the turn" {
 test "a stall on the softest pole isn't told to take a softer one" {
   slow = perform(Technique { stride_error: none }, Gear { pole: :reed, grip: 420 }, 400)
   expect about(:rise, slow).ends_with("Run faster, or take a lower grip.")
+}
+
+type Hundredths = Int where 0 <= it <= 100
+
+test "no advice asks for a pole or a grip that isn't in the locker" (
+  stride: Hundredths,
+  swing: Hundredths,
+  turn: Hundredths,
+) {
+  technique = Technique {
+    stride_error: F64(stride) / 100.0,
+    swing_delay: F64(swing) / 200.0,
+    turn_lead: F64(turn) / 150.0,
+  }
+
+  for pole in [Pole.reed, Pole.oak] {
+    for gear in [Gear { pole, grip: 360 }, Gear { pole, grip: 460 }] {
+      vault = perform(technique, gear, 400)
+      words = Stage.all.map(stage => about(stage, vault)).join(" ").lower_ascii()
+      expect not words.contains(if pole == :reed { "softer" } else { "stiffer" })
+      expect not words.contains(if gear.grip == 360 { "lower" } else { "higher" })
+    }
+  }
 }
