@@ -1,7 +1,7 @@
 // What the coach says went wrong in a stage, and what to do about it.
 import ../words { speed }
 import ./approach { plant_mark, stride_marks }
-import ./gear { highest_grip }
+import ./gear { Gear, highest_grip, lowest_grip }
 import ./pit
 import ./stages { Stage }
 import ./vault { Vault }
@@ -54,15 +54,16 @@ fn about_swing(vault: Vault) -> Text {
   }
 
   if vault.splits.is_swing_unfinished {
-    return "The pole was straight before she was upside down. Drag up in one quick stroke, or "
-      + "grip higher to give her more time."
+    return "The pole was straight before she was upside down. Drag up in one quick stroke"
+      + "{or_higher_grip(vault.gear)}."
   }
 
   if start < 0.15 {
     return "She swung before the pole had bent, which braked her. Hang a moment longer."
   }
 
-  "The timing was good, but she put less into the pole. A stiffer one gives her more to work against."
+  cure = if vault.gear.pole == :oak { "" } else { " A stiffer one gives her more to work against." }
+  "The timing was good, but she put less into the pole.{cure}"
 }
 
 fn about_rise(vault: Vault) -> Text {
@@ -83,9 +84,10 @@ fn about_turn(vault: Vault) -> Text {
   } else if lead < 0.37 and swung_late(vault) {
     "She was still swinging when it was time to turn. Drag up sooner."
   } else if lead < 0.37 {
-    "She turned late, with little push off the pole. Drag right sooner, or grip higher for more time."
+    "She turned late, with little push off the pole. Drag right sooner{or_higher_grip(vault.gear)}."
   } else {
-    "The timing was good, but she got less from her push. A stiffer pole is firmer to push from."
+    cure = if vault.gear.pole == :oak { "" } else { " A stiffer pole is firmer to push from." }
+    "The timing was good, but she got less from her push.{cure}"
   }
 }
 
@@ -104,5 +106,18 @@ fn about_falling_short(vault: Vault) -> Text {
     "Plant cleanly and hang before you swing"
   }
 
-  "The pole stalled short of the bar. {cause}, or take a lower grip or a softer pole."
+  "The pole stalled short of the bar. {cause}{or_easier_gear(vault.gear)}."
+}
+
+fn or_higher_grip(gear: Gear) -> Str {
+  if gear.grip < highest_grip { ", or grip higher to give her more time" } else { "" }
+}
+
+fn or_easier_gear(gear: Gear) -> Str {
+  match (gear.grip > lowest_grip, gear.pole != :reed) {
+    (true, true) => ", or take a lower grip or a softer pole"
+    (true, false) => ", or take a lower grip"
+    (false, true) => ", or take a softer pole"
+    (false, false) => ""
+  }
 }
