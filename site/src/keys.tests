@@ -1,4 +1,4 @@
-import test_tabs { wait }
+import test_tabs { css, wait }
 import ./helpers { joules, open_game, prompt, sprint, vault_by_keys }
 
 with test_tabs
@@ -47,4 +47,28 @@ test "Space that's still held from the plant doesn't skip the replay" {
   tab.key_repeat("space")
   tab.key_up("space")
   expect tab.is_visible("Vault 3.10 m")
+}
+
+test "↑ that's already down as she takes off swings her" {
+  set_time_limit(2m)
+  tab = open_game()
+  tab.click("Vault 3.10 m")
+  sprint(() => tab.press("space"))
+  tab.key_down("up")
+  wait(8s)
+  expect tab.has_text(css(".note h2"), "Cleared")
+    and not tab.has_text(css(".advice"), "never swung")
+}
+
+test "a nudge of the mouse doesn't stop a swing that ↑ is holding" {
+  set_time_limit(2m)
+  tab = open_game()
+  tab.click("Vault 3.10 m")
+  sprint(() => tab.press("space"))
+  wait(600ms)
+  tab.key_down("up")
+  wait(200ms)
+  for x in [300.0, 301.0] { tab.point_at(css("#scene"), x, 300.0) }
+  wait(7s)
+  expect tab.has_text(css(".note h2"), "Cleared")
 }
