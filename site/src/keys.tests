@@ -72,3 +72,20 @@ test "a nudge of the mouse doesn't stop a swing that ↑ is holding" {
   wait(7s)
   expect tab.has_text(css(".note h2"), "Cleared")
 }
+
+test "a key that's down counts from the takeoff, however long ago it was pressed" {
+  set_time_limit(2m)
+  tab = open_game()
+  tab.click("Vault 3.10 m")
+  taps_before_key = each(0, 4)
+  var taps = 0
+  sprint(() => {
+    if taps == taps_before_key { tab.key_down("up") }
+    tab.press("space")
+    taps += 1
+  })
+
+  // Her quickest swing takes two seconds on screen.
+  wait(2300ms)
+  expect prompt(tab) is "Ride it…" | "Drag right"
+}

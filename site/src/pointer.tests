@@ -79,3 +79,24 @@ test "a pointer that never moves leaves her hanging, and she misses" {
   wait(4500ms)
   expect prompt(tab) == "Miss"
 }
+
+test "whether the keys or the mouse is steering, a touch of the other doesn't hold her back" {
+  set_time_limit(2m)
+  is_by_keys = each(true, false)
+  tab = open_game()
+  tab.type("Grip", "400")
+  tab.click("Vault 3.10 m")
+  tab.point_at(scene, 100.0, 300.0)
+  sprint(() => tab.press("space"))
+  tab.point_at(scene, 101.0, 300.0)
+  wait(600ms)
+  if is_by_keys { tab.key_down("up") } else { tab.point_at(scene, 100.0, 150.0) }
+  wait(500ms)
+  if is_by_keys { tab.point_at(scene, 102.0, 300.0) } else { tab.press("up") }
+  wait(1s)
+  if is_by_keys { tab.key_down("right") } else { tab.point_at(scene, 260.0, 150.0) }
+  wait(300ms)
+  if is_by_keys { tab.point_at(scene, 103.0, 300.0) } else { tab.press("right") }
+  wait(6s)
+  expect tab.has_text(css(".summary"), "Good for 4.7")
+}
