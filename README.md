@@ -21,7 +21,7 @@ Choose a pole and a grip, press **Vault**, and tap the stadium to set off. Time 
 | Rise | Wait for the pole | |
 | Turn | Drag right | Hold → |
 
-A stiffer pole and a higher grip can go higher, but need a faster run. Five meters is possible. Drag along the ribbon to stop a replay at any moment.
+If you use both, she follows whichever is further through the motion. A stiffer pole and a higher grip can go higher, but need a faster run. Five meters is possible. Drag along the ribbon to stop a replay at any moment.
 
 ## The rules, and how far they're checked
 

@@ -4,7 +4,7 @@ import ./rules/meet { Meet }
 import ./rules/playback
 import ./saved
 import ./rules/records { Script }
-import ./rules/vault { Command, Vault }
+import ./rules/vault { Aim, Vault }
 
 // A hidden tab gets no frames, so a longer gap than this counts as a pause.
 const longest_gap_ms = 100.0
@@ -22,6 +22,10 @@ pub live ghost = @meet.ghost
 var playhead = opening_moment(@shown)
 var clock_ms = 0.0
 pub var is_paused = prefers_stillness()
+
+// How far through the motion the keys and the pointer each want her to be.
+var keys_aim: Aim = 0
+var pointer_aim: Aim = 0
 
 pub live frame = @shown.frame_at(@playhead)
 
@@ -68,8 +72,11 @@ fn catch_up(now_ms: F64) {
 
 fn advance_vault(real_seconds: F64) {
   @playhead = @meet.play(@playhead, real_seconds)
-  if @mode == :replay { finish() }
+  if @mode == :replay { finish() } else { follow_aim() }
 }
+
+// She follows whichever asks for more, so that one that's only nudged can't hold her back.
+fn follow_aim() { @meet.obey(:aim(max(@keys_aim, @pointer_aim))) }
 
 fn finish() {
   saved.add_attempt(Script.of(@shown))
@@ -79,7 +86,7 @@ fn finish() {
 
 pub fn get_ready() {
   @meet.get_ready()
-  if @mode == :ready { @playhead = 0.0 }
+  if @mode == :ready { (@playhead, @pointer_aim) = (0.0, 0) }
 }
 
 pub fn choose(gear: Gear) {
@@ -92,12 +99,19 @@ pub fn pass() { @meet.pass() }
 // The first tap sets her off.
 pub fn tap(now_ms: F64) {
   catch_up(now_ms)
-  if @mode == :ready { @meet.set_off() } else { command(:tap, now_ms) }
+  if @mode == :ready { @meet.set_off() } else { @meet.obey(:tap) }
 }
 
-pub fn command(given: Command, now_ms: F64) {
+pub fn aim_by_keys(aim: Aim, now_ms: F64) {
   catch_up(now_ms)
-  @meet.obey(given)
+  @keys_aim = aim
+  follow_aim()
+}
+
+pub fn aim_by_pointer(aim: Aim, now_ms: F64) {
+  catch_up(now_ms)
+  @pointer_aim = aim
+  follow_aim()
 }
 
 pub fn toggle_pause() { @is_paused = not @is_paused }

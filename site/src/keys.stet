@@ -12,7 +12,12 @@ pub fn press(event: KeyEvent) {
   if event.ctrl or event.meta or event.alt { return }
   match event.key {
     " " if game.mode != :replay => game.tap(event.time_stamp)
-    "ArrowUp" | "ArrowRight" if game.mode == :vaulting => hold(event, true)
+    "ArrowUp" | "ArrowRight" => {
+      hold(event, true)
+
+      // Between vaults, the arrows also move the sliders.
+      if game.mode != :vaulting { return }
+    }
     else => return
   }
 
@@ -25,7 +30,7 @@ pub fn release(event: KeyEvent) {
 
 fn hold(event: KeyEvent, is_held: Bool) {
   if event.key == "ArrowUp" { @is_up_held = is_held } else { @is_right_held = is_held }
-  game.command(:aim(@aim), event.time_stamp)
+  game.aim_by_keys(@aim, event.time_stamp)
 }
 
 // A key that's let go in another window is never reported.
@@ -33,6 +38,6 @@ task release_on_blur {
   loop {
     await Window.wait_for(["blur"])
     (@is_up_held, @is_right_held) = (false, false)
-    game.command(:aim(0), 0.0)
+    game.aim_by_keys(0, 0.0)
   }
 }

@@ -30,7 +30,7 @@ pub fn move(event: PointerEvent) {
   var moved = @gesture else return begin(event)
   moved.move_to(at(event.x, event.y))
   @gesture = moved
-  game.command(:aim(moved.aim()), event.time_stamp)
+  game.aim_by_pointer(moved.aim(), event.time_stamp)
 }
 
 // A mouse goes on steering with its button up, so clicking the plant works as well as holding it.
