@@ -100,3 +100,28 @@ test "whether the keys or the mouse is steering, a touch of the other doesn't ho
   wait(6s)
   expect tab.has_text(css(".summary"), "Good for 4.7")
 }
+
+// Clicks her down the runway from this far left of the stadium's edge, and swings her.
+fn swing_near_the_edge(tab: BrowserTab, room: F64) {
+  tab.type("Grip", "400")
+  tab.click("Vault 3.10 m")
+  x = tab.bounding_box(scene).width - room
+  tab.point_at(scene, x, 350.0)
+  sprint(() => {
+    tab.pointer_down()
+    tab.pointer_up()
+  })
+
+  wait(600ms)
+  tab.point_at(scene, x, 200.0)
+  wait(1500ms)
+}
+
+test "a flick of the mouse from the Vault button out over the panel turns her" {
+  set_time_limit(2m)
+  tab = open_game()
+  swing_near_the_edge(tab, 90.0)
+  tab.point_at(css(".panel"), 30.0, 200.0)
+  wait(6s)
+  expect tab.has_text(css(".summary"), "Good for 4.7")
+}
