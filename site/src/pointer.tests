@@ -125,3 +125,30 @@ test "a flick of the mouse from the Vault button out over the panel turns her" {
   wait(6s)
   expect tab.has_text(css(".summary"), "Good for 4.7")
 }
+
+test "a sweep of the mouse finishes the turn, however near the edge it starts" {
+  set_time_limit(2m)
+  room = each(18.0, 60.0)
+  tab = open_game()
+  swing_near_the_edge(tab, room)
+  start = tab.bounding_box(scene).width - room
+  for step in 1..=4 { tab.point_at(css(".game"), start + 35.0 * F64(step), 200.0) }
+  wait(6s)
+  expect tab.has_text(css(".summary"), "Good for 4.7")
+}
+
+test "a mouse that was moved off the stadium on the runway doesn't swing her" {
+  set_time_limit(2m)
+  tab = open_game()
+  tab.click("Vault 3.10 m")
+  sprint(() => {
+    tab.point_at(scene, 100.0, 350.0)
+    tab.point_at(css(".panel"), 30.0, 350.0)
+    tab.press("space")
+  })
+
+  wait(600ms)
+  for y in [200.0, 50.0] { tab.point_at(css(".panel"), 30.0, y) }
+  wait(7s)
+  expect tab.has_text(css(".advice"), "never swung")
+}
