@@ -2,6 +2,7 @@
 // drawings are in draw/.
 import ./game
 import ./keys
+import ./pointer
 import ./rules/energy { Ledger }
 import ./rules/meet { Meet }
 import ./rules/vault { Vault }
@@ -16,7 +17,12 @@ claim never uses Ledger.transfer except [Vault.new, Vault.tick]
 claim never uses Meet.new except [game.meet]
 
 view Page() {
-  <main class="game dark" on.keydown={keys.press(event)} on.keyup={keys.release(event)}>
+  <main
+    class="game dark"
+    on.keydown={keys.press(event)}
+    on.keyup={keys.release(event)}
+    on.pointermove={pointer.move(event)}
+  >
     <Stage/>
     <Timeline/>
     <Panel/>

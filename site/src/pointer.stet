@@ -1,7 +1,8 @@
 // The mouse, the pen and the finger. A press taps, and once she's in the air a move steers.
+import page
 import ./game
 import ./rules/drag { Drag }
-import ./rules/vector { at }
+import ./rules/vector { Vector, at }
 
 // On the runway this starts again at every move, so that it's under the pointer at takeoff.
 pub var gesture: Drag? = none
@@ -24,11 +25,12 @@ pub fn press(event: PointerEvent) {
   if event.touch or not @is_airborne { begin(event) }
 }
 
+// The whole page hears this, so that a drag can run past the edge of the stadium.
 pub fn move(event: PointerEvent) {
   if event.touch and event.id != @steering_id { return }
   if not @is_airborne { return begin(event) }
   var moved = @gesture else return begin(event)
-  moved.move_to(at(event.x, event.y))
+  moved.move_to(locate(event).0)
   @gesture = moved
   game.aim_by_pointer(moved.aim(), event.time_stamp)
 }
@@ -40,6 +42,14 @@ pub fn release(event: PointerEvent) {
 
 fn begin(event: PointerEvent) {
   @steering_id = event.id
+  (point, area) = locate(event)
   progress = if @is_airborne { game.shown.progress() } else { 0.0 }
-  @gesture = Drag(at(event.x, event.y), at(event.width, event.height), progress)
+  is_in_stadium = 0.0 <= point.x <= area.x and 0.0 <= point.y <= area.y
+  @gesture = if is_in_stadium { Drag(point, area, progress) } else { none }
+}
+
+// The pointer's place, measured from the stadium's top left corner, and the stadium's size.
+fn locate(event: PointerEvent) -> (Vector, Vector) {
+  box = page.rect("#scene") else panic("the stadium is always on the page")
+  (at(event.client_x - box.x, event.client_y - box.y), at(box.width, box.height))
 }

@@ -18,7 +18,8 @@ pub view Stage() {
       class.live={game.mode != :replay}
       on.mount={await paint(element)}
       on.pointerdown={pointer.press(event)}
-      on.pointermove={pointer.move(event)}
+      // The page handles moves. This keeps a held pointer's coming, even from outside the window.
+      on.pointermove={}
       on.pointerup={pointer.release(event)}
       on.pointercancel={pointer.release(event)}
     ></canvas>
