@@ -17,9 +17,11 @@ const ticks_a_frame = 5
 // She lies on the mat for this long before the attempt is over.
 const resting_ticks = 200
 
-// The run takes up this much of the ribbon, and the rest of it spans this many seconds.
+// The run takes up this much of the ribbon. Each second in the air then takes the same share of it,
+// until there's only the tail left.
 const run_share = 0.2
-const ribbon_seconds = 2.4
+const share_a_second = 1.0 / 3.0
+const tail_share = 0.2
 
 // A hand is never exact, so these are a little to either side of upside down.
 pub const swing_done = 0.9
@@ -168,7 +170,7 @@ pub fn Vault.frame(self) -> Frame {
   flight = @flight else return @running_frame()
   Frame {
     seconds: @seconds(),
-    along: run_share + (1.0 - run_share) * ramp(flight.seconds, 0.0, ribbon_seconds),
+    along: place_on_ribbon(flight.seconds),
     stage: @stage(),
     center: flight.center(@ledger),
     pose: flight.pose(@ledger),
@@ -176,6 +178,13 @@ pub fn Vault.frame(self) -> Frame {
     pole_top: flight.pole_top(@ledger),
     energy: Energy.of(@ledger),
   }
+}
+
+// In the tail, time is squeezed ever tighter, so that the slowest vault fits.
+fn place_on_ribbon(seconds_in_the_air: F64) -> F64 {
+  even = run_share + share_a_second * seconds_in_the_air
+  into_tail = even - (1.0 - tail_share)
+  if into_tail <= 0.0 { even } else { 1.0 - tail_share * tail_share / (tail_share + into_tail) }
 }
 
 fn Vault.running_frame(self) -> Frame {
