@@ -95,3 +95,24 @@ test "a saved best that claims more than it replays to doesn't keep a new one fr
   miss(tab)
   expect tab.has_text(css(".summary"), "The ghost is your {reach}.")
 }
+
+// Saves a perfect vault on this gear, as a tab of a version that measured it as `reached` would.
+fn save_from_another_version(tab: BrowserTab, gear: Gear, reached: Int) {
+  played = Script.of(technique.perform(Technique {}, gear, 310))
+  script = Script { ..played, attempt: Attempt { bar: 310, reached } }
+  tab.store(:local, "vault-records", json.encode(Records { highest_bar: 310, best: script }))
+}
+
+test "a new best is kept, though an older tab has just saved a lower one with a higher figure" {
+  set_time_limit(3m)
+  tab = open_game()
+  save_from_another_version(tab, Gear { grip: 400 }, 480)
+  tab.type("Grip", "400")
+  vault_well(tab)
+  expect tab.has_text(css(".summary"), "a new best! The ghost is your 4.50 m.")
+  reach = reach_of(tab)
+
+  tab.reload()
+  miss(tab)
+  expect tab.has_text(css(".summary"), "The ghost is your {reach}.")
+}
