@@ -3,6 +3,7 @@ import test_tabs { BrowserTab, css }
 import ./helpers { miss, open_game, vault_well }
 import ./rules/contest { Attempt }
 import ./rules/technique { Technique }
+import ./words
 
 with test_tabs
 
@@ -115,4 +116,18 @@ test "a new best is kept, though an older tab has just saved a lower one with a 
   tab.reload()
   miss(tab)
   expect tab.has_text(css(".summary"), "The ghost is your {reach}.")
+}
+
+test "the ghost and the saved best go by what a vault replays to, whatever figure came with it" {
+  set_time_limit(3m)
+  (gear, real) = each((Gear { grip: 400 }, 450), (Gear { pole: :oak, grip: 450 }, 513))
+  tab = open_game()
+  save_from_another_version(tab, gear, each(320, 540))
+  tab.type("Grip", "400")
+  vault_well(tab)
+  expect tab.has_text(css(".summary"), "The ghost is your {words.meters(real)}.")
+
+  kept = json.decode<Records>(tab.stored(:local, "vault-records") else "").best
+  expect kept.map(script => words.meters(script.perform().splits.reached))
+    == max(reach_of(tab), words.meters(real))
 }
