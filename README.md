@@ -57,7 +57,7 @@ What the page shows is only tested. The tests play whole vaults by mouse, touch 
 - Stages are measured in centimeters, and a tie goes to the earlier one. If she leaves the pole before she's upside down and still gets to the bar, all that follows counts as the swing, in her vault and in the ghost's.
 - You may pass to a higher bar. Your misses go with you, and the bar never comes down.
 - The browser keeps your highest bar, your best vault, your gear and the sound switch. A reload starts a new contest. Open tabs share the best vault.
-- The best vault is saved as its commands, and measured again as the page opens. If a change to the physics has made it miss its bar, it's forgotten, though your highest bar stays.
+- The best vault is saved as its commands, and measured again as the page opens and as each vault ends. If a change to the physics has made it miss its bar, it's forgotten, though your highest bar stays.
 - The physics is a model for play. Her arms steer a little toward the bar, which adds no energy. Her muscles do add some in the swing and the turn, which is why the ribbon grows. They add it by bending the pole, so it counts as stored. She lets go after three and a half seconds, if a soft pole is still lifting her.
 
 ## The code

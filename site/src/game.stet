@@ -32,20 +32,20 @@ pub live frame = @shown.frame_at(@playhead)
 // The ghost stays away while she vaults.
 pub live visible_ghost = if @mode == :replay { @ghost?.vault } else { none }
 
-// The saved height is corrected only as the page opens. Otherwise tabs of two versions would
-// correct each other without end.
+// Another tab may save one at any time.
 task recall_saved_best {
-  script = saved.best_script else return
-  replayed = script.perform()
-  @meet.recall(replayed)
-  saved.remeasure(script, replayed.splits.reached)
-}
-
-task follow_other_tabs {
   restart on saved.best_script
 
+  if saved.best_script is some(script) { @meet.recall(script.perform()) }
+}
+
+task remeasure_on_opening { remeasure_saved_best() }
+
+// The saved height is corrected as the page opens and as a vault ends, and not whenever it changes.
+// Otherwise tabs of two versions would correct each other without end.
+fn remeasure_saved_best() {
   script = saved.best_script else return
-  if script.attempt.reached > @meet.best.reached() { @meet.recall(script.perform()) }
+  saved.remeasure(script, script.perform().splits.reached)
 }
 
 fn prefers_stillness() -> Bool { Window.matches_media("(prefers-reduced-motion: reduce)") }
@@ -79,6 +79,7 @@ fn advance_vault(real_seconds: F64) {
 fn follow_aim() { @meet.obey(:aim(max(@keys_aim, @pointer_aim))) }
 
 fn finish() {
+  remeasure_saved_best()
   saved.add_attempt(Script.of(@shown))
   @playhead = opening_moment(@shown)
   @is_paused = prefers_stillness()
