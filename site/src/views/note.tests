@@ -67,6 +67,18 @@ test "a vault that beats the coach's is the ghost from the next attempt on" {
   expect gains(tab)[0] == 347 - 480
 }
 
+test "the ghost isn't called her best vault once she has just beaten it" {
+  set_time_limit(3m)
+  tab = open_game()
+  for grip in ["390", "400"] {
+    tab.type("Grip", grip)
+    vault_well(tab)
+  }
+
+  expect tab.has_text(css(".summary"), "a new best! The ghost is your")
+  expect tab.texts(css(".caption span")) == ["The pale ghost is your previous best"]
+}
+
 test "a missed plant gets the plant's name, its row and its advice" {
   set_time_limit(2m)
   tab = open_game()
