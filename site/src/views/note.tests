@@ -59,6 +59,7 @@ test "a vault that beats the coach's is the ghost from the next attempt on" {
   tab.type("Grip", "400")
   vault_well(tab)
   expect tab.has_text(css(".summary"), "a new best! The ghost is the coach's 4.29 m.")
+  expect tab.is_visible("The pale ghost is the coach's vault")
   reach = words.meters(429 + gains(tab).sum())
   expect tab.has_text(css(".summary"), "Good for {reach},")
   miss(tab)

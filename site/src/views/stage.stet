@@ -55,11 +55,14 @@ view Caption() {
       <strong>
         if game.contest.is_over() { "Contest over" } else { "Replay" }
       </strong>
-      <span>
-        "The pale ghost is {if game.ghost?.is_own == true { "your best vault" } else { "the coach's vault" }}"
-      </span>
+      <span>"The pale ghost is {ghost_name()}"</span>
     }
   </div>
+}
+
+fn ghost_name() -> Str {
+  if game.ghost?.is_own != true { return "the coach's vault" }
+  if game.review?.is_new_best() == true { "your previous best" } else { "your best vault" }
 }
 
 view Onward() {
