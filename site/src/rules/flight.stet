@@ -50,6 +50,7 @@ pub data Release { seconds: F64, pole_angle: F64 }
 pub fn Flight.new(gear: Gear, x: F64, plant: F64, edit ledger: Ledger) -> Flight {
   // The plant only takes energy away, and the pole starts as it was.
   claim ledger.worked == old ledger.worked and ledger.carried() <= old ledger.carried()
+  claim ledger.height == old ledger.height
   claim ledger.stored == old ledger.stored and ledger.returned == old ledger.returned
 
   ledger.transfer(:speed, :lost, share_of(ledger.speed, 0.30 - 0.20 * plant))

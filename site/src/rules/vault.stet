@@ -76,6 +76,10 @@ pub type Vault {
         <= max(0, energy.of_speed(old @approach.earned_speed()) - old @ledger.speed)
     }
   }
+  // None of that work lifts her before she has left the ground.
+  claim every pub method {
+    if old @flight is none { @ledger.height == old @ledger.height }
+  }
   // In the air, the books change only by a fair step.
   claim every pub method {
     if old @flight is some(before) {
@@ -84,6 +88,10 @@ pub type Vault {
   }
 
 pub fn Vault.new(gear: Gear, bar: Int) -> Vault {
+  // She starts with nothing but the height that she stands at.
+  claim result.ledger.height == energy.of_height(running_height)
+  claim result.ledger.worked == result.ledger.height and result.flight is none
+
   var ledger = Ledger()
   ledger.transfer(:muscle, :height, energy.of_height(running_height))
   var vault = Vault { gear, bar, ledger, approach: Approach(gear) }
