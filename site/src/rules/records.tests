@@ -1,3 +1,5 @@
+import ./energy
+import ./stages { Splits }
 import ./technique { Technique }
 
 test "a vault that's saved and read back plays out exactly as it did" (gear: Gear, delay: u8) {
@@ -5,6 +7,28 @@ test "a vault that's saved and read back plays out exactly as it did" (gear: Gea
   original = technique.perform(steering, gear, 400)
   again = json.decode<Script>(json.encode(Script.of(original))).perform()
   expect again.splits == original.splits and again.frames == original.frames
+}
+
+// A change to the physics changes the vaults that players have saved, and forgets one that then
+// misses its bar. These figures aren't worked out by hand. They're here so that it's never done by
+// accident.
+test "a best that's already saved replays to the same measurements" {
+  saved = `{"highest_bar":500,"best":{"gear":{"pole":"oak","grip":450},`
+    + `"attempt":{"bar":500,"reached":513},"cues":[{"tick":791,"command":"tap"},`
+    + `{"tick":1072,"command":"tap"},{"tick":1340,"command":"tap"},{"tick":1599,"command":"tap"},`
+    + `{"tick":1848,"command":"tap"},{"tick":2089,"command":"tap"},{"tick":2322,"command":"tap"},`
+    + `{"tick":2474,"command":{"aim":100}},{"tick":3131,"command":{"aim":200}}]}}`
+  vault = (json.decode<Records>(saved).best else panic("it has a best")).perform()
+  expect vault.splits == Splits {
+    before_plant: 480,
+    after_plant: 442,
+    after_swing: 495,
+    off_the_pole: 544,
+    at_the_bar: 537,
+    reached: 513,
+  }
+
+  expect energy.joules(vault.ledger.returned).is_near(2243.8, 0.1)
 }
 
 fn script(bar: Int, reached: Int) -> Script {
