@@ -9,6 +9,13 @@ It's written in Stet, whose pages are experimental. It has only been tried in Ch
     stet test           # runs the tests, which need Chromium
     stet release        # writes the site to site/dist
 
+## Open questions for the owner
+
+1. **Does "stored" include what her muscles put into the pole?** It does here, and it's a running total. In the coach's vault the pole stores 2,194 J, of which 917 J is muscle, and returns 1,890 J, but never holds more than 902 J at once. So she comes off it with more than she ran in with. If only her speed should count, the swing and the turn could add nothing, and heights would drop by up to a meter or so.
+2. **Should a reload keep the contest?** It starts a new one, which loses the score and the misses. A clearance is saved only once she has landed.
+3. **Should a record outlast a change to the measuring?** The highest bar stays, even if the vault that set it would now miss. A best vault that would now miss is forgotten for good. Both could be kept, or both dropped.
+4. **Is a brush a miss?** The bar falls when a limb's middle comes within 7 cm above or below it. A steep limb can pass closer than that beside it. Counting that too would take a few centimeters off most vaults.
+
 ## How to play
 
 Choose a pole and a grip, press **Vault**, and tap the stadium to set off. Time slows once she leaves the ground.
@@ -27,7 +34,7 @@ If you use both, she follows whichever is further through the motion. A stiffer 
 
 **The pole never returns more energy than it stored.** A vault's energy is kept in a ledger of whole millijoules, and her speed and height are read back from it.
 - Proved: the ledger's pole never gives back more than went into it, those two totals count every transfer, and her speed, bend, height and losses always add up to the work that she has done.
-- Proved: on the runway the pole is empty, and her muscles pay for no more than the speed that she has earned. In the air, all the energy that she gains is counted as returned by the pole. Once she lets go, it gives nothing more.
+- Proved: she starts with only the energy of her height. On the runway the pole is empty, she gains no height, and her muscles pay for no more than the speed that she has earned. In the air, all the energy that she gains is counted as returned by the pole. Once she lets go, it gives nothing more.
 - Proved: in the air her muscles work only while she holds the pole and moves her body. That work all goes into the pole, and is no more than the move bends it. She can't take a move back and be paid for it again.
 - Only tested: the formulas that those proofs take as given, for the speed that taps earn, where her hand is and what a bent pole holds. So is the total that her muscles add in the air, which stays under 1,350 J, and that the ledger matches the motion, the bend and the ribbon that are drawn.
 
@@ -43,7 +50,7 @@ If you use both, she follows whichever is further through the motion. A stiffer 
 - Proved: a bar that she was measured as striking isn't cleared, and one that all of her was measured as passing over, and not coming back into, is.
 - Only tested: measuring where her limbs passed, handing that to the contest, and the scorecard's marks.
 
-The proofs about the ghost and about keeping her attempts are of one record, `Meet`, which the handlers change through its methods. The compiler checks that no handler or task makes a new one. One could still put back an earlier copy, and only a test of the page's controls would notice that.
+The proofs about the ghost and about keeping her attempts are of one record, `Meet`, which the handlers change through its methods. The compiler checks that no handler or task makes a new one. Code in game.stet could still put back an earlier copy, since a page's var can't have a type that forbids copies. Only a test of the page's controls would notice that.
 
 The proofs are about calls that return. That the physics never panics, as it would on an energy that isn't a number, and that she always lands, are only tested.
 
@@ -52,9 +59,10 @@ What the page shows is only tested. The tests play whole vaults by mouse, touch 
 ## Where the brief was silent
 
 - A vault is *good for* the highest bar that she would have passed over and left standing. It clears the bar if it's good for that height or more, but it only scores the bar's height.
-- A limb that has gone over may swing back under the bar, but not into it. If it does, the bar falls, and the vault is good only for a lower one.
+- A limb that has gone over may swing back under the bar, but not into it. If it does, the bar falls, even just after "Cleared!" has shown, and the vault is good only for a lower one. It takes a badly timed turn.
 - The best vault is the one that was good for the most, among those that cleared their bar. It's the coach's until you beat hers, so the first attempt has a ghost too. A new best is compared with the one before it, and of two that are as good, the earlier stays.
 - Stages are measured in centimeters, and a tie goes to the earlier one. If she leaves the pole before she's upside down and still gets to the bar, all that follows counts as the swing, in her vault and in the ghost's.
+- The ribbon's time is even for 1.8 seconds after the takeoff, and is then squeezed so that any vault fits.
 - You may pass to a higher bar. Your misses go with you, and the bar never comes down.
 - The browser keeps your highest bar, your best vault, your gear and the sound switch. A reload starts a new contest. Open tabs share the best vault.
 - The best vault is saved as its commands, and measured again as the page opens and as each vault ends. If a change to the physics has made it miss its bar, it's forgotten, though your highest bar stays.
