@@ -11,10 +11,10 @@ It's written in Stet, whose pages are experimental. It has only been tried in Ch
 
 ## Open questions for the owner
 
-1. **Does "stored" include what her muscles put into the pole?** It does here, and it's a running total. In the coach's vault the pole stores 2,194 J, of which 917 J is muscle, and returns 1,890 J, but never holds more than 902 J at once. So she comes off it with more than she ran in with. If only her speed should count, the swing and the turn could add nothing, and heights would drop by up to a meter or so.
+1. **Does "stored" include what her muscles put into the pole?** It does here, and it's a running total. In the coach's vault the pole stores 2,194 J, of which 917 J is muscle, and returns 1,890 J, but never holds more than 902 J at once. So she comes off it with more than she ran in with. If only her speed should count, the swing and the turn could add nothing, and they're worth about 1.5 m of the coach's height.
 2. **Should a reload keep the contest?** It starts a new one, which loses the score and the misses. A clearance is saved only once she has landed.
 3. **Should a record outlast a change to the measuring?** The highest bar stays, even if the vault that set it would now miss. A best vault that would now miss is forgotten for good. Both could be kept, or both dropped.
-4. **Is a brush a miss?** The bar falls when a limb's middle comes within 7 cm above or below it. A steep limb can pass closer than that beside it. Counting that too would take a few centimeters off most vaults.
+4. **Is a brush a miss?** The bar falls when a limb's middle comes within 7 cm above or below it. A steep limb can pass closer than that beside it. Counting that too would lower most vaults.
 
 ## How to play
 
