@@ -9,13 +9,6 @@ It's written in Stet, whose pages are experimental. It has only been tried in Ch
     stet test           # runs the tests, which need Chromium
     stet release        # writes the site to site/dist
 
-## Open questions for the owner
-
-1. **Does "stored" include what her muscles put into the pole?** It does here, and it's a running total. In the coach's vault the pole stores 2,194 J, of which 917 J is muscle, and returns 1,890 J, but never holds more than 902 J at once. So she comes off it with more than she ran in with. If only her speed should count, the swing and the turn could add nothing, and they're worth about 1.5 m of the coach's height.
-2. **Should a reload keep the contest?** It starts a new one, which loses the score and the misses. A clearance is saved only once she has landed.
-3. **Should a record outlast a change to the measuring?** The highest bar stays, even if the vault that set it would now miss. A best vault that would now miss is forgotten for good. Both could be kept, or both dropped.
-4. **Is a brush a miss?** The bar falls when a limb's middle comes within 7 cm above or below it. A steep limb can pass closer than that beside it. Counting that too would lower most vaults.
-
 ## How to play
 
 Choose a pole and a grip, press **Vault**, and tap the stadium to set off. Time slows once she leaves the ground.
@@ -59,14 +52,18 @@ What the page shows is only tested. The tests play whole vaults by mouse, touch 
 ## Where the brief was silent
 
 - A vault is *good for* the highest bar that she would have passed over and left standing. It clears the bar if it's good for that height or more, but it only scores the bar's height.
+- The bar falls when a limb's middle comes within 7 cm above or below it. A limb's thickness counts only that way, so a sideways brush isn't a miss.
 - A limb that has gone over may swing back under the bar, but not into it. If it does, the bar falls, even just after "Cleared!" has shown, and the vault is good only for a lower one. It takes a badly timed turn.
 - The best vault is the one that was good for the most, among those that cleared their bar. It's the coach's until you beat hers, so the first attempt has a ghost too. A new best is compared with the one before it, and of two that are as good, the earlier stays.
 - Stages are measured in centimeters, and a tie goes to the earlier one. If she leaves the pole before she's upside down and still gets to the bar, all that follows counts as the swing, in her vault and in the ghost's.
 - The ribbon's time is even for 1.8 seconds after the takeoff, and is then squeezed so that any vault fits.
 - You may pass to a higher bar. Your misses go with you, and the bar never comes down.
-- The browser keeps your highest bar, your best vault, your gear and the sound switch. A reload starts a new contest. Open tabs share the best vault.
-- The best vault is saved as its commands, and measured again as the page opens and as each vault ends. If a change to the physics has made it miss its bar, it's forgotten, though your highest bar stays.
-- The physics is a model for play. Her arms steer a little toward the bar, which adds no energy. Her muscles do add some in the swing and the turn, which is why the ribbon grows. They add it by bending the pole, so it counts as stored. She lets go after three and a half seconds, if a soft pole is still lifting her.
+- The browser keeps your highest bar, your best vault, your gear and the sound switch. A clearance is saved once she has landed. Open tabs share the best vault.
+- A reload starts a new contest, with no score and no misses.
+- The best vault is saved as its commands, and measured again as the page opens and as each vault ends. Your highest bar stays, even if a change to the physics means that the vault that set it would now miss. That best vault is forgotten.
+- The physics is a model for play. Her arms steer a little toward the bar, which adds no energy. Her muscles do add some in the swing and the turn, which is why the ribbon grows.
+- What her muscles put into the pole counts as stored, and "stored" is a running total. So the pole can return more than it ever holds at once, and she can come off it with more than she ran in with.
+- She lets go after three and a half seconds, if a soft pole is still lifting her.
 
 ## The code
 

@@ -58,3 +58,14 @@ test "an upright limb is measured, though it goes through between two looks" {
   for x in -100..=300 { crossing.watch(hanging.joints(at(F64(x) / 100.0, 3.985))) }
   expect 343 <= crossing.clearance(310) <= 345
 }
+
+test "a limb that brushes the side of the bar doesn't strike it" {
+  // She hangs straight down beside the bar, a centimeter short of it.
+  down = Leg { thigh: 0, shin: 0 }
+  hanging = Pose { hand: at(0, 0.5), trunk: 0, lead: down, trail: down }
+  var crossing = Crossing()
+  for x in 0..=79 { crossing.watch(hanging.joints(at(F64(x) / 100.0, 4.0))) }
+  expect not crossing.has_struck(400)
+  crossing.watch(hanging.joints(at(0.81, 4.0)))
+  expect crossing.has_struck(400)
+}
