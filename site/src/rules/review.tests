@@ -1,5 +1,5 @@
 import ./coach
-import ./gear { Gear }
+import ./gear { Gear, Grip, Pole }
 import ./technique { Technique, perform }
 
 test "a higher vault is the new best only if it cleared its bar" {
@@ -68,4 +68,38 @@ test "a vault that matches or beats the ghost's in every stage isn't blamed for 
   quicker = perform(Technique { swing_delay: 0.19, turn_lead: 0.42 }, soft, 400)
   expect ghost.splits.is_swing_unfinished and not quicker.splits.is_swing_unfinished
   expect Review.of(quicker, ghost).weakest is none
+}
+
+// For 28 vaults on this pole: the sum of their heights, and of the losses that are named for each
+// stage.
+fn totals(pole: Pole) -> (Int, List<Int>) {
+  techniques = [
+    Technique {},
+    Technique { stride_error: 0.9 },
+    Technique { plant_error: -0.9 },
+    Technique { swing_delay: 0.09 },
+    Technique { swing_delay: 0.4 },
+    Technique { turn_lead: 0.65 },
+    Technique { turn_lead: 0.05 },
+  ]
+
+  best = coach.demonstrate()
+  var heights = 0, losses = List.filled(Stage.all.size, 0)
+  for grip in [370, 400, 430, 460] {
+    for technique in techniques {
+      review = Review.of(perform(technique, Gear { pole, grip: Grip(grip) }, 340), best)
+      heights += review.attempt.reached
+      if review.weakest is some(stage) { losses[Int(stage)] += review.loss(stage) }
+    }
+  }
+
+  (heights, losses)
+}
+
+// These figures aren't worked out by hand. They're here so that they never change by accident.
+test "vaults are good for the heights that they were, and lose as much in the same stages" {
+  expect totals(:reed) == (9600, [0, 117, 1368, 213, 1551])
+  expect totals(:willow) == (10007, [5, 117, 1213, 911, 739])
+  expect totals(:ash) == (10138, [10, 117, 1204, 1307, 657])
+  expect totals(:oak) == (8744, [0, 39, 1246, 2133, 797])
 }
