@@ -103,3 +103,54 @@ test "vaults are good for the heights that they were, and lose as much in the sa
   expect totals(:ash) == (10138, [10, 117, 1204, 1307, 657])
   expect totals(:oak) == (8744, [0, 39, 1246, 2133, 797])
 }
+
+// The note on a vault against the coach's.
+fn noted(technique: Technique, gear: Gear, bar: Int = 310) -> Review {
+  Review.of(perform(technique, gear, bar), coach.demonstrate())
+}
+
+test "a stiffer pole isn't suggested when every stiffer one does worse" {
+  review = noted(Technique { stride_error: 0.6 }, Gear { grip: 440 })
+  expect review.attempt.reached == 437 and review.weakest == :turn
+  expect review.advice == "The timing was good, but she got less from her push."
+}
+
+test "a stiffer pole is suggested when the same attempt goes higher on one" {
+  review = noted(Technique {}, Gear { grip: 460 })
+  expect review.advice
+    == "The timing was good, but she got less from her push. A stiffer pole is firmer to push from."
+}
+
+test "a softer pole is suggested when the same attempt gets past the bar on one" {
+  review = noted(Technique { stride_error: 0.6 }, Gear { pole: :oak, grip: 440 })
+  expect review.attempt.reached == 0
+  expect review.advice.ends_with("Run faster, or take a lower grip or a softer pole.")
+}
+
+test "a run that was too slow for her pole gets both speeds, and no stiffer pole" {
+  review = noted(Technique { stride_error: none }, Gear { grip: 440 })
+  expect review.attempt.reached == 0 and review.weakest == :swing
+  expect review.advice
+    == "The timing was good, but she put less into the pole. "
+      + "She ran 6.9 m/s, and this gear needs 8.1 m/s."
+}
+
+test "a softer pole isn't suggested after hers collapsed" {
+  hasty = Technique { plant_error: 0.8, swing_delay: 0.05, turn_lead: 99.0 }
+  review = noted(hasty, Gear { grip: 460 })
+  expect review.attempt.reached == 0 and review.weakest == :rise
+  expect review.advice
+    == "The pole stalled short of the bar. Ride it longer before you turn, or take a lower grip."
+}
+
+test "a higher grip isn't suggested when it would cost her 74 cm" {
+  review = noted(Technique { stride_error: 0.4 }, Gear { pole: :oak, grip: 430 }, bar: 400)
+  expect review.attempt.reached == 501 and review.weakest == :rise
+  expect review.advice == "Some of her speed carried her forward, and never became height."
+}
+
+test "a higher grip is suggested when the same attempt goes higher with it" {
+  review = noted(Technique {}, Gear { grip: 380 })
+  expect review.attempt.reached == 404
+  expect review.advice.ends_with("one quick stroke, or grip higher to give her more time.")
+}
