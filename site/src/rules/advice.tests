@@ -1,4 +1,4 @@
-import ./gear { Gear, Pole }
+import ./gear { Gear, Grip, Pole }
 import ./technique { Technique, perform }
 
 const sound = Technique { stride_error: 0.5 }
@@ -112,6 +112,79 @@ test "no advice asks for a pole or a grip that isn't in the locker" (
       words = Stage.all.map(stage => about(stage, vault)).join(" ").lower_ascii()
       expect not words.contains(if pole == :reed { "softer" } else { "stiffer" })
       expect not words.contains(if gear.grip == 360 { "lower" } else { "higher" })
+    }
+  }
+}
+
+// Any vault from a jog to a sprint, with any timing, at a bar from 3.10 m to 4.60 m.
+data Trial {
+  gear: Gear,
+  stride: Hundredths?,
+  plant: Hundredths,
+  swing: Hundredths,
+  turn: Hundredths,
+  bar: Hundredths,
+}
+
+fn Trial.vault(self) -> Vault {
+  technique = Technique {
+    stride_error: @stride.map(error => F64(error) / 100.0),
+    plant_error: F64(@plant) / 100.0,
+    swing_delay: F64(@swing) / 200.0,
+    turn_lead: F64(@turn) / 150.0,
+  }
+
+  perform(technique, @gear, 310 + 3 * @bar / 2)
+}
+
+// Whether her taps and drags, at the same moments and the same bar, are good for more on this gear.
+fn does_better(vault: Vault, pole: Pole, grip: Int) -> Bool {
+  var again = Vault(Gear { pole, grip: Grip(grip) }, vault.bar)
+  while not again.is_finished() {
+    for cue in vault.cues {
+      if cue.tick == again.ticks { again.obey(cue.command) }
+    }
+
+    again.tick()
+  }
+
+  again.splits.reached > vault.splits.reached
+}
+
+fn has_any(words: Str, phrases: [Str]) -> Bool { phrases.any(phrase => words.contains(phrase)) }
+
+test "gear that would cure the fault is suggested just when she'd have gone higher on it" (
+  drawn: Trial,
+) {
+  vault = drawn.vault()
+  Gear { pole, grip } = vault.gear
+  is_softer_better = Pole.all[..Int(pole)].any(other => does_better(vault, other, grip))
+  is_stiffer_better = Pole.all[Int(pole) + 1..].any(other => does_better(vault, other, grip))
+  is_higher_better = does_better(vault, pole, min(grip + 10, 460))
+
+  for stage in Stage.all {
+    words = about(stage, vault).lower_ascii()
+    has_stalled = words.contains("stalled")
+    wants_support = words.contains("the timing was good")
+    wants_time = has_any(words, ["upside down", "never became height", "she turned late"])
+    expect words.contains("softer") == (has_stalled and is_softer_better)
+    expect words.contains("stiffer") == (wants_support and is_stiffer_better)
+    expect words.contains("higher") == (wants_time and is_higher_better)
+    expect words.contains("lower") == (has_stalled and grip > 360)
+
+    // What's left out leaves no loose ends.
+    expect words.ends_with(".") and not has_any(words, ["  ", " .", "..", ",.", " or.", ". or"])
+  }
+}
+
+test "good timing after a run that was too slow for her gear gets both speeds" (drawn: Trial) {
+  vault = drawn.vault()
+  (ran, needed) = (vault.moments.run_speed, vault.gear.needed_speed())
+  speeds = "She ran {ran.to_fixed(1)} m/s, and this gear needs {needed.to_fixed(1)} m/s."
+  for stage in Stage.all {
+    words = about(stage, vault)
+    if words.contains("The timing was good") {
+      expect words.contains(speeds) == (ran < needed - 0.05)
     }
   }
 }
