@@ -1,7 +1,8 @@
 // What the coach says went wrong in a stage, and what to do about it.
 import ../words { speed }
 import ./approach { plant_mark, stride_marks }
-import ./gear { Gear, highest_grip, lowest_grip }
+import ./gear { highest_grip, lowest_grip }
+import ./hindsight { favors_higher_grip, favors_softer_pole, favors_stiffer_pole }
 import ./pit
 import ./stages { Stage }
 import ./vault { Vault }
@@ -55,21 +56,25 @@ fn about_swing(vault: Vault) -> Text {
 
   if vault.splits.is_swing_unfinished {
     return "The pole was straight before she was upside down. Drag up in one quick stroke"
-      + "{or_higher_grip(vault.gear)}."
+      + "{or_higher_grip(vault)}."
   }
 
   if start < 0.15 {
     return "She swung before the pole had bent, which braked her. Hang a moment longer."
   }
 
-  cure = if vault.gear.pole == :oak { "" } else { " A stiffer one gives her more to work against." }
-  "The timing was good, but she put less into the pole.{cure}"
+  about_good_timing(
+    vault,
+    "she put less into the pole",
+    "A stiffer one gives her more to work against",
+  )
 }
 
 fn about_rise(vault: Vault) -> Text {
   if fell_short(vault) { return about_falling_short(vault) }
-  cure = if vault.gear.grip < highest_grip { "Grip higher." } else { "A little always has to." }
-  "Some of her speed carried her forward, and never became height. {cure}"
+  fault = "Some of her speed carried her forward, and never became height."
+  if vault.gear.grip == highest_grip { return "{fault} A little always has to." }
+  if favors_higher_grip(vault) { "{fault} Grip higher." } else { fault }
 }
 
 fn about_turn(vault: Vault) -> Text {
@@ -84,37 +89,50 @@ fn about_turn(vault: Vault) -> Text {
   } else if lead < 0.37 and swung_late(vault) {
     "She was still swinging when it was time to turn. Drag up sooner."
   } else if lead < 0.37 {
-    "She turned late, with little push off the pole. Drag right sooner{or_higher_grip(vault.gear)}."
+    "She turned late, with little push off the pole. Drag right sooner{or_higher_grip(vault)}."
   } else {
-    cure = if vault.gear.pole == :oak { "" } else { " A stiffer pole is firmer to push from." }
-    "The timing was good, but she got less from her push.{cure}"
+    about_good_timing(vault, "she got less from her push", "A stiffer pole is firmer to push from")
   }
+}
+
+fn about_good_timing(vault: Vault, fault: Str, case_for_stiffer: Str) -> Text {
+  var words = "The timing was good, but {fault}."
+  if favors_stiffer_pole(vault) { words.add(" {case_for_stiffer}.") }
+  if ran_too_slowly(vault) { words.add(" {both_speeds(vault)}.") }
+  words
 }
 
 fn swung_late(vault: Vault) -> Bool { (vault.moments.swing_start else 0.0) > 0.33 }
 fn turned_early(vault: Vault) -> Bool { (vault.moments.turn_lead else 0.0) > 0.48 }
 
+fn ran_too_slowly(vault: Vault) -> Bool {
+  vault.moments.run_speed < vault.gear.needed_speed() - 0.05
+}
+
+fn both_speeds(vault: Vault) -> Text {
+  "She ran {speed(vault.moments.run_speed)}, and this gear needs {speed(vault.gear.needed_speed())}"
+}
+
 fn fell_short(vault: Vault) -> Bool { vault.moments.peak_x < pit.bar_x - 0.2 }
 
 fn about_falling_short(vault: Vault) -> Text {
-  (ran, needed) = (vault.moments.run_speed, vault.gear.needed_speed())
-  cause = if ran < needed - 0.05 {
-    "She ran {speed(ran)}, and this gear needs {speed(needed)}. Run faster"
+  cause = if ran_too_slowly(vault) {
+    "{both_speeds(vault)}. Run faster"
   } else if turned_early(vault) {
     "Ride it longer before you turn"
   } else {
     "Plant cleanly and hang before you swing"
   }
 
-  "The pole stalled short of the bar. {cause}{or_easier_gear(vault.gear)}."
+  "The pole stalled short of the bar. {cause}{or_easier_gear(vault)}."
 }
 
-fn or_higher_grip(gear: Gear) -> Str {
-  if gear.grip < highest_grip { ", or grip higher to give her more time" } else { "" }
+fn or_higher_grip(vault: Vault) -> Str {
+  if favors_higher_grip(vault) { ", or grip higher to give her more time" } else { "" }
 }
 
-fn or_easier_gear(gear: Gear) -> Str {
-  match (gear.grip > lowest_grip, gear.pole != :reed) {
+fn or_easier_gear(vault: Vault) -> Str {
+  match (vault.gear.grip > lowest_grip, favors_softer_pole(vault)) {
     (true, true) => ", or take a lower grip or a softer pole"
     (true, false) => ", or take a lower grip"
     (false, true) => ", or take a softer pole"

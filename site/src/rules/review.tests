@@ -112,7 +112,8 @@ fn noted(technique: Technique, gear: Gear, bar: Int = 310) -> Review {
 test "a stiffer pole isn't suggested when every stiffer one does worse" {
   review = noted(Technique { stride_error: 0.6 }, Gear { grip: 440 })
   expect review.attempt.reached == 437 and review.weakest == :turn
-  expect review.advice == "The timing was good, but she got less from her push."
+  expect review.advice.starts_with("The timing was good, but she got less from her push. She ran ")
+  expect not review.advice.contains("stiffer")
 }
 
 test "a stiffer pole is suggested when the same attempt goes higher on one" {
