@@ -155,3 +155,10 @@ test "a higher grip is suggested when the same attempt goes higher with it" {
   expect review.attempt.reached == 404
   expect review.advice.ends_with("one quick stroke, or grip higher to give her more time.")
 }
+
+test "a run that's only just too slow isn't given as the speed that she needed" {
+  review = noted(Technique { stride_error: 0.6 }, Gear { grip: 440 })
+  expect review.advice
+    == "The timing was good, but she got less from her push. "
+      + "She ran 8.06 m/s, and this gear needs 8.14 m/s."
+}
