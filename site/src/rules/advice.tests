@@ -177,14 +177,30 @@ test "gear that would cure the fault is suggested just when she'd have gone high
   }
 }
 
+// Checks the two speeds in this advice, which it has just when her run was too slow for her gear.
+fn expect_speeds(words: Str, vault: Vault) {
+  (ran, needed) = (vault.moments.run_speed, vault.gear.needed_speed())
+  expect words.contains("this gear needs") == (ran < needed - 0.05)
+  if ran >= needed - 0.05 { return }
+  figures = words.split(' ').list().filter_map(word => word.to_float())
+  expect figures.size == 2 and figures[0] < figures[1]
+  expect figures[0].is_near(ran, 0.051) and figures[1].is_near(needed, 0.051)
+}
+
 test "good timing after a run that was too slow for her gear gets both speeds" (drawn: Trial) {
   vault = drawn.vault()
-  (ran, needed) = (vault.moments.run_speed, vault.gear.needed_speed())
-  speeds = "She ran {ran.to_fixed(1)} m/s, and this gear needs {needed.to_fixed(1)} m/s."
   for stage in Stage.all {
     words = about(stage, vault)
-    if words.contains("The timing was good") {
-      expect words.contains(speeds) == (ran < needed - 0.05)
+    if words.contains("The timing was good") { expect_speeds(words, vault) }
+  }
+}
+
+test "however nearly fast enough she was, the speed that she ran reads as the lower" {
+  gear = Gear { pole: each(Pole.all), grip: 440 }
+  for error in 35..=75 {
+    vault = perform(Technique { stride_error: F64(error) / 100.0, plant_error: none }, gear, 310)
+    for words in Stage.all.map(stage => about(stage, vault)) {
+      if has_any(words, ["The timing was good", "stalled"]) { expect_speeds(words, vault) }
     }
   }
 }
