@@ -110,7 +110,9 @@ fn ran_too_slowly(vault: Vault) -> Bool {
 }
 
 fn both_speeds(vault: Vault) -> Text {
-  "She ran {speed(vault.moments.run_speed)}, and this gear needs {speed(vault.gear.needed_speed())}"
+  (ran, needed) = (vault.moments.run_speed, vault.gear.needed_speed())
+  places = if speed(ran) == speed(needed) { 2 } else { 1 }
+  "She ran {speed(ran, places: places)}, and this gear needs {speed(needed, places: places)}"
 }
 
 fn fell_short(vault: Vault) -> Bool { vault.moments.peak_x < pit.bar_x - 0.2 }
