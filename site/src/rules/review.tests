@@ -162,3 +162,11 @@ test "a run that's only just too slow isn't given as the speed that she needed" 
     == "The timing was good, but she got less from her push. "
       + "She ran 8.06 m/s, and this gear needs 8.14 m/s."
 }
+
+test "a clearance that peaked before the bar is told so, and not that it fell short" {
+  review = noted(Technique { swing_delay: 0.09 }, Gear { pole: :oak, grip: 425 })
+  expect review.attempt == Attempt { bar: 310, reached: 427 } and review.weakest == :turn
+  expect review.advice
+    == "She peaked before the bar. "
+      + "Plant cleanly and hang before you swing, or take a lower grip or a softer pole."
+}
