@@ -204,3 +204,28 @@ test "however nearly fast enough she was, the speed that she ran reads as the lo
     }
   }
 }
+
+test "a vault that peaks early is told that it fell short only if it missed" {
+  gear = Gear { pole: each(Pole.all), grip: each(400, 425, 450) }
+  for stride_error in [0.0, 0.5, 0.8] {
+    for swing_delay in [0.05, 0.09, 0.2] {
+      technique = Technique { stride_error, swing_delay }
+      reached = perform(technique, gear, 310).splits.reached
+      for bar in [310, max(310, Int(reached)), max(310, Int(reached) + 1)] {
+        vault = perform(technique, gear, bar)
+        is_cleared = vault.splits.reached >= bar
+        is_early = vault.moments.peak_x < 0.6
+        expect about(:rise, vault).contains("short of the bar") == (is_early and not is_cleared)
+        expect about(:rise, vault).contains("peaked before the bar") == (is_early and is_cleared)
+      }
+    }
+  }
+}
+
+test "however she clears a bar, no advice says that she fell short of it" (drawn: Trial) {
+  vault = drawn.vault()
+  if vault.splits.reached < vault.bar { return }
+  for stage in Stage.all {
+    expect not has_any(about(stage, vault), ["short", "stalled"])
+  }
+}
