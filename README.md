@@ -57,7 +57,8 @@ What the page shows is only tested. The tests play whole vaults by mouse, touch 
 - The best vault is the one that was good for the most, among those that cleared their bar. It's the coach's until you beat hers, so the first attempt has a ghost too. A new best is compared with the one before it, and of two that are as good, the earlier stays.
 - Stages are measured in centimeters, and a tie goes to the earlier one. If she leaves the pole before she's upside down and still gets to the bar, all that follows counts as the swing, in her vault and in the ghost's.
 - The note suggests a softer pole, or a stiffer one, only if the same attempt is good for more on some pole that way, at her grip. It suggests a higher grip only if the same attempt is good for more with one 10 cm higher, or 4.60 m if that's lower. The same attempt is her own taps and drags, at the same moments, at the same bar. A lower grip is suggested without being tried.
-- A run is too slow for her gear if it's more than 0.05 m/s under what that needs. The note then gives both speeds, after a stall or after "The timing was good". They get a second decimal place if they'd otherwise look the same.
+- A vault that peaks more than 20 cm before the bar is told that the pole stalled short of it only if it missed. A clearance is told that she peaked before the bar.
+- A run is too slow for her gear if it's more than 0.05 m/s under what that needs. The note then gives both speeds, after an early peak or after "The timing was good". They get a second decimal place if they'd otherwise look the same.
 - The ribbon's time is even for 1.8 seconds after the takeoff, and is then squeezed so that any vault fits.
 - You may pass to a higher bar. Your misses go with you, and the bar never comes down.
 - The browser keeps your highest bar, your best vault, your gear and the sound switch. A clearance is saved once she has landed. Open tabs share the best vault.

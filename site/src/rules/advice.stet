@@ -71,7 +71,7 @@ fn about_swing(vault: Vault) -> Text {
 }
 
 fn about_rise(vault: Vault) -> Text {
-  if fell_short(vault) { return about_falling_short(vault) }
+  if peaked_early(vault) { return about_early_peak(vault) }
   fault = "Some of her speed carried her forward, and never became height."
   if vault.gear.grip == highest_grip { return "{fault} A little always has to." }
   if favors_higher_grip(vault) { "{fault} Grip higher." } else { fault }
@@ -82,7 +82,7 @@ fn about_turn(vault: Vault) -> Text {
     return "She turned while the pole still had more to give. Ride it until the green ring closes."
   }
 
-  if fell_short(vault) { return about_falling_short(vault) }
+  if peaked_early(vault) { return about_early_peak(vault) }
   lead = vault.moments.turn_lead else 0.0
   if lead <= 0.0 {
     "She got to the bar without turning, so her head trailed low. Drag right as the ring closes."
@@ -115,9 +115,9 @@ fn both_speeds(vault: Vault) -> Text {
   "She ran {speed(ran, places: places)}, and this gear needs {speed(needed, places: places)}"
 }
 
-fn fell_short(vault: Vault) -> Bool { vault.moments.peak_x < pit.bar_x - 0.2 }
+fn peaked_early(vault: Vault) -> Bool { vault.moments.peak_x < pit.bar_x - 0.2 }
 
-fn about_falling_short(vault: Vault) -> Text {
+fn about_early_peak(vault: Vault) -> Text {
   cause = if ran_too_slowly(vault) {
     "{both_speeds(vault)}. Run faster"
   } else if turned_early(vault) {
@@ -126,7 +126,13 @@ fn about_falling_short(vault: Vault) -> Text {
     "Plant cleanly and hang before you swing"
   }
 
-  "The pole stalled short of the bar. {cause}{or_easier_gear(vault)}."
+  fault = if vault.is_cleared() {
+    "She peaked before the bar"
+  } else {
+    "The pole stalled short of the bar"
+  }
+
+  "{fault}. {cause}{or_easier_gear(vault)}."
 }
 
 fn or_higher_grip(vault: Vault) -> Str {

@@ -164,13 +164,13 @@ test "gear that would cure the fault is suggested just when she'd have gone high
 
   for stage in Stage.all {
     words = about(stage, vault).lower_ascii()
-    has_stalled = words.contains("stalled")
+    is_early = has_any(words, ["stalled", "peaked"])
     wants_support = words.contains("the timing was good")
     wants_time = has_any(words, ["upside down", "never became height", "she turned late"])
-    expect words.contains("softer") == (has_stalled and is_softer_better)
+    expect words.contains("softer") == (is_early and is_softer_better)
     expect words.contains("stiffer") == (wants_support and is_stiffer_better)
     expect words.contains("higher") == (wants_time and is_higher_better)
-    expect words.contains("lower") == (has_stalled and grip > 360)
+    expect words.contains("lower") == (is_early and grip > 360)
 
     // What's left out leaves no loose ends.
     expect words.ends_with(".") and not has_any(words, ["  ", " .", "..", ",.", " or.", ". or"])
@@ -200,7 +200,9 @@ test "however nearly fast enough she was, the speed that she ran reads as the lo
   for error in 35..=75 {
     vault = perform(Technique { stride_error: F64(error) / 100.0, plant_error: none }, gear, 310)
     for words in Stage.all.map(stage => about(stage, vault)) {
-      if has_any(words, ["The timing was good", "stalled"]) { expect_speeds(words, vault) }
+      if has_any(words, ["The timing was good", "stalled", "peaked"]) {
+        expect_speeds(words, vault)
+      }
     }
   }
 }

@@ -32,13 +32,13 @@ test "a slip in each stage gets that stage's name and advice" {
   expect review.weakest == stage and review.advice.starts_with(opening)
 }
 
-// Words that only this stage's advice has. A stall can be the fault of the rise or of the turn.
+// Words that only this stage's advice has. An early peak can be the rise's fault or the turn's.
 table phrases(stage: Stage) -> List<Text> {
   :run   => ["She only got to"]
   :plant => ["never planted", "The plant"]
   :swing => ["swung", "upside down", "less into the pole"]
-  :rise  => ["stalled", "never became height"]
-  :turn  => ["stalled", "She turned", "without turning", "time to turn", "from her push"]
+  :rise  => ["stalled", "peaked", "never became height"]
+  :turn  => ["stalled", "peaked", "She turned", "without turning", "time to turn", "from her push"]
 }
 
 type Hundredths = Int where 0 <= it <= 120

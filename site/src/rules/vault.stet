@@ -2,6 +2,7 @@
 // at the same ticks always make the same vault.
 import json { Json }
 import ./approach { Approach, plant_mark, running_height }
+import ./contest { Attempt }
 import ./crossing { Crossing, centimeters }
 import ./energy { Ledger }
 import ./film { Energy, Frame }
@@ -102,6 +103,9 @@ pub fn Vault.new(gear: Gear, bar: Int) -> Vault {
 pub fn Vault.seconds(self) -> F64 { F64(@ticks) * tick_seconds }
 pub fn Vault.is_finished(self) -> Bool { @ticks_at_rest >= resting_ticks }
 pub fn Vault.progress(self) -> F64 { @flight?.progress else 0.0 }
+
+// Until the vault is finished, this is only how things stand so far.
+pub fn Vault.is_cleared(self) -> Bool { Attempt { bar: @bar, reached: @splits.reached }.is_cleared() }
 
 // Taps only count on the runway, and aims only in the air.
 pub fn Vault.obey(edit self, command: Command) {
