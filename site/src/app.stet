@@ -6,9 +6,12 @@ import ./pointer
 import ./rules/energy { Ledger }
 import ./rules/meet { Meet }
 import ./rules/vault { Vault }
+import ./sound { BrowserSpeaker, Speaker }
 import ./views/panel { Panel }
 import ./views/stage { Stage }
 import ./views/timeline { Timeline }
+
+with Speaker = BrowserSpeaker {}
 
 // A vault's books are written only by its own ticks.
 claim never uses Ledger.transfer except [Vault.new, Vault.tick]

@@ -44,20 +44,32 @@ task sound_stages {
   }
 }
 
-// A tone that slides from one pitch to another as it fades.
 fn play(from: F64, to: F64, seconds: F64, delay: F64 = 0.0) {
-  if @is_muted { return }
-  if @audio is none and window.supports("AudioContext") { @audio = AudioContext() }
-  context = @audio else return
-  start = context.current_time + delay
-  tone = OscillatorNode(context, type: :triangle)
-  tone.frequency.set_value_at_time(from, start)
-  tone.frequency.exponential_ramp_to_value_at_time(to, start + seconds)
-  volume = GainNode(context)
-  volume.gain.set_value_at_time(0.18, start)
-  volume.gain.exponential_ramp_to_value_at_time(0.002, start + seconds)
-  tone.connect(volume)
-  volume.connect(context.destination)
-  tone.start(start)
-  tone.stop(start + seconds)
+  if not @is_muted { Speaker.play(from, to, seconds, delay) }
+}
+
+// It's a port so that a test can listen.
+pub port Speaker {
+  // A tone that slides from one pitch to another as it fades.
+  play(from: F64, to: F64, seconds: F64, delay: F64)
+}
+
+pub data BrowserSpeaker {}
+
+pub BrowserSpeaker is Speaker {
+  fn play(self, from: F64, to: F64, seconds: F64, delay: F64) {
+    if sound.audio is none and window.supports("AudioContext") { sound.audio = AudioContext() }
+    context = sound.audio else return
+    start = context.current_time + delay
+    tone = OscillatorNode(context, type: :triangle)
+    tone.frequency.set_value_at_time(from, start)
+    tone.frequency.exponential_ramp_to_value_at_time(to, start + seconds)
+    volume = GainNode(context)
+    volume.gain.set_value_at_time(0.18, start)
+    volume.gain.exponential_ramp_to_value_at_time(0.002, start + seconds)
+    tone.connect(volume)
+    volume.connect(context.destination)
+    tone.start(start)
+    tone.stop(start + seconds)
+  }
 }
