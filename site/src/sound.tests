@@ -1,5 +1,5 @@
-import test_tabs { wait }
-import ./helpers { open_game, prompt, vault_by_keys }
+import test_tabs { css, wait }
+import ./helpers { open_game, prompt, sprint, vault_by_keys }
 
 test "sound stays off once it's turned off" with test_tabs {
   tab = open_game()
@@ -19,6 +19,8 @@ Listener is Speaker {
 // A perfect run's seven notes, and the pole's groan.
 const run_up: List<F64> = [392.0, 440.0, 493.9, 523.3, 587.3, 659.3, 784.0, 190.0]
 const fanfare: List<F64> = [523.3, 659.3, 784.0, 1046.5]
+const whoosh = 110.0
+const sigh = 220.0
 
 test "a clearance gets one fanfare" with test_tabs, Speaker = Listener {} {
   set_time_limit(2m)
@@ -28,4 +30,30 @@ test "a clearance gets one fanfare" with test_tabs, Speaker = Listener {} {
   expect prompt(tab) == "Cleared!"
   wait(4s)
   expect Speaker.pitches == run_up + fanfare
+}
+
+test "a leg that comes back into the bar is shown and sounded only as a miss"
+    with test_tabs, Speaker = Listener {} {
+  set_time_limit(2m)
+  tab = open_game()
+  tab.click("Oak, stiff")
+  tab.type("Grip", "420")
+  tab.click("Pass to 3.40 m")
+  tab.click("Vault 3.40 m")
+  sprint(() => tab.press("space"))
+  wait(720ms)
+  tab.key_down("up")
+  wait(4240ms)
+  tab.key_down("right")
+
+  var shown = Set<Text>()
+  while prompt(tab) != "Replay" {
+    shown.add(prompt(tab))
+    wait(50ms)
+  }
+
+  expect shown == Set.of(["Drag right", "Miss"])
+  expect Speaker.pitches == run_up + [whoosh, sigh]
+  expect tab.texts(css(".scorecard li")) == ["3.40 m X"]
+  expect tab.has_text(css(".summary"), "Good for 3.28 m.")
 }

@@ -29,3 +29,23 @@ test "a bar that's too high is never called cleared" {
   seen = follow(500)
   expect seen.last() == :missed and not seen.has(:cleared)
 }
+
+// Plays a vault to its end, and lists each change of prompt from the first verdict on.
+fn verdicts(edit vault: Vault, steer: fn(edit Vault)) -> List<Prompt> {
+  var seen = List<Prompt>()
+  while not vault.is_finished() {
+    steer(edit vault)
+    vault.tick()
+    now = prompt(vault)
+    if (now is :cleared | :missed or not seen.is_empty()) and seen.last() != now { seen.push(now) }
+  }
+
+  seen
+}
+
+test "a vault whose leg comes back into the bar is never called cleared" {
+  var vault = Vault(Gear { pole: :oak, grip: 420 }, 340)
+  expect verdicts(edit vault, (edit now) => Technique { turn_lead: 0.05 }.steer(edit now))
+    == [:missed]
+  expect vault.splits.reached == 328
+}
