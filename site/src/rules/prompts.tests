@@ -1,5 +1,6 @@
-import ./gear { Gear }
-import ./technique { Technique }
+import ./gear { Gear, Pole }
+import ./technique { Technique, perform }
+import ./vault { Aim }
 
 // Plays as someone would who does what each prompt says, a quarter of a second after it appears.
 fn follow(bar: Int) -> List<Prompt> {
@@ -48,4 +49,60 @@ test "a vault whose leg comes back into the bar is never called cleared" {
   expect verdicts(edit vault, (edit now) => Technique { turn_lead: 0.05 }.steer(edit now))
     == [:missed]
   expect vault.splits.reached == 328
+}
+
+// She gets one verdict, which stays and is the scorecard's. A cheer comes while she's in the air.
+fn expect_one_verdict(gear: Gear, bar: Int, steer: fn(edit Vault)) {
+  var vault = Vault(gear, bar), is_cheered_in_the_air = false
+  seen = verdicts(edit vault, (edit now) => {
+    if prompt(now) == :cleared and now.ledger.elevation() > 1.5 { is_cheered_in_the_air = true }
+    steer(edit now)
+  })
+
+  is_cleared = vault.splits.reached >= bar
+  expect seen == [if is_cleared { Prompt.cleared } else { :missed }]
+  expect is_cheered_in_the_air == is_cleared
+}
+
+type Hundredths = Int where 0 <= it <= 100
+
+test "however she's steered, she gets one verdict, and it's the scorecard's" (
+  gear: Gear,
+  stride: Hundredths,
+  swing: Hundredths,
+  turn: Hundredths,
+  drags: [(u8, Aim)],
+  bar: Hundredths,
+) {
+  technique = Technique {
+    stride_error: F64(stride) / 100.0,
+    swing_delay: F64(swing) / 200.0,
+    turn_lead: F64(turn) / 200.0,
+  }
+
+  // Once she has begun to turn, each drag waits its number of ticks after the one before.
+  var next = 0, waited = 0
+  expect_one_verdict(gear, 310 + bar, (edit vault) => {
+    if vault.progress() <= turn_begun { return technique.steer(edit vault) }
+    (wait, aim) = drags.get(next) else return
+    waited += 1
+    if waited <= wait { return }
+    vault.obey(:aim(aim))
+    (next, waited) = (next + 1, 0)
+  })
+}
+
+test "however late she turns, and however near the bar, she gets one verdict" {
+  gear = Gear { pole: each(Pole.all), grip: each(390, 420, 450) }
+  for lead in [-40, -25, -10, 0, 5, 10, 20, 45, 70] {
+    technique = Technique { turn_lead: F64(lead) / 100.0 }
+    reached = Int(perform(technique, gear, 600).splits.reached)
+    for spare in [-1, 0, 10, 25, 40, 60, 90] {
+      expect_one_verdict(
+        gear,
+        max(310, reached - spare),
+        (edit vault) => technique.steer(edit vault),
+      )
+    }
+  }
 }
