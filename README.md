@@ -53,7 +53,8 @@ What the page shows is only tested. The tests play whole vaults by mouse, touch 
 
 - A vault is *good for* the highest bar that she would have passed over and left standing. It clears the bar if it's good for that height or more, but it only scores the bar's height.
 - The bar falls when a limb's middle comes within 7 cm above or below it. A limb's thickness counts only that way, so a sideways brush isn't a miss.
-- A limb that has gone over may swing back under the bar, but not into it. If it does, the bar falls, even just after "Cleared!" has shown, and the vault is good only for a lower one. It takes a badly timed turn.
+- A limb that has gone over may swing back under the bar, but not into it. If it does, the bar falls, and the vault is good only for a lower one. It takes a badly timed turn.
+- Each attempt gets one verdict, shown and sounded once, and it's the one on the scorecard. "Cleared!" comes in the air, once all of her is over and nothing can bring a limb back into the bar. That's known when her turn is finished, or when she gets ready to land. "Miss" comes when she strikes the bar, or has fallen too low to get over it.
 - The best vault is the one that was good for the most, among those that cleared their bar. It's the coach's until you beat hers, so the first attempt has a ghost too. A new best is compared with the one before it, and of two that are as good, the earlier stays.
 - Stages are measured in centimeters, and a tie goes to the earlier one. If she leaves the pole before she's upside down and still gets to the bar, all that follows counts as the swing, in her vault and in the ghost's.
 - The note suggests a softer pole, or a stiffer one, only if the same attempt is good for more on some pole that way, at her grip. It suggests a higher grip only if the same attempt is good for more with one 10 cm higher, or 4.60 m if that's lower. The same attempt is her own taps and drags, at the same moments, at the same bar. A lower grip is suggested without being tried.

@@ -74,6 +74,11 @@ fn Flight.bracing(self, ledger: Ledger) -> F64 {
   ease(ledger.elevation(), max(@peak - 0.9, landing_height + 0.3), landing_height)
 }
 
+// Whether the player has had her last say, because the turn is over or the landing has begun.
+pub fn Flight.is_past_steering(self, ledger: Ledger) -> Bool {
+  @progress >= poses.turned or @bracing(ledger) > 0.0
+}
+
 pub fn Flight.pose(self, ledger: Ledger) -> Pose {
   landing = if @x < pit.mat_front {
     poses.crouching

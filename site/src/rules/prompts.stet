@@ -1,7 +1,5 @@
 // What the player should be doing at each moment of a vault.
 import ./approach { plant_mark }
-import ./contest { Attempt }
-import ./flight { Flight }
 import ./vault { Vault, swing_done, turn_begun }
 import ./vector { ramp }
 
@@ -25,21 +23,20 @@ pub table Prompt | is_steering: Bool | key: Str | title: Str          | hint: St
 }
 
 pub fn prompt(vault: Vault) -> Prompt {
+  claim (result == :cleared) == (vault.verdict == :cleared)
+  claim (result == :missed) == (vault.verdict == :missed)
+
+  if vault.verdict is some(verdict) {
+    return if verdict == :cleared { :cleared } else { :missed }
+  }
+
   flight = vault.flight else return on_the_runway(vault)
-  if Attempt { bar: vault.bar, reached: vault.splits.reached }.is_cleared() { return :cleared }
-  if vault.moments.knock is not none or has_fallen_short(vault, flight) { return :missed }
   if flight.progress < swing_done {
     return if flight.seconds < swing_delay - reaction { :hang } else { :swing }
   }
 
   is_near_bar = (vault.seconds_to_bar() else 0.0) <= turn_lead + reaction
   if is_near_bar or flight.progress > turn_begun { :turn } else { :ride }
-}
-
-// She's coming down, and is already too low for any of her to be above the bar.
-fn has_fallen_short(vault: Vault, flight: Flight) -> Bool {
-  is_too_low = vault.ledger.elevation() < F64(vault.bar) / 100.0 - 1.3
-  flight.has_landed or (is_too_low and flight.velocity(vault.ledger).y < 0.0)
 }
 
 fn on_the_runway(vault: Vault) -> Prompt {

@@ -36,6 +36,8 @@ pub data Cue { tick: Int, command: Command }
 pub Command is Json
 pub Cue is Json
 
+pub type Verdict = cleared | missed
+
 // What the coach noticed along the way.
 pub data Moments {
   takeoff: F64? = none,
@@ -59,11 +61,13 @@ pub type Vault {
   crossing: Crossing = Crossing(),
   pub readonly splits: Splits = Splits {},
   pub readonly moments: Moments = Moments {},
+  pub readonly verdict: Verdict? = none,
   pub readonly cues: List<Cue> = [],
   pub readonly frames: List<Frame> = [],
   pub readonly ticks: Int = 0,
   aim: Aim = 0,
   ticks_at_rest: Int = 0,
+  is_bound_to_strike: Bool = false,
 }
   // The pole is empty on the runway, and still is as she leaves the ground.
   claim if @flight is none { @ledger.stored == 0 }
@@ -87,6 +91,9 @@ pub type Vault {
       @flight is some(after) and is_fair_step(before, old @ledger, after, @ledger)
     }
   }
+  // She has a verdict before she comes to rest, and once it's given it doesn't change.
+  claim @ticks_at_rest == 0 or @verdict is not none
+  claim every pub method { old @verdict is none or @verdict == old @verdict }
 
 pub fn Vault.new(gear: Gear, bar: Int) -> Vault {
   // She starts with nothing but the height that she stands at.
@@ -105,7 +112,9 @@ pub fn Vault.is_finished(self) -> Bool { @ticks_at_rest >= resting_ticks }
 pub fn Vault.progress(self) -> F64 { @flight?.progress else 0.0 }
 
 // Until the vault is finished, this is only how things stand so far.
-pub fn Vault.is_cleared(self) -> Bool { Attempt { bar: @bar, reached: @splits.reached }.is_cleared() }
+pub fn Vault.is_cleared(self) -> Bool {
+  Attempt { bar: @bar, reached: @splits.reached }.is_cleared()
+}
 
 // Taps only count on the runway, and aims only in the air.
 pub fn Vault.obey(edit self, command: Command) {
@@ -142,7 +151,9 @@ fn Vault.fly(edit self) {
   var after = before
   after.advance(edit @ledger, F64(@aim) / 100.0, tick_seconds)
   @flight = after
-  if before.has_landed { @ticks_at_rest += 1 } else { @measure(before, after) }
+  if not before.has_landed { @measure(before, after) }
+  if @verdict is none { @judge(after) }
+  if before.has_landed { @ticks_at_rest += 1 }
 }
 
 fn Vault.measure(edit self, before: Flight, after: Flight) {
@@ -164,6 +175,38 @@ fn Vault.measure(edit self, before: Flight, after: Flight) {
   @crossing.watch(after.joints(@ledger))
   @splits.reached = Centimeters(@crossing.clearance(@bar))
   if @moments.knock is none and @crossing.has_struck(@bar) { @moments.knock = @seconds() }
+}
+
+// Gives the verdict, unless it could still go either way.
+fn Vault.judge(edit self, flight: Flight) {
+  proved require @verdict is none
+  claim if @verdict is some(given) { (given == :cleared) == (@splits.reached >= @bar) }
+
+  if flight.has_landed {
+    @verdict = if @is_cleared() { :cleared } else { :missed }
+  } else if not @is_cleared() {
+    if @moments.knock is not none or @has_fallen_short(flight) { @verdict = :missed }
+  } else if flight.is_past_steering(@ledger) and not @is_bound_to_strike {
+    // All of her is over, but a limb may yet swing back into the bar.
+    @is_bound_to_strike = @crossing_by_landing(flight).has_struck(@bar)
+    if not @is_bound_to_strike { @verdict = :cleared }
+  }
+}
+
+// She's coming down, and is already too low for any of her to be above the bar.
+fn Vault.has_fallen_short(self, flight: Flight) -> Bool {
+  @ledger.elevation() < F64(@bar) / 100.0 - 1.3 and flight.velocity(@ledger).y < 0.0
+}
+
+// Plays the rest of the flight ahead, on copies, with no more steering.
+fn Vault.crossing_by_landing(self, flight: Flight) -> Crossing {
+  var ahead = copy flight, ledger = copy @ledger, crossing = copy @crossing
+  while not ahead.has_landed {
+    ahead.advance(edit ledger, 0.0, tick_seconds)
+    crossing.watch(ahead.joints(ledger))
+  }
+
+  crossing
 }
 
 fn Vault.usable_height(self) -> Centimeters {
