@@ -1,6 +1,6 @@
-// A pole vaulting game. The rules are in rules/, the state is in game.stet, and the canvas
-// drawings are in draw/.
-import ./game
+// A pole vaulting game. The rules are in rules/, the state is in keeper.stet and game.stet, and
+// the canvas drawings are in draw/.
+import ./keeper
 import ./keys
 import ./pointer
 import ./rules/energy { Ledger }
@@ -17,7 +17,7 @@ with Speaker = BrowserSpeaker {}
 claim never uses Ledger.transfer except [Vault.new, Vault.tick]
 
 // The meet is made once, as the page opens, so no handler can get around its rules with a new one.
-claim never uses Meet.new except [game.meet]
+claim never uses Meet.new except [keeper.meet]
 
 view Page() {
   <main

@@ -1,6 +1,6 @@
-// The page's state: the meet, and the clock that moves it.
+// The page's controls, and the clock that moves the meet.
+import ./keeper { change }
 import ./rules/gear { Gear }
-import ./rules/meet { Meet }
 import ./rules/playback
 import ./saved
 import ./rules/records { Script }
@@ -9,14 +9,12 @@ import ./rules/vault { Aim, Vault }
 // A hidden tab gets no frames, so a longer gap than this counts as a pause.
 const longest_gap_ms = 100.0
 
-var meet = Meet(saved.last_gear())
-
-pub live mode = @meet.mode
-pub live contest = @meet.contest
-pub live chosen = @meet.chosen
-pub live shown = @meet.shown
-pub live review = @meet.review
-pub live ghost = @meet.ghost
+pub live mode = keeper.current.mode
+pub live contest = keeper.current.contest
+pub live chosen = keeper.current.chosen
+pub live shown = keeper.current.shown
+pub live review = keeper.current.review
+pub live ghost = keeper.current.ghost
 
 // The moment that's showing, in the vault's own seconds.
 var playhead = opening_moment(@shown)
@@ -36,7 +34,8 @@ pub live visible_ghost = if @mode == :replay { @ghost?.vault } else { none }
 task recall_saved_best {
   restart on saved.best_script
 
-  if saved.best_script is some(script) { @meet.recall(script.perform()) }
+  script = saved.best_script else return
+  change((edit meet) => meet.recall(script.perform()))
 }
 
 task remeasure_on_opening { remeasure_saved_best() }
@@ -71,12 +70,14 @@ fn catch_up(now_ms: F64) {
 }
 
 fn advance_vault(real_seconds: F64) {
-  @playhead = @meet.play(@playhead, real_seconds)
+  change((edit meet) => { @playhead = meet.play(@playhead, real_seconds) })
   if @mode == :replay { finish() } else { follow_aim() }
 }
 
 // She follows whichever asks for more, so that one that's only nudged can't hold her back.
-fn follow_aim() { @meet.obey(:aim(max(@keys_aim, @pointer_aim))) }
+fn follow_aim() {
+  change((edit meet) => meet.obey(:aim(max(@keys_aim, @pointer_aim))))
+}
 
 fn finish() {
   remeasure_saved_best()
@@ -86,21 +87,21 @@ fn finish() {
 }
 
 pub fn get_ready() {
-  @meet.get_ready()
+  change((edit meet) => meet.get_ready())
   if @mode == :ready { (@playhead, @pointer_aim) = (0.0, 0) }
 }
 
 pub fn choose(gear: Gear) {
-  @meet.choose(gear)
+  change((edit meet) => meet.choose(gear))
   saved.set_gear(@chosen)
 }
 
-pub fn pass() { @meet.pass() }
+pub fn pass() { change((edit meet) => meet.pass()) }
 
 // The first tap sets her off.
 pub fn tap(now_ms: F64) {
   catch_up(now_ms)
-  if @mode == :ready { @meet.set_off() } else { @meet.obey(:tap) }
+  change((edit meet) => if meet.mode == :ready { meet.set_off() } else { meet.obey(:tap) })
 }
 
 pub fn aim_by_keys(aim: Aim, now_ms: F64) {

@@ -45,6 +45,31 @@ pub type Meet {
     identical(@review, old @review) and identical(@ghost, old @ghost)
   }
 
+// All that a control or the clock may do to the page's meet. The claims above are only about its
+// methods, and this also rules out putting back an earlier copy.
+pub spec fn carries_on(before: Meet, after: Meet) -> Bool {
+  keeps_attempts(before, after)
+    and (before.mode != :vaulting or goes_on(before.shown, after.shown))
+    and is_kept_or_beaten(before.best, after.best)
+}
+
+// Her attempts stand until the contest is over, and a vault that ends is added to them.
+spec fn keeps_attempts(before: Meet, after: Meet) -> Bool {
+  (was, now) = (before.contest, after.contest)
+  if was.is_over() {
+    return now.attempts == was.attempts or now.attempts.is_empty()
+  }
+
+  has_ended = before.mode == :vaulting and after.mode != :vaulting
+  ended = Attempt { bar: was.bar, reached: after.shown.splits.reached }
+  now.bar >= was.bar
+    and now.attempts == if has_ended { was.attempts + [ended] } else { was.attempts }
+}
+
+spec fn goes_on(before: Vault, after: Vault) -> Bool {
+  after.ticks >= before.ticks and (before.verdict is none or after.verdict == before.verdict)
+}
+
 // It opens on a replay of the coach's vault.
 pub fn Meet.new(chosen: Gear) -> Meet {
   claim result.contest.attempts.is_empty() and result.review is none
@@ -108,6 +133,7 @@ pub fn Meet.obey(edit self, command: Command) {
 pub fn Meet.play(edit self, seconds: F64, real_seconds: F64) -> F64 {
   // It's the same vault that goes on, however badly it's going.
   claim @shown.ticks >= old @shown.ticks and @shown.cues == old @shown.cues
+  claim old @shown.verdict is none or @shown.verdict == old @shown.verdict
 
   claim if old @mode != :vaulting {
     identical(self, old self)

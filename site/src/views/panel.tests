@@ -1,4 +1,4 @@
-import test_tabs { css, role, wait }
+import test_tabs { BrowserTab, css, role, wait }
 import ../helpers { miss, open_game, vault_well }
 
 with test_tabs
@@ -48,13 +48,25 @@ test "a bar that's raised while she waits is the one that she has to clear" {
   expect tab.texts(css(".scorecard li")) == ["4.50 m X"]
 }
 
+// Uses each control that works during a replay and leaves the bar alone.
+fn use_controls(tab: BrowserTab) {
+  tab.click("Pause the replay")
+  tab.type("Moment in the replay", "70")
+  tab.click("Willow, medium")
+  tab.type("Grip", "380")
+  tab.click(css("#scene"))
+  tab.press("up")
+}
+
 test "no control wipes out her misses, in the replay or on the runway" {
   set_time_limit(4m)
   tab = open_game()
+
+  // They're also used while she has no misses, which is the state that a slip might put back.
+  use_controls(tab)
   miss(tab)
   miss(tab)
-  tab.click("Pause the replay")
-  tab.type("Moment in the replay", "70")
+  use_controls(tab)
   for (pole, grip, switch) in [("Oak, stiff", "410", "off"), ("Willow, medium", "380", "on")] {
     tab.click(pole)
     tab.type("Grip", grip)
@@ -69,5 +81,18 @@ test "no control wipes out her misses, in the replay or on the runway" {
   tab.press("space")
   wait(12s)
   expect tab.texts(css(".scorecard li")) == ["3.10 m XX", "3.70 m X"]
+  expect tab.texts(css(".result p")) == ["No height cleared"]
+}
+
+test "a pass after two misses keeps them, though she also passed before her first attempt" {
+  set_time_limit(3m)
+  tab = open_game()
+  tab.click("Pass to 3.40 m")
+  miss(tab)
+  miss(tab)
+  tab.click("Pass to 3.70 m")
+  expect tab.is_visible("Vault 3.70 m") and tab.is_visible(role(:img, "2 of 3 misses"))
+  miss(tab)
+  expect tab.texts(css(".scorecard li")) == ["3.40 m XX", "3.70 m X"]
   expect tab.texts(css(".result p")) == ["No height cleared"]
 }
