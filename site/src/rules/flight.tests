@@ -127,3 +127,43 @@ test "on a pole that lifts her at a crawl, she lets go after three and a half se
   flight = landed(Gear { pole: :reed, grip: 445 }, 71, 1.42).flight
   expect (flight.release?.seconds else 0.0).is_near(3.5, 0.005) and flight.seconds < 4.5
 }
+
+// Over the next tick, her course changes by her weight, her steering and the pole's push, and by
+// nothing else. The push is worked out from how the pole's energy grows with its bend.
+fn Jump.expect_push_of_bend(self, gear: Gear) {
+  chord = @flight.pole_top(@ledger) - pit.box
+  squeeze = gear.length() - chord.length()
+  newtons = (gear.strain(squeeze + 1e-6) - gear.strain(squeeze - 1e-6)) / 2e-6
+  across = @flight.heading.normal()
+  steering = across * (across.x * @flight.steering(@ledger) * ramp(@ledger.pace(), 0.5, 1.5))
+  expected =
+    @flight.velocity(@ledger) + (at(0, -9.81) + chord.unit() * (newtons / 60.0) + steering) * tick
+
+  var next = copy self
+  next.flight.advance(edit next.ledger, 0.0, tick)
+  expect (next.flight.heading * expected.length() - expected).length() < 1e-5
+}
+
+// Checks the push until she lets go, and returns how far through the motion she got by then.
+fn check_pushes(gear: Gear, speed: Int, swing_at: F64, turn_at: F64) -> F64 {
+  var jump = take_off(gear, speed)
+  while jump.flight.is_on_pole() {
+    jump.expect_push_of_bend(gear)
+    jump.step(swing_at, turn_at: turn_at)
+  }
+
+  jump.flight.progress
+}
+
+test "however she moves, the pole pushes with the force that its bend gives" (
+  gear: Gear,
+  speed: Speed,
+  swing: Hundredths,
+  turn: Hundredths,
+) {
+  _ = check_pushes(gear, speed, F64(swing) / 100.0, F64(turn) / 100.0)
+}
+
+test "every pole pushes with the force that its bend gives, from the hang to late in the turn" {
+  expect check_pushes(Gear { pole: each(Pole.all), grip: 460 }, 86, 0.2, 0.2) > 1.8
+}

@@ -233,3 +233,7 @@ test "a well-timed vault clears the lower bars too, without touching them" (
     expect not goes_through_bar(technique, edit vault) and vault.splits.reached == reached
   }
 }
+
+test "a perfect vault on the Willow at 4.60 m, whose pole is still bent in the turn, makes 4.44 m" {
+  expect perform(Technique {}, Gear { grip: 460 }, 310).splits.reached == 444
+}
