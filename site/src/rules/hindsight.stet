@@ -22,6 +22,8 @@ pub fn favors_higher_grip(vault: Vault) -> Bool {
 
 fn favors_pole(vault: Vault, pole: Pole) -> Bool { favors(vault, Gear { ..vault.gear, pole }) }
 
-fn favors(vault: Vault, gear: Gear) -> Bool {
-  Script { ..Script.of(vault), gear }.perform().splits.reached > vault.splits.reached
+fn favors(vault: Vault, gear: Gear) -> Bool { height_on(vault, gear) > vault.splits.reached }
+
+fn height_on(vault: Vault, gear: Gear) -> Int {
+  Script { ..Script.of(vault), gear }.perform().splits.reached
 }

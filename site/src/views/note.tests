@@ -125,3 +125,23 @@ test "her best stays the ghost after a lower clearance and after a higher miss" 
   miss(tab)
   expect tab.has_text(css(".summary"), ghost)
 }
+
+test "a jog on a high grip is given both speeds, and isn't sent to a stiffer pole" {
+  set_time_limit(2m)
+  tab = open_game()
+  tab.type("Grip", "440")
+  tab.click("Vault 3.10 m")
+  tab.press("space")
+
+  // With no stride taps, the plant comes this long after she sets off.
+  wait(5066ms)
+  tab.press("space")
+  wait(680ms)
+  tab.key_down("up")
+  wait(9s)
+  expect tab.has_text(css(".advice strong"), "The swing lost most")
+  expect tab.texts(css(".advice"))[0].ends_with(
+    " cm. The timing was good, but she put less into the pole. "
+      + "She ran 6.9 m/s, and this gear needs 8.1 m/s."
+  )
+}
