@@ -97,8 +97,8 @@ fn about_turn(vault: Vault) -> Text {
 
 fn about_good_timing(vault: Vault, fault: Str, case_for_stiffer: Str) -> Text {
   var words = "The timing was good, but {fault}."
-  if favors_stiffer_pole(vault) { words.add(" {case_for_stiffer}.") }
   if ran_too_slowly(vault) { words.add(" {both_speeds(vault)}.") }
+  if favors_stiffer_pole(vault) { words.add(" {case_for_stiffer}.") }
   words
 }
 
