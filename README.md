@@ -30,6 +30,7 @@ If you use both, she follows whichever is further through the motion. A stiffer 
 - Proved: she starts with only the energy of her height. On the runway the pole is empty, she gains no height, and her muscles pay for no more than the speed that she has earned. In the air, all the energy that she gains is counted as returned by the pole. Once she lets go, it gives nothing more.
 - Proved: in the air her muscles work only while she holds the pole and moves her body. That work all goes into the pole, and is no more than the move bends it. She can't take a move back and be paid for it again.
 - Only tested: the formulas that those proofs take as given, for the speed that taps earn, where her hand is and what a bent pole holds. So is the total that her muscles add in the air, which stays under 1,350 J, and that the ledger matches the motion, the bend and the ribbon that are drawn.
+- Only tested: the pole pushes with the force that its bend gives, in every stage.
 
 **The note names the stage with the largest measured loss against the best vault.**
 - Proved: no stage lost more than the one that's named, a tie goes to the earlier one, and none is named just when none lost anything. The five losses add up to the difference between the two vaults' heights, so a lower vault always gets a note. The advice is the one that's written for the named stage.
@@ -37,17 +38,25 @@ If you use both, she follows whichever is further through the motion. A stiffer 
 - Proved: each stage's loss comes from the same measurements in both vaults.
 - Only tested: taking the measurements, and the wording of each stage's advice. So is saving the best vault, replaying it, and hearing of one from another tab.
 
+**A pole or a higher grip that the note suggests would have made that attempt good for more.**
+- The note plays the attempt again on that gear each time, before it suggests it.
+- Only tested: that replay, that the wording follows it, and that a clearance is never told that it fell short.
+
 **Three misses in a row end the contest, and only cleared heights count.**
 - Proved: a contest is over just when its last three attempts missed, and nothing is recorded after that. The score is the highest bar that was cleared. Adding a miss to the saved records changes nothing.
 - Proved: her attempts stand, and the bar never comes down, until the contest is over. Once she has set off she can't back out, and the vault is recorded once, against the contest's bar.
 - Proved: a bar that she was measured as striking isn't cleared, and one that all of her was measured as passing over, and not coming back into, is.
 - Only tested: measuring where her limbs passed, handing that to the contest, and the scorecard's marks.
 
-The proofs about the ghost and about keeping her attempts are of one record, `Meet`, which the handlers change through its methods. The compiler checks that no handler or task makes a new one. Code in game.stet could still put back an earlier copy, since a page's var can't have a type that forbids copies. Only a test of the page's controls would notice that.
+**Once a verdict has been shown, it doesn't change.**
+- Proved: every finished vault has a verdict, and nothing changes one that has been given. It agrees with her measured height at the moment that it's given. The prompt is "Cleared!" or "Miss" just when that's the verdict.
+- Only tested: that it still agrees once she has landed, and so is the one on the scorecard. So is that the cheer comes in the air, and that each verdict is sounded once.
+
+The proofs about the ghost and about keeping her attempts are of one record, `Meet`. The compiler checks that no handler or task makes a new one, and that only keeper.stet writes to the page's. Every control, task and tick of the clock goes through `change` there, and is proved not to undo an attempt, lower the bar, go back on a vault or lose the best one, even by putting back an earlier copy. A second way to write in keeper.stet itself would escape that proof, and only the page's tests would notice.
 
 The proofs are about calls that return. That the physics never panics, as it would on an energy that isn't a number, and that she always lands, are only tested.
 
-What the page shows is only tested. The tests play whole vaults by mouse, touch and keys, and read back the figures and some of the canvas's pixels. Nothing checks how the sounds sound.
+What the page shows is only tested. The tests play whole vaults by mouse, touch and keys, and read back the figures and some of the canvas's pixels. They hear which tones are played, but nothing checks how those sound.
 
 ## Where the brief was silent
 
@@ -71,6 +80,6 @@ What the page shows is only tested. The tests play whole vaults by mouse, touch 
 
 ## The code
 
-In site/src, rules/ has the simulation and the rules, with no vars or views. meet.stet there ties them together. game.stet holds the page's `Meet` and its clock, pointer.stet and keys.stet have the input, draw/ the canvas, and views/ the markup.
+In site/src, rules/ has the simulation and the rules, with no vars or views. meet.stet there ties them together. keeper.stet holds the page's `Meet`, game.stet has its controls and its clock, pointer.stet and keys.stet have the input, draw/ the canvas, and views/ the markup.
 
 The page uses Stet's look, icons and storage. It leaves out extra/data_table, since the scorecard is a row of chips and the stages are a bar chart, with nothing to sort. It leaves out widgets/dialog, since a modal result would hide the last replay, and widgets/shortcuts, which doesn't hear a key being let go.
