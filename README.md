@@ -23,6 +23,23 @@ Choose a pole and a grip, press **Vault**, and tap the stadium to set off. Time 
 
 If you use both, she follows whichever is further through the motion. A stiffer pole and a higher grip can go higher, but need a faster run. Five meters is possible. Drag along the ribbon to stop a replay at any moment.
 
+## Practice
+
+Press **Practice** whenever she isn't on her way, even after a contest ends. It opens on the replay of her last contest vault, or the coach's. There are no misses and no passing, and between vaults you can set the bar from 2.50 m to 5.50 m. A practice vault never becomes the best or a record. **Stop**, or Escape, abandons one. The last five are listed, and choosing one replays it with its note.
+
+Besides a whole new vault, you can retry the one that's being replayed, with the gear and the bar that are chosen now. The retry for the stage that the note names stands out.
+
+| Retry | It keeps, at the same moments | You take over |
+|-|-|-|
+| From the plant | The stride taps | Halfway between the last two marks |
+| From the swing | All the taps | At the takeoff |
+| From the turn | All the taps, and the drags as far as upside down | Once she's upside down |
+| Watch again | Every tap and drag | Never |
+
+A retry waits for a tap, and starts 1.5 seconds before the takeoff. **Watch again** starts at once. Until you take over, your taps and drags do nothing. An arrow key that's already held then counts, a drag is measured from where the pointer is, and the turn needs only a drag to the right. The note says how much higher or lower the retry went.
+
+**Back to the contest** returns to all that you left, with the gear that's chosen now, and empties the list. A reload ends practice too.
+
 ## The rules, and how far they're checked
 
 **The pole never returns more energy than it stored.** A vault's energy is kept in a ledger of whole millijoules, and her speed and height are read back from it.
