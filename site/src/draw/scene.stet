@@ -30,18 +30,27 @@ pub fn draw(brush: Brush, vault: Vault, frame: Frame, ghost: Vault?) {
     athlete.draw_ghost(brush, playback.ghost_frame(best, vault, frame.seconds), best.gear)
   }
 
+  // The label is behind her, for a miss that takes her through it.
+  brush.use_pixels()
+  brush.text(meters(vault.bar), label_spot(view, bar, frame), 15.0, colors.chalk)
+  brush.use_meters(view)
+
   athlete.draw(brush, frame, vault.gear)
   landing.draw_near_side(brush, bar)
   if prompts.ring(vault) is some(ring) { marks.draw_ring(brush, ring, frame.center) }
 
   brush.use_pixels()
   marks.draw_verdict(brush, view, vault.approach, frame.center)
-  brush.text(
-    meters(vault.bar),
-    view.to_screen(at(pit.bar_x + 0.45, bar.height + 0.2)) + at(28, 0),
-    15.0,
-    colors.chalk,
-  )
+}
+
+// The middle of the bar's label, in pixels. She goes up on one side of the bar and comes down on
+// the other, so it changes sides as she crosses.
+fn label_spot(view: Camera, bar: Bar, frame: Frame) -> Vector {
+  if frame.center.x < pit.bar_x - 0.2 {
+    view.to_screen(at(pit.bar_x + 0.45, bar.height + 0.2)) + at(28, 0)
+  } else {
+    view.to_screen(at(pit.bar_x - 1.1, bar.height + 0.2)) - at(28, 0)
+  }
 }
 
 fn flight_path(vault: Vault) -> List<Vector> {

@@ -63,3 +63,21 @@ test "her trail is mostly speed as she takes off, and mostly height near the top
   expect low.r > 200 and low.b < 100
   expect high.r < 100 and high.b > 200
 }
+
+test "the bar's label has moved out of her way as she comes down" {
+  vault = coach.demonstrate()
+  tab = open_game()
+  for (step, sides) in [(80, (false, true)), (175, (true, false))] {
+    show_moment(tab, step)
+    x = vault.frame_along(F64(step) / 200.0).center.x
+    has_text = (has_chalk(tab, at(-0.8, 4.4), x), has_chalk(tab, at(1.5, 4.4), x))
+    expect has_text == sides
+  }
+}
+
+// Whether there's any writing in the 20 cm to the right of a point.
+fn has_chalk(tab: BrowserTab, from: Vector, x: F64) -> Bool {
+  List
+    .filled_by(20, i => F64(i) / 100.0)
+    .any(step => { hex(color_at(tab, from + at(step, 0), x)) == colors.chalk })
+}
