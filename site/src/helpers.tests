@@ -57,3 +57,16 @@ pub fn vault_well(tab: BrowserTab) {
   vault_by_keys(tab)
   wait(3s)
 }
+
+// Counts the names above the flat ribbon, by the runs of ink with a gap of 4 pixels between them.
+pub fn ribbon_labels(tab: BrowserTab) -> Int {
+  width = tab.bounding_box(css("#ribbon")).width.to_int_clamped()
+  var count = 0, last_ink = -99
+  for x in 0..width {
+    if tab.color_at(css("#ribbon"), F64(x), 10.0).a == 0 { continue }
+    if x - last_ink > 4 { count += 1 }
+    last_ink = x
+  }
+
+  count
+}

@@ -103,9 +103,16 @@ pub fn Brush.taper(self, from: Vector, to: Vector, radii: (F64, F64), color: Str
   @pen.fill()
 }
 
+fn Brush.use_font(self, size: F64) { @pen.font = "700 {size.to_fixed(1)}px {font}" }
+
+pub fn Brush.text_width(self, words: Str, size: F64) -> F64 {
+  @use_font(size)
+  @pen.measure_text(words).width
+}
+
 // Text is only drawn in pixels, since in meters it would be upside down.
 pub fn Brush.text(self, words: Str, center: Vector, size: F64, color: Str) {
-  @pen.font = "700 {size.to_fixed(1)}px {font}"
+  @use_font(size)
   @pen.text_align = :center
   @pen.text_baseline = :middle
   @pen.line_width = size / 5.0

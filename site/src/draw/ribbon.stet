@@ -11,6 +11,8 @@ const full_joules = 4400.0
 
 // The stages are named in a row this high, above the flat ribbon.
 const label_height = 20.0
+const label_size = 11.5
+const label_gap = 6.0
 
 const trail_meters_a_joule = 0.00011
 
@@ -61,7 +63,7 @@ pub fn draw_outline(brush: Brush, frames: [Frame]) {
 pub fn draw_flat(brush: Brush, frames: [Frame], now: Frame) {
   brush.faded(0.25, () => draw_flat_strands(brush, frames))
   draw_flat_strands(brush, recent(frames, 0.0, now))
-  for stage in Stage.all { draw_stage(brush, frames, stage, now) }
+  draw_stages(brush, frames, now)
   x = now.along * brush.width
   brush.line([at(x, label_height), at(x, brush.height)], 2.0, colors.chalk)
 }
@@ -86,15 +88,44 @@ fn flat_ribs(brush: Brush, frames: [Frame]) -> List<Rib> {
   })
 }
 
-fn draw_stage(brush: Brush, frames: [Frame], stage: Stage, now: Frame) {
-  first = frames.first_where(frame => frame.stage == stage) else return
-  last = frames.last_where(frame => frame.stage == stage) else return
-  (left, right) = (first.along * brush.width, last.along * brush.width)
-  if stage != :run {
-    brush.line([at(left, label_height), at(left, brush.height)], 1.0, "rgb(12 16 51 / 0.55)")
+data Label { stage: Stage, middle: F64, width: F64 }
+
+fn draw_stages(brush: Brush, frames: [Frame], now: Frame) {
+  // She hasn't set off yet.
+  if frames.size == 1 { return }
+
+  var labels = List<Label>()
+  for stage in Stage.all {
+    first = frames.first_where(frame => frame.stage == stage) else continue
+    last = frames.last_where(frame => frame.stage == stage) else continue
+    (left, right) = (first.along * brush.width, last.along * brush.width)
+    if stage != :run {
+      brush.line([at(left, label_height), at(left, brush.height)], 1.0, "rgb(12 16 51 / 0.55)")
+    }
+
+    width = brush.text_width(stage.label, label_size) + label_gap
+    labels.push(Label { stage, middle: (left + right) / 2.0, width })
   }
 
-  if right - left < 20.0 { return }
-  color = if stage == now.stage { colors.chalk } else { "#9a9fd0" }
-  brush.text(stage.label, at((left + right) / 2.0, label_height / 2.0), 11.5, color)
+  spread(edit labels, brush.width)
+  for label in labels {
+    color = if label.stage == now.stage { colors.chalk } else { "#9a9fd0" }
+    brush.text(label.stage.label, at(label.middle, label_height / 2.0), label_size, color)
+  }
+}
+
+// A short stage can be narrower than its name, so the names are nudged apart, and off the ends.
+fn spread(edit labels: [Label], ribbon_width: F64) {
+  var edge = 0.0
+  for edit label in labels {
+    label.middle = max(label.middle, edge + label.width / 2.0)
+    edge = label.middle + label.width / 2.0
+  }
+
+  edge = ribbon_width
+  for i in reverse 0..labels.size {
+    edit label = labels[i]
+    label.middle = min(label.middle, edge - label.width / 2.0)
+    edge = label.middle - label.width / 2.0
+  }
 }

@@ -1,6 +1,6 @@
 import test_tabs { BrowserTab, css, wait }
 import ../draw/colors
-import ../helpers { hex, joules, open_game }
+import ../helpers { hex, joules, open_game, ribbon_labels, sprint }
 
 with test_tabs
 
@@ -59,4 +59,16 @@ test "the replay stays where it's put until it's played again" {
   wait(1s)
   tab.click("Pause the replay")
   expect (tab.value("Moment in the replay").to_int() else 0) > 85
+}
+
+test "a phone's ribbon names all five stages, even when the rise is over in a moment" {
+  set_time_limit(2m)
+  tab = open_game()
+  tab.resize(390, 800)
+  tab.click("Vault 3.10 m")
+  sprint(() => tab.press("space"))
+  wait(600ms)
+  tab.key_down("right")
+  wait(7s)
+  expect tab.is_visible("Replay") and ribbon_labels(tab) == 5
 }
