@@ -13,8 +13,8 @@ pub live mode = keeper.current.mode
 pub live contest = keeper.current.contest
 pub live chosen = keeper.current.chosen
 pub live shown = keeper.current.shown
-pub live review = keeper.current.review
-pub live ghost = keeper.current.ghost
+pub live review = keeper.current.last.review
+pub live ghost = keeper.current.last.ghost
 
 // The moment that's showing, in the vault's own seconds.
 var playhead = opening_moment(@shown)

@@ -5,7 +5,7 @@ import ./coach
 import ./contest { Attempt, Contest }
 import ./gear { Gear }
 import ./playback
-import ./review { Review }
+import ./replay { Replay }
 import ./vault { Command, Vault }
 
 // She waits at the top of the runway, or is on her way, or her last vault is being replayed.
@@ -18,9 +18,9 @@ pub type Meet {
   pub readonly shown: Vault,
   pub readonly best: Best,
 
-  // The last attempt's note, and the best vault that came before it.
-  pub readonly review: Review?,
-  pub readonly ghost: Best?,
+  // Her last attempt, with its note and the best vault that came before it. At first it's the
+  // coach's.
+  pub readonly last: Replay,
 }
   // She vaults at the contest's bar with the chosen gear, and never after three misses.
   claim if @mode != :replay {
@@ -41,9 +41,7 @@ pub type Meet {
     }
   }
   // Only a vault's end changes the note or the ghost.
-  claim every pub method except [play] {
-    identical(@review, old @review) and identical(@ghost, old @ghost)
-  }
+  claim every pub method except [play] { identical(@last, old @last) }
 
 // All that a control or the clock may do to the page's meet. The claims above are only about its
 // methods, and this also rules out putting back an earlier copy.
@@ -72,12 +70,13 @@ spec fn goes_on(before: Vault, after: Vault) -> Bool {
 
 // It opens on a replay of the coach's vault.
 pub fn Meet.new(chosen: Gear) -> Meet {
-  claim result.contest.attempts.is_empty() and result.review is none
+  claim result.contest.attempts.is_empty() and result.last.review is none
   claim identical(result.best.vault, coach.demonstrate()) and not result.best.is_own
 
   shown = coach.demonstrate()
   best = Best(shown)
-  Meet { mode: :replay, contest: Contest(), chosen, shown, best, review: none, ghost: none }
+  last = Replay.without_note(shown)
+  Meet { mode: :replay, contest: Contest(), chosen, shown, best, last }
 }
 
 // Offers a vault from another visit or tab as the best.
@@ -146,8 +145,7 @@ pub fn Meet.play(edit self, seconds: F64, real_seconds: F64) -> F64 {
         == old @contest.attempts
           + [Attempt { bar: old @contest.bar, reached: @shown.splits.reached }]
       and @contest.bar >= old @contest.bar
-      and identical(@ghost, some(old @best))
-      and identical(@review, some(Review.of(@shown, old @best.vault)))
+      and identical(@last, Replay(@shown, old @best))
       and (identical(@best, old @best) or identical(@best.vault, @shown))
   }
 
@@ -156,8 +154,7 @@ pub fn Meet.play(edit self, seconds: F64, real_seconds: F64) -> F64 {
   if not @shown.is_finished() { return moment }
 
   @contest.record(@shown.splits.reached)
-  @review = Review.of(@shown, @best.vault)
-  @ghost = @best
+  @last = Replay(@shown, @best)
   @best.consider(@shown)
   @mode = :replay
   moment

@@ -39,8 +39,8 @@ test "a meet agrees with a plain list of attempts" (steps: Steps) {
         planned = perform(form.technique, chosen, bar)
         meet.attempt(planned)
         reached = Int(planned.splits.reached)
-        expect meet.ghost?.reached() == best and meet.ghost?.is_own == (best > 429)
-        expect meet.review?.lead() == reached - best
+        expect meet.last.ghost?.reached() == best and meet.last.ghost?.is_own == (best > 429)
+        expect meet.last.review?.lead() == reached - best
         attempts.push(Attempt { bar, reached })
         if reached >= bar { best = max(best, reached) }
       }
@@ -62,5 +62,5 @@ test "her best outlasts a lower clearance, a higher miss and the end of the cont
     if grip == 420 { expect meet.shown.splits.reached > meet.best.reached() }
   }
 
-  expect meet.contest.attempts.size == 1 and meet.ghost?.vault.gear.grip == 400
+  expect meet.contest.attempts.size == 1 and meet.last.ghost?.vault.gear.grip == 400
 }
