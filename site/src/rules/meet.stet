@@ -1,14 +1,15 @@
-// All that the rules are about while the page is open: the contest, the vault that's under way, and
-// the best one. They're in one record so that the rules between them can be proved.
+// All that the rules are about while the page is open: the contest, any practice, the vault that's
+// under way, and the best one. They're in one record so that the rules between them can be proved.
 import ./best { Best, is_kept_or_beaten }
 import ./coach
 import ./contest { Attempt, Contest }
 import ./gear { Gear }
 import ./playback
+import ./practice { Practice, Setting }
 import ./replay { Replay }
 import ./vault { Command, Vault }
 
-// She waits at the top of the runway, or is on her way, or her last vault is being replayed.
+// She waits to set off, or is on her way, or a finished vault is being replayed.
 pub type Mode = ready | vaulting | replay
 
 pub type Meet {
@@ -18,20 +19,33 @@ pub type Meet {
   pub readonly shown: Vault,
   pub readonly best: Best,
 
-  // Her last attempt, with its note and the best vault that came before it. At first it's the
-  // coach's.
+  // Her last attempt in a contest, with its note and the best vault that came before it. At first
+  // it's the coach's.
   pub readonly last: Replay,
+
+  // The contest waits while there's one of these.
+  pub readonly practice: Practice? = none,
 }
-  // She vaults at the contest's bar with the chosen gear, and never after three misses.
+  // She vaults with the chosen gear. In a contest it's at that bar, and never after three misses.
   claim if @mode != :replay {
-    @shown.bar == @contest.bar and @shown.gear == @chosen and not @contest.is_over()
+    @shown.gear == @chosen
+      and if @practice is some(session) {
+        @shown.bar == session.bar
+      } else {
+        @shown.bar == @contest.bar and not @contest.is_over()
+      }
   }
+  claim if @practice is some(session) and session.was_ready { not @contest.is_over() }
+  // The vault that's replayed is the one that the note is about.
+  claim if @mode == :replay { identical(@shown, replayed(@last, @practice).vault) }
   // No vault that cleared its bar in this contest is higher than the best one.
   claim every a in @contest.attempts { a.reached < a.bar or a.reached <= @best.reached() }
   claim every pub method { is_kept_or_beaten(old @best, @best) }
-  // Once she has set off, she can't back out or start again.
+  // Once she has set off in a contest, she can't back out or start again.
   claim every pub method except [obey, play] {
-    if old @mode == :vaulting { @mode == :vaulting and identical(@shown, old @shown) }
+    if old @mode == :vaulting and old @practice is none {
+      @mode == :vaulting and identical(@shown, old @shown) and @practice is none
+    }
   }
   // Her attempts, and so her misses and her score, stand until the contest is over. So does the
   // bar, unless she raises it.
@@ -40,25 +54,32 @@ pub type Meet {
       @contest.attempts == old @contest.attempts and @contest.bar >= old @contest.bar
     }
   }
-  // Only a vault's end changes the note or the ghost.
+  // Only a vault's end changes the contest's note or its ghost.
   claim every pub method except [play] { identical(@last, old @last) }
+  // Practice leaves the contest alone, and the best vault too, unless one comes from another tab.
+  claim every pub method { leaves_contest_waiting(old self, self) }
+  claim every pub method except [recall] {
+    if old @practice is not none or @practice is not none { identical(@best, old @best) }
+  }
 
 // All that a control or the clock may do to the page's meet. The claims above are only about its
 // methods, and this also rules out putting back an earlier copy.
 pub spec fn carries_on(before: Meet, after: Meet) -> Bool {
+  may_be_stopped = before.practice is not none and after.mode == :replay
   keeps_attempts(before, after)
-    and (before.mode != :vaulting or goes_on(before.shown, after.shown))
+    and (before.mode != :vaulting or goes_on(before.shown, after.shown) or may_be_stopped)
     and is_kept_or_beaten(before.best, after.best)
+    and leaves_contest_waiting(before, after)
 }
 
-// Her attempts stand until the contest is over, and a vault that ends is added to them.
+// Her attempts stand until the contest is over, and a contest's vault that ends is added to them.
 spec fn keeps_attempts(before: Meet, after: Meet) -> Bool {
   (was, now) = (before.contest, after.contest)
   if was.is_over() {
     return now.attempts == was.attempts or now.attempts.is_empty()
   }
 
-  has_ended = before.mode == :vaulting and after.mode != :vaulting
+  has_ended = before.practice is none and before.mode == :vaulting and after.mode != :vaulting
   ended = Attempt { bar: was.bar, reached: after.shown.splits.reached }
   now.bar >= was.bar
     and now.attempts == if has_ended { was.attempts + [ended] } else { was.attempts }
@@ -68,15 +89,40 @@ spec fn goes_on(before: Vault, after: Vault) -> Bool {
   after.ticks >= before.ticks and (before.verdict is none or after.verdict == before.verdict)
 }
 
+// Nothing in the contest changes in practice, or on the way in or out. Nor can she go in while
+// she's on her way.
+spec fn leaves_contest_waiting(before: Meet, after: Meet) -> Bool {
+  if before.practice is none and after.practice is none { return true }
+  identical(after.contest, before.contest)
+    and identical(after.last, before.last)
+    and (before.practice is not none or before.mode != :vaulting)
+}
+
 // It opens on a replay of the coach's vault.
 pub fn Meet.new(chosen: Gear) -> Meet {
   claim result.contest.attempts.is_empty() and result.last.review is none
   claim identical(result.best.vault, coach.demonstrate()) and not result.best.is_own
+  claim result.practice is none
 
   shown = coach.demonstrate()
   best = Best(shown)
   last = Replay.without_note(shown)
   Meet { mode: :replay, contest: Contest(), chosen, shown, best, last }
+}
+
+// The vault that's being replayed, or that was before she got ready.
+pub fn Meet.replay(self) -> read Replay { replayed(@last, @practice) }
+
+fn replayed(last: Replay, session: Practice?) -> read Replay {
+  if session is some(open) and not open.vaults.is_empty() { open.vaults[open.place] } else { last }
+}
+
+// The height of her next vault's bar.
+pub fn Meet.bar(self) -> Int { @practice?.bar else @contest.bar }
+
+// Her next vault, as it is while she waits to set off.
+fn lined_up(gear: Gear, contest: Contest, session: Practice?) -> Vault {
+  Vault(gear, session?.bar else contest.bar)
 }
 
 // Offers a vault from another visit or tab as the best.
@@ -87,14 +133,15 @@ pub fn Meet.recall(edit self, earlier: Vault) {
   @best.consider(earlier)
 }
 
-// Sends her to the top of the runway, in a new contest if the last one is over.
+// Sends her to the top of the runway. Outside practice, that's in a new contest if the last is
+// over.
 pub fn Meet.get_ready(edit self) {
   claim if old @mode != :vaulting { @mode == :ready and @shown.ticks == 0 }
-  claim if old @contest.is_over() { @contest.attempts.is_empty() }
+  claim if old @contest.is_over() and @practice is none { @contest.attempts.is_empty() }
 
   if @mode == :vaulting { return }
-  if @contest.is_over() { @contest = Contest() }
-  @shown = Vault(@chosen, @contest.bar)
+  if @contest.is_over() and @practice is none { @contest = Contest() }
+  @shown = lined_up(@chosen, @contest, @practice)
   @mode = :ready
 }
 
@@ -104,15 +151,71 @@ pub fn Meet.choose(edit self, gear: Gear) {
 
   if @mode == :vaulting { return }
   @chosen = gear
-  if @mode == :ready { @shown = Vault(@chosen, @contest.bar) }
+  if @mode == :ready { @shown = lined_up(@chosen, @contest, @practice) }
 }
 
 pub fn Meet.pass(edit self) {
-  claim if old @mode != :vaulting and old @contest.can_pass() { @contest.bar > old @contest.bar }
+  claim if old @mode != :vaulting and @practice is none and old @contest.can_pass() {
+    @contest.bar > old @contest.bar
+  }
+
+  if @mode == :vaulting or @practice is not none { return }
+  @contest.pass()
+  if @mode == :ready { @shown = lined_up(@chosen, @contest, @practice) }
+}
+
+pub fn Meet.start_practice(edit self) {
+  claim @chosen == old @chosen
+  claim if old @mode != :vaulting and old @practice is none {
+    @practice is some(session)
+      and session.bar == @contest.bar
+      and session.vaults.is_empty()
+      and @mode == :replay
+  }
+
+  if @mode == :vaulting or @practice is not none { return }
+  @practice = Practice(@contest.bar, @mode == :ready)
+  @shown = @last.vault
+  @mode = :replay
+}
+
+pub fn Meet.end_practice(edit self) {
+  claim @chosen == old @chosen and (old @mode == :vaulting or @practice is none)
 
   if @mode == :vaulting { return }
-  @contest.pass()
-  if @mode == :ready { @shown = Vault(@chosen, @contest.bar) }
+  session = @practice.take() else return
+  @mode = if session.was_ready { :ready } else { :replay }
+  @shown = if session.was_ready { lined_up(@chosen, @contest, none) } else { @last.vault }
+}
+
+pub fn Meet.set_bar(edit self, bar: Setting) {
+  claim @bar() == if old @mode != :vaulting and @practice is not none { bar } else { old @bar() }
+
+  if @mode == :vaulting { return }
+  if edit @practice is some(session) { session.set_bar(bar) }
+  if @mode == :ready { @shown = lined_up(@chosen, @contest, @practice) }
+}
+
+// Replays the practice vault at this place in the list.
+pub fn Meet.pick(edit self, place: Int) {
+  if @mode == :vaulting { return }
+  edit session = @practice else return
+  session.pick(place)
+  @shown = session.vaults[place].vault
+  @mode = :replay
+}
+
+// Abandons a practice vault, for the replay that came before it.
+pub fn Meet.stop(edit self) {
+  claim if old @practice is none {
+    identical(self, old self)
+  } else {
+    identical(self, Meet { ..old self, mode: :replay, shown: old @replay().vault })
+  }
+
+  if @practice is none { return }
+  @shown = @replay().vault
+  @mode = :replay
 }
 
 pub fn Meet.set_off(edit self) {
@@ -133,19 +236,22 @@ pub fn Meet.play(edit self, seconds: F64, real_seconds: F64) -> F64 {
   // It's the same vault that goes on, however badly it's going.
   claim @shown.ticks >= old @shown.ticks and @shown.cues == old @shown.cues
   claim old @shown.verdict is none or @shown.verdict == old @shown.verdict
+  claim (@practice is none) == (old @practice is none)
 
+  // Each vault is recorded once, and is set beside the best one that came before it.
   claim if old @mode != :vaulting {
     identical(self, old self)
   } else if not @shown.is_finished() {
     identical(self, Meet { ..old self, shown: @shown })
+  } else if @practice is not none {
+    @mode == :replay and identical(@replay(), Replay(@shown, old @best, :practice))
   } else {
-    // Each vault is recorded once, and is set beside the best one that came before it.
     @mode == :replay
       and @contest.attempts
         == old @contest.attempts
           + [Attempt { bar: old @contest.bar, reached: @shown.splits.reached }]
       and @contest.bar >= old @contest.bar
-      and identical(@last, Replay(@shown, old @best))
+      and identical(@last, Replay(@shown, old @best, :contest))
       and (identical(@best, old @best) or identical(@best.vault, @shown))
   }
 
@@ -153,9 +259,14 @@ pub fn Meet.play(edit self, seconds: F64, real_seconds: F64) -> F64 {
   moment = playback.play(edit @shown, seconds, real_seconds)
   if not @shown.is_finished() { return moment }
 
-  @contest.record(@shown.splits.reached)
-  @last = Replay(@shown, @best)
-  @best.consider(@shown)
+  if edit @practice is some(session) {
+    session.add(Replay(@shown, @best, :practice))
+  } else {
+    @contest.record(@shown.splits.reached)
+    @last = Replay(@shown, @best, :contest)
+    @best.consider(@shown)
+  }
+
   @mode = :replay
   moment
 }

@@ -1,5 +1,6 @@
 import ./gear { Grip }
 import ./technique { Technique, perform }
+import ./stages
 
 // Plays a whole vault a tick at a time, with the commands that make `planned`.
 fn Meet.attempt(edit self, planned: Vault) {
@@ -63,4 +64,109 @@ test "her best outlasts a lower clearance, a higher miss and the end of the cont
   }
 
   expect meet.contest.attempts.size == 1 and meet.last.ghost?.vault.gear.grip == 400
+}
+
+// Plays her next vault with this technique, and returns what it was good for.
+fn Meet.vault(edit self, form: Technique) -> Int {
+  @get_ready()
+  @attempt(perform(form, @chosen, @bar()))
+  @shown.splits.reached
+}
+
+type Drill =
+  | vault(Form)
+  | stop_after(u8)
+  | set_bar(u8)
+  | grip(Grip)
+  | pick(u8)
+  | pass
+  | get_ready
+  | start_again
+
+type Drills = List<Drill> where it.size <= 10
+type Opening = List<Form> where it.size <= 4
+
+test "practice agrees with a plain list of vaults, and leaves the contest as it was" (
+  opening: Opening,
+  is_ready: Bool,
+  drills: Drills,
+) {
+  var meet = Meet(Gear {})
+  for form in opening { _ = meet.vault(form.technique) }
+  if is_ready { meet.get_ready() }
+  left = copy meet
+  meet.start_practice()
+
+  var bar = left.contest.bar
+  var gear = Gear {}
+  var played = List<Vault>()
+  var replayed = copy left.last.vault
+  for drill in drills {
+    match drill {
+      :vault(form) => {
+        _ = meet.vault(form.technique)
+        replayed = perform(form.technique, gear, bar)
+        played.push(replayed)
+        expect meet.replay().review?.weakest
+          == stages.weakest(replayed.splits, left.best.vault.splits)
+        expect meet.replay().review?.is_new_best() == false
+      }
+      :stop_after(steps) => {
+        meet.get_ready()
+        meet.set_off()
+        _ = meet.play(0.0, F64(steps) / 40.0)
+        meet.stop()
+      }
+      :set_bar(step) => {
+        bar = 250 + Int(step % 61) * 5
+        meet.set_bar(Setting(bar))
+      }
+      :grip(grip) => {
+        gear = Gear { grip }
+        meet.choose(gear)
+      }
+      :pick(back) => if back < min(played.size, 5) {
+        meet.pick(back)
+        replayed = played[played.size - 1 - back]
+      }
+      :pass => meet.pass()
+      :get_ready => meet.get_ready()
+      :start_again => meet.start_practice()
+    }
+
+    listed = meet.practice?.vaults.map(replay => replay.vault.cues) else []
+    expect listed == played.reversed()[..min(played.size, 5)].map(vault => vault.cues)
+    expect meet.bar() == bar and meet.replay().vault == replayed
+    expect meet.shown == if meet.mode == :replay { replayed } else { Vault(gear, bar) }
+  }
+
+  meet.end_practice()
+  var unpracticed = copy left
+  unpracticed.choose(gear)
+  expect meet == unpracticed
+}
+
+test "a contest's vault can't be stopped, or left for practice" {
+  var meet = Meet(Gear {})
+  meet.get_ready()
+  meet.set_off()
+  _ = meet.play(0.0, 1.0)
+  before = copy meet
+  meet.stop()
+  meet.start_practice()
+  meet.set_bar(250)
+  expect meet == before
+}
+
+test "only her last five practice vaults are listed, newest first" {
+  var meet = Meet(Gear {})
+  meet.start_practice()
+  for grip in 380..=430 by 10 {
+    meet.choose(Gear { grip: Grip(grip) })
+    _ = meet.vault(Technique {})
+  }
+
+  expect meet.practice?.vaults.map(replay => Int(replay.vault.gear.grip))
+    == [430, 420, 410, 400, 390]
+  expect meet.best.reached() == 429
 }

@@ -1,6 +1,6 @@
 // A finished vault, with its note and the ghost that it was set beside. The coach's has neither.
 import ./best { Best }
-import ./review { Review }
+import ./review { Occasion, Review }
 import ./vault { Vault }
 
 pub type Replay {
@@ -15,9 +15,9 @@ pub type Replay {
 
 pub fn Replay.without_note(vault: Vault) -> Replay { Replay { vault, review: none, ghost: none } }
 
-pub fn Replay.new(vault: Vault, best: Best) -> Replay {
+pub fn Replay.new(vault: Vault, best: Best, occasion: Occasion) -> Replay {
   claim identical(result.vault, vault) and identical(result.ghost, some(best))
-  claim identical(result.review, some(Review.of(vault, best.vault)))
+  claim identical(result.review, some(Review.of(vault, best.vault, occasion: occasion)))
 
-  Replay { vault, review: Review.of(vault, best.vault), ghost: best }
+  Replay { vault, review: Review.of(vault, best.vault, occasion: occasion), ghost: best }
 }

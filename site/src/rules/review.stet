@@ -4,8 +4,11 @@ import ./contest { Attempt }
 import ./stages { Splits, Stage }
 import ./vault { Vault }
 
+pub type Occasion = contest | practice
+
 // Only `Review.of` makes one, and no other module can edit it.
 pub type Review {
+  pub readonly occasion: Occasion,
   pub readonly attempt: Attempt,
   pub readonly run_speed: F64,
   pub readonly splits: Splits,
@@ -14,7 +17,8 @@ pub type Review {
   pub readonly advice: Text,
 }
 
-pub fn Review.of(vault: Vault, best: Vault) -> Review {
+pub fn Review.of(vault: Vault, best: Vault, occasion: Occasion = :contest) -> Review {
+  claim result.occasion == occasion
   claim result.splits == vault.splits and result.best == best.splits
   claim result.attempt == Attempt { bar: vault.bar, reached: vault.splits.reached }
   claim if result.weakest is some(named) {
@@ -33,6 +37,7 @@ pub fn Review.of(vault: Vault, best: Vault) -> Review {
 
   weakest = stages.weakest(vault.splits, best.splits)
   Review {
+    occasion,
     attempt: Attempt { bar: vault.bar, reached: vault.splits.reached },
     run_speed: vault.moments.run_speed,
     splits: vault.splits,
@@ -52,9 +57,9 @@ pub fn Review.loss(self, stage: Stage) -> Int {
 // How many centimeters higher than the best vault this one went.
 pub fn Review.lead(self) -> Int { Int(@splits.reached) - @best.reached }
 
-// A miss never becomes the best vault, however high it flew.
+// A miss never becomes the best vault, however high it flew, and nor does a vault in practice.
 pub fn Review.is_new_best(self) -> Bool {
-  claim result == (@attempt.reached >= @attempt.bar and @splits.reached > @best.reached)
+  claim result == (@occasion == :contest and @attempt.reached >= @attempt.bar and @splits.reached > @best.reached)
 
-  @attempt.is_cleared() and @lead() > 0
+  @occasion == :contest and @attempt.is_cleared() and @lead() > 0
 }

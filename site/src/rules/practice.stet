@@ -1,0 +1,46 @@
+// What's kept for as long as she practices. Heights are in centimeters.
+import ./replay { Replay }
+
+pub const lowest_bar = 250
+pub const highest_bar = 550
+pub const bar_step = 5
+
+const vaults_listed = 5
+
+// A height that she may set the bar to.
+pub type Setting = Int where lowest_bar <= it <= highest_bar and it % bar_step == 0
+
+pub type Practice {
+  pub readonly bar: Int,
+
+  // Her last few vaults, newest first, and the place in that list of the one that's replayed.
+  pub readonly vaults: List<Replay> = [],
+  pub readonly place: Size = 0,
+
+  // Whether she left the contest from the top of the runway, and not from its replay.
+  pub readonly was_ready: Bool,
+}
+  claim @vaults.size <= 5 and (@place < @vaults.size or @place == 0)
+  // None of them is ever called a new best.
+  claim every replay in @vaults { replay.review is some(note) and not note.is_new_best() }
+
+pub fn Practice.new(bar: Int, was_ready: Bool) -> Practice { Practice { bar, was_ready } }
+
+pub fn Practice.set_bar(edit self, bar: Setting) { @bar = bar }
+
+pub fn Practice.add(edit self, take replay: Replay) {
+  proved require replay.review is some(note) and not note.is_new_best()
+  claim @place == 0 and identical(@vaults[0], replay)
+  claim @vaults.size == min(old @vaults.size + 1, 5)
+  claim every i in 1..@vaults.size { identical(@vaults[i], (old @vaults)[i - 1]) }
+
+  @vaults.insert(0, replay)
+  @vaults.truncate(vaults_listed)
+  @place = 0
+}
+
+pub fn Practice.pick(edit self, place: Int) {
+  require 0 <= place < @vaults.size
+
+  @place = place
+}
