@@ -1,5 +1,6 @@
 // A pole vaulting game. The rules are in rules/, the state is in keeper.stet and game.stet, and
 // the canvas drawings are in draw/.
+import ./game
 import ./keeper
 import ./keys
 import ./pointer
@@ -18,6 +19,9 @@ claim never uses Ledger.transfer except [Vault.new, Vault.tick]
 
 // The meet is made once, as the page opens, so no handler can get around its rules with a new one.
 claim never uses Meet.new except [keeper.meet]
+
+// Only a saved vault is offered as the best from outside the contest, so a practice one can't be.
+claim never uses Meet.recall except [game.recall_saved_best]
 
 view Page() {
   <main

@@ -2,8 +2,8 @@
 import ./keeper { change }
 import ./rules/gear { Gear }
 import ./rules/playback
+import ./rules/practice { Setting }
 import ./saved
-import ./rules/records { Script }
 import ./rules/vault { Aim, Vault }
 
 // A hidden tab gets no frames, so a longer gap than this counts as a pause.
@@ -13,8 +13,14 @@ pub live mode = keeper.current.mode
 pub live contest = keeper.current.contest
 pub live chosen = keeper.current.chosen
 pub live shown = keeper.current.shown
-pub live review = keeper.current.last.review
-pub live ghost = keeper.current.last.ghost
+pub live review = keeper.current.replay().review
+pub live ghost = keeper.current.replay().ghost
+pub live bar = keeper.current.bar()
+pub live session = keeper.current.practice
+pub live is_practice = @session is not none
+
+// Practice goes on even after three misses.
+pub live is_over = @contest.is_over() and not @is_practice
 
 // The moment that's showing, in the vault's own seconds.
 var playhead = opening_moment(@shown)
@@ -80,15 +86,47 @@ fn follow_aim() {
 }
 
 fn finish() {
-  remeasure_saved_best()
-  saved.add_attempt(Script.of(@shown))
-  @playhead = opening_moment(@shown)
-  @is_paused = prefers_stillness()
+  if keeper.current.practice is none {
+    remeasure_saved_best()
+    saved.add_attempt(keeper.current)
+  }
+
+  rewind()
+}
+
+// Goes to the start of a replay, or of a vault that's yet to be played.
+fn rewind() {
+  if @mode == :replay {
+    (@playhead, @is_paused) = (opening_moment(@shown), prefers_stillness())
+  } else {
+    (@playhead, @pointer_aim) = (@shown.seconds(), 0)
+  }
 }
 
 pub fn get_ready() {
   change((edit meet) => meet.get_ready())
-  if @mode == :ready { (@playhead, @pointer_aim) = (0.0, 0) }
+  if @mode == :ready { rewind() }
+}
+
+pub fn toggle_practice() {
+  if @mode == :vaulting { return }
+  change((edit meet) => if meet.practice is none { meet.start_practice() } else { meet.end_practice() })
+  rewind()
+}
+
+pub fn set_bar(height: Setting) { change((edit meet) => meet.set_bar(height)) }
+
+pub fn pick(place: Int) {
+  change((edit meet) => meet.pick(place))
+  if @mode == :replay { rewind() }
+}
+
+pub live can_stop = @is_practice and @mode != :replay
+
+pub fn stop() {
+  if not @can_stop { return }
+  change((edit meet) => meet.stop())
+  rewind()
 }
 
 pub fn choose(gear: Gear) {

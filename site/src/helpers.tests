@@ -1,5 +1,8 @@
 // Steps that the page's tests share.
 import test_tabs { BrowserTab, TestColor, css, open_tab, wait }
+import ./rules/gear { Gear }
+import ./rules/playback
+import ./rules/vault { Vault }
 
 // Frames are costly to draw in a test, and the game doesn't depend on their size or their rate.
 pub fn open_game() -> BrowserTab {
@@ -70,3 +73,49 @@ pub fn ribbon_labels(tab: BrowserTab) -> Int {
 
   count
 }
+
+// Goes to practice, with this gear and the bar at 4.00 m.
+pub fn open_practice(gear: Gear) -> BrowserTab {
+  tab = open_game()
+  tab.click("Practice")
+  tab.click("{gear.pole.label}, {gear.pole.feel}")
+  tab.type("Grip", "{gear.grip}")
+  tab.type("Bar", "400")
+  tab
+}
+
+// Sets off, presses each key on the very tick that makes `planned`, and waits for the replay. A
+// retry starts at the tick `start`, and any key before the tick `from` is left out.
+pub fn play_exactly(tab: BrowserTab, planned: Vault, start: Int = 0, from: Int = 0) {
+  tab.press("space")
+  var model = Vault(planned.gear, planned.bar), moment = F64(start) * vault.tick_seconds
+  for cue in planned.cues {
+    var ms = 0
+    while moment < (F64(cue.tick) - 0.6) * vault.tick_seconds {
+      moment = playback.play(edit model, moment, 0.001)
+      ms += 1
+    }
+
+    while model.ticks < cue.tick { model.tick() }
+    model.obey(cue.command)
+    wait(Duration.from_ms(ms))
+    if cue.tick < from { continue }
+    match cue.command {
+      :tap => tab.press("space")
+      :aim(aim) => tab.key_down(if aim == 200 { "right" } else { "up" })
+    }
+  }
+
+  await_replay(tab)
+  tab.key_up("up")
+  tab.key_up("right")
+}
+
+pub fn await_replay(tab: BrowserTab) {
+  while tab.count(css(".caption")) == 0 { wait(200ms) }
+}
+
+pub fn summary(tab: BrowserTab) -> Text { tab.texts(css(".summary")).join("") }
+
+// The practice vaults that are listed.
+pub fn listed(tab: BrowserTab) -> List<Text> { tab.texts(css(".logbook li")) }

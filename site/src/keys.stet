@@ -1,4 +1,5 @@
 // The keyboard. Space taps, and she swings or turns for as long as an arrow key is held.
+// Escape stops a practice vault.
 import ./game
 
 var is_up_held = false
@@ -12,6 +13,7 @@ pub fn press(event: KeyEvent) {
   if event.ctrl or event.meta or event.alt { return }
   match event.key {
     " " if game.mode != :replay => game.tap(event.time_stamp)
+    "Escape" if game.can_stop => game.stop()
     "ArrowUp" | "ArrowRight" => {
       hold(event, true)
 

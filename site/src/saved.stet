@@ -1,6 +1,7 @@
 // What the browser remembers. The game keeps its own copies, so it plays on if a save fails.
 import storage
 import ./rules/gear { Gear }
+import ./rules/meet { Meet }
 import ./rules/records { Records, Script }
 
 live record_slot = storage.slot("vault-records", Records {})
@@ -11,7 +12,13 @@ pub live best_script = @record_slot.value.best
 
 pub fn last_gear() -> Gear { @gear_slot.value }
 
-pub fn add_attempt(script: Script) { @record_slot.change(it => it.add(script)) }
+// Saves her last attempt in the contest, if it's a record.
+pub fn add_attempt(meet: Meet) {
+  proved require meet.practice is none
+
+  @record_slot.change(it => it.add(Script.of(meet.last.vault)))
+}
+
 pub fn set_gear(chosen: Gear) { @gear_slot.set(chosen) }
 
 pub fn remeasure(script: Script, reached: Int) {

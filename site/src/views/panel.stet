@@ -6,6 +6,7 @@ import ../sound
 import ../words { meters }
 import ./lesson { Lesson }
 import ./locker { Locker }
+import ./logbook { Logbook }
 import ./note { Note }
 
 pub view Panel() {
@@ -21,7 +22,7 @@ pub view Panel() {
       </button>
     </header>
     <div class="news" aria-live="polite">
-      if game.contest.is_over() { <Result/> }
+      if game.is_over { <Result/> }
       if game.review is some(review) {
         <Note
           review={review}
@@ -32,7 +33,7 @@ pub view Panel() {
       }
     </div>
     <Locker/>
-    <Scorecard/>
+    if game.session is some(session) { <Logbook session={session}/> } else { <Scorecard/> }
     if game.review is not none {
       <details>
         <summary>"How to play"</summary>

@@ -26,7 +26,8 @@ pub view Stage() {
     <Scoreboard/>
     if game.mode == :replay {
       <Caption/>
-      <Onward/>
+      // It takes the focus again on the way into practice, and on the way out.
+      <Onward key={game.is_practice}/>
     } else {
       <Prompt/>
     }
@@ -53,7 +54,7 @@ view Caption() {
       <span>"Watch her speed turn into height"</span>
     } else {
       <strong>
-        if game.contest.is_over() { "Contest over" } else { "Replay" }
+        if game.is_over { "Contest over" } else { "Replay" }
       </strong>
       <span>"The pale ghost is {ghost_name()}"</span>
     }
@@ -74,7 +75,7 @@ view Onward() {
       Window.focus("stage")
     }
   >
-    if game.contest.is_over() { "New contest" } else { "Vault {meters(game.contest.bar)}" }
+    if game.is_over { "New contest" } else { "Vault {meters(game.bar)}" }
   </button>
 }
 

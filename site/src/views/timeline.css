@@ -1,5 +1,6 @@
 .timeline { grid-area: timeline; padding: 0.4rem 1rem 0.9rem; background: var(--night) }
 header { display: flex; align-items: center; gap: 0.75rem; min-height: 2.25rem }
+.stop { flex: none; height: 2.25rem; min-height: 0; padding-inline: 0.9rem; border: 0; border-radius: 2rem; background: var(--bend); color: var(--night); font-weight: 800 }
 
 .legend { display: flex; gap: 0.25rem; margin: 0; font-size: 0.85rem }
 .legend div { display: flex; align-items: baseline; gap: 0.4rem; width: 8.75rem }

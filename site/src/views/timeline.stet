@@ -12,14 +12,19 @@ pub view Timeline() {
 
   <section class="timeline" aria-label="Energy">
     <header>
-      <button
-        class="ghost icon small"
-        aria-label={if game.is_paused { "Play the replay" } else { "Pause the replay" }}
-        disabled={game.mode != :replay}
-        on.click={game.toggle_pause()}
-      >
-        <Icon name={if game.is_paused { icons.play } else { icons.pause }}/>
-      </button>
+      // Stop is outside the stadium, where no tap or drag that's meant for her can land on it.
+      if game.can_stop {
+        <button class="stop" aria-keyshortcuts="Escape" on.click={game.stop()}>"Stop"</button>
+      } else {
+        <button
+          class="ghost icon small"
+          aria-label={if game.is_paused { "Play the replay" } else { "Pause the replay" }}
+          disabled={game.mode != :replay}
+          on.click={game.toggle_pause()}
+        >
+          <Icon name={if game.is_paused { icons.play } else { icons.pause }}/>
+        </button>
+      }
       <dl class="legend">
         <Account name="Speed" tone="speed" joules={game.frame.energy.speed}/>
         <Account name="Bend" tone="bend" joules={game.frame.energy.bend}/>
