@@ -7,6 +7,8 @@ import ./gear { Gear }
 import ./playback
 import ./practice { Practice, Setting }
 import ./replay { Replay }
+import ./retry { Kind, Retry }
+import ./review { Occasion }
 import ./vault { Command, Vault }
 
 // She waits to set off, or is on her way, or a finished vault is being replayed.
@@ -25,7 +27,12 @@ pub type Meet {
 
   // The contest waits while there's one of these.
   pub readonly practice: Practice? = none,
+
+  // What steers her until she takes over, if the vault that's lined up or under way is a retry.
+  pub readonly retry: Retry? = none,
 }
+  // Nothing but the player ever steers her in a contest.
+  claim if @retry is not none { @practice is not none and @mode != :replay }
   // She vaults with the chosen gear. In a contest it's at that bar, and never after three misses.
   claim if @mode != :replay {
     @shown.gear == @chosen
@@ -121,8 +128,8 @@ fn replayed(last: Replay, session: Practice?) -> read Replay {
 pub fn Meet.bar(self) -> Int { @practice?.bar else @contest.bar }
 
 // Her next vault, as it is while she waits to set off.
-fn lined_up(gear: Gear, contest: Contest, session: Practice?) -> Vault {
-  Vault(gear, session?.bar else contest.bar)
+fn lined_up(gear: Gear, bar: Int, retry: Retry?) -> Vault {
+  if retry is some(again) { again.line_up(gear, bar) } else { Vault(gear, bar) }
 }
 
 // Offers a vault from another visit or tab as the best.
@@ -141,8 +148,23 @@ pub fn Meet.get_ready(edit self) {
 
   if @mode == :vaulting { return }
   if @contest.is_over() and @practice is none { @contest = Contest() }
-  @shown = lined_up(@chosen, @contest, @practice)
-  @mode = :ready
+  @shown = Vault(@chosen, @bar())
+  (@mode, @retry) = (:ready, none)
+}
+
+// Lines up a retry of the vault that's being replayed. One that she only watches starts at once.
+pub fn Meet.try_again(edit self, kind: Kind) {
+  claim if old @mode == :replay and @practice is not none and kind.is_open(old @shown) {
+    identical(@retry, some(Retry(kind, old @shown))) and (@mode == :vaulting) == (kind == :watch)
+  } else {
+    identical(self, old self)
+  }
+
+  if @mode != :replay or @practice is none or not kind.is_open(@shown) { return }
+  retry = Retry(kind, @shown)
+  @shown = retry.line_up(@chosen, @bar())
+  @retry = retry
+  @mode = if kind == :watch { :vaulting } else { :ready }
 }
 
 pub fn Meet.choose(edit self, gear: Gear) {
@@ -150,8 +172,8 @@ pub fn Meet.choose(edit self, gear: Gear) {
   claim identical(@contest, old @contest)
 
   if @mode == :vaulting { return }
+  if @mode == :ready { @shown = lined_up(gear, @bar(), @retry) }
   @chosen = gear
-  if @mode == :ready { @shown = lined_up(@chosen, @contest, @practice) }
 }
 
 pub fn Meet.pass(edit self) {
@@ -161,7 +183,7 @@ pub fn Meet.pass(edit self) {
 
   if @mode == :vaulting or @practice is not none { return }
   @contest.pass()
-  if @mode == :ready { @shown = lined_up(@chosen, @contest, @practice) }
+  if @mode == :ready { @shown = Vault(@chosen, @contest.bar) }
 }
 
 pub fn Meet.start_practice(edit self) {
@@ -184,16 +206,18 @@ pub fn Meet.end_practice(edit self) {
 
   if @mode == :vaulting { return }
   session = @practice.take() else return
+  @retry = none
   @mode = if session.was_ready { :ready } else { :replay }
-  @shown = if session.was_ready { lined_up(@chosen, @contest, none) } else { @last.vault }
+  @shown = if session.was_ready { Vault(@chosen, @contest.bar) } else { @last.vault }
 }
 
 pub fn Meet.set_bar(edit self, bar: Setting) {
   claim @bar() == if old @mode != :vaulting and @practice is not none { bar } else { old @bar() }
 
   if @mode == :vaulting { return }
-  if edit @practice is some(session) { session.set_bar(bar) }
-  if @mode == :ready { @shown = lined_up(@chosen, @contest, @practice) }
+  edit session = @practice else return
+  session.set_bar(bar)
+  if @mode == :ready { @shown = lined_up(@chosen, bar, @retry) }
 }
 
 // Replays the practice vault at this place in the list.
@@ -202,7 +226,7 @@ pub fn Meet.pick(edit self, place: Int) {
   edit session = @practice else return
   session.pick(place)
   @shown = session.vaults[place].vault
-  @mode = :replay
+  (@mode, @retry) = (:replay, none)
 }
 
 // Abandons a practice vault, for the replay that came before it.
@@ -210,12 +234,12 @@ pub fn Meet.stop(edit self) {
   claim if old @practice is none {
     identical(self, old self)
   } else {
-    identical(self, Meet { ..old self, mode: :replay, shown: old @replay().vault })
+    identical(self, Meet { ..old self, mode: :replay, shown: old @replay().vault, retry: none })
   }
 
   if @practice is none { return }
   @shown = @replay().vault
-  @mode = :replay
+  (@mode, @retry) = (:replay, none)
 }
 
 pub fn Meet.set_off(edit self) {
@@ -224,17 +248,23 @@ pub fn Meet.set_off(edit self) {
   if @mode == :ready { @mode = :vaulting }
 }
 
-pub fn Meet.obey(edit self, command: Command) {
-  claim identical(self, Meet { ..old self, shown: @shown })
-  claim @shown.ticks == old @shown.ticks and @shown.splits == old @shown.splits
+// Whether it's a retry that she has yet to take over.
+pub fn Meet.is_watching(self) -> Bool { @retry is some(retry) and retry.is_watched(@shown) }
 
-  if @mode == :vaulting { @shown.obey(command) }
+pub fn Meet.obey(edit self, command: Command) {
+  claim identical(self, Meet { ..old self, shown: @shown, retry: @retry })
+  claim @shown.ticks == old @shown.ticks and @shown.splits == old @shown.splits
+  claim if old @is_watching() { identical(@shown, old @shown) }
+
+  if @mode != :vaulting { return }
+  if edit @retry is some(retry) { retry.hear(edit @shown, command) } else { @shown.obey(command) }
 }
 
 // Plays her vault on from the moment `seconds`, judges it if it ends, and returns the new moment.
 pub fn Meet.play(edit self, seconds: F64, real_seconds: F64) -> F64 {
   // It's the same vault that goes on, however badly it's going.
-  claim @shown.ticks >= old @shown.ticks and @shown.cues == old @shown.cues
+  claim @shown.ticks >= old @shown.ticks
+  claim old @retry is not none or @shown.cues == old @shown.cues
   claim old @shown.verdict is none or @shown.verdict == old @shown.verdict
   claim (@practice is none) == (old @practice is none)
 
@@ -244,7 +274,7 @@ pub fn Meet.play(edit self, seconds: F64, real_seconds: F64) -> F64 {
   } else if not @shown.is_finished() {
     identical(self, Meet { ..old self, shown: @shown })
   } else if @practice is not none {
-    @mode == :replay and identical(@replay(), Replay(@shown, old @best, :practice))
+    @mode == :replay and identical(@replay(), Replay(@shown, old @best, in_practice(old @retry)))
   } else {
     @mode == :replay
       and @contest.attempts
@@ -256,17 +286,21 @@ pub fn Meet.play(edit self, seconds: F64, real_seconds: F64) -> F64 {
   }
 
   if @mode != :vaulting { return seconds }
-  moment = playback.play(edit @shown, seconds, real_seconds)
+  moment = playback.play(edit @shown, seconds, real_seconds, retry: @retry)
   if not @shown.is_finished() { return moment }
 
   if edit @practice is some(session) {
-    session.add(Replay(@shown, @best, :practice))
+    session.add(Replay(@shown, @best, in_practice(@retry)))
   } else {
     @contest.record(@shown.splits.reached)
     @last = Replay(@shown, @best, :contest)
     @best.consider(@shown)
   }
 
-  @mode = :replay
+  (@mode, @retry) = (:replay, none)
   moment
+}
+
+fn in_practice(retry: Retry?) -> Occasion {
+  if retry is some(again) { :retry(again.old_height) } else { :practice }
 }

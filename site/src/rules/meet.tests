@@ -1,6 +1,7 @@
 import ./gear { Grip }
 import ./technique { Technique, perform }
 import ./stages
+import ./records
 
 // Plays a whole vault a tick at a time, with the commands that make `planned`.
 fn Meet.attempt(edit self, planned: Vault) {
@@ -76,6 +77,8 @@ fn Meet.vault(edit self, form: Technique) -> Int {
 type Drill =
   | vault(Form)
   | stop_after(u8)
+  | watch_again
+  | stop_retry(Kind, u8)
   | set_bar(u8)
   | grip(Grip)
   | pick(u8)
@@ -117,6 +120,21 @@ test "practice agrees with a plain list of vaults, and leaves the contest as it 
         _ = meet.play(0.0, F64(steps) / 40.0)
         meet.stop()
       }
+      :watch_again => {
+        meet.stop()
+        meet.try_again(:watch)
+        while meet.mode == :vaulting { _ = meet.play(meet.shown.seconds(), 0.1) }
+        expect meet.replay().review?.occasion == :retry(replayed.splits.reached)
+        attempt = Attempt { bar, reached: 0 }
+        replayed = records.Script { gear, attempt, cues: replayed.cues }.perform()
+        played.push(replayed)
+      }
+      :stop_retry(kind, steps) => {
+        meet.try_again(kind)
+        meet.set_off()
+        _ = meet.play(meet.shown.seconds(), F64(steps) / 100.0)
+        meet.stop()
+      }
       :set_bar(step) => {
         bar = 250 + Int(step % 61) * 5
         meet.set_bar(Setting(bar))
@@ -155,6 +173,7 @@ test "a contest's vault can't be stopped, or left for practice" {
   meet.stop()
   meet.start_practice()
   meet.set_bar(250)
+  meet.try_again(:watch)
   expect meet == before
 }
 
@@ -169,4 +188,21 @@ test "only her last five practice vaults are listed, newest first" {
   expect meet.practice?.vaults.map(replay => Int(replay.vault.gear.grip))
     == [430, 420, 410, 400, 390]
   expect meet.best.reached() == 429
+}
+
+test "a retry that's waiting follows the gear and the bar, and is still a retry" {
+  var meet = Meet(Gear {})
+  meet.start_practice()
+  meet.try_again(:swing)
+  meet.choose(Gear { pole: :ash, grip: 420 })
+  meet.set_bar(450)
+  expect meet.mode == :ready and meet.is_watching()
+  expect meet.shown == Retry(:swing, coach.demonstrate()).line_up(meet.chosen, 450)
+}
+
+test "a contest's vault can only be retried in practice" {
+  var meet = Meet(Gear {})
+  _ = meet.vault(Technique {})
+  meet.try_again(each(Kind.all))
+  expect meet.mode == :replay and meet.retry is none
 }

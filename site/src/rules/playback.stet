@@ -1,6 +1,7 @@
 // How fast a vault plays. It takes little more than a second, so it's slowed until she's over the
 // top.
 import ./film { Frame }
+import ./retry { Retry }
 import ./vault { Vault, tick_seconds }
 import ./vector { ease }
 
@@ -18,14 +19,17 @@ fn tempo(vault: Vault, seconds: F64) -> F64 {
 }
 
 // Plays a live vault on from the moment `seconds`, and returns the new moment.
-pub fn play(edit vault: Vault, seconds: F64, real_seconds: F64) -> F64 {
+pub fn play(edit vault: Vault, seconds: F64, real_seconds: F64, retry: Retry? = none) -> F64 {
   var moment = seconds, left = real_seconds
   while left > 0.0 {
     // Short steps keep the tempo from depending on the screen's frame rate.
     step = min(left, tick_seconds)
     left -= step
     moment += step * tempo(vault, moment)
-    while vault.seconds() < moment and not vault.is_finished() { vault.tick() }
+    while vault.seconds() < moment and not vault.is_finished() {
+      if retry is some(kept) { kept.steer(edit vault) }
+      vault.tick()
+    }
   }
 
   moment

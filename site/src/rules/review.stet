@@ -4,7 +4,8 @@ import ./contest { Attempt }
 import ./stages { Splits, Stage }
 import ./vault { Vault }
 
-pub type Occasion = contest | practice
+// A retry is in practice too, and holds what the old vault was good for.
+pub type Occasion = contest | practice | retry(old_height: Int)
 
 // Only `Review.of` makes one, and no other module can edit it.
 pub type Review {
