@@ -3,6 +3,7 @@ import ./keeper { change }
 import ./rules/gear { Gear }
 import ./rules/playback
 import ./rules/practice { Setting }
+import ./rules/retry { Kind }
 import ./saved
 import ./rules/vault { Aim, Vault }
 
@@ -18,6 +19,8 @@ pub live ghost = keeper.current.replay().ghost
 pub live bar = keeper.current.bar()
 pub live session = keeper.current.practice
 pub live is_practice = @session is not none
+pub live retry = keeper.current.retry
+pub live is_watching = keeper.current.is_watching()
 
 // Practice goes on even after three misses.
 pub live is_over = @contest.is_over() and not @is_practice
@@ -106,6 +109,12 @@ fn rewind() {
 pub fn get_ready() {
   change((edit meet) => meet.get_ready())
   if @mode == :ready { rewind() }
+}
+
+pub fn try_again(kind: Kind) {
+  if @mode != :replay { return }
+  change((edit meet) => meet.try_again(kind))
+  rewind()
 }
 
 pub fn toggle_practice() {

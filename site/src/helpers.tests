@@ -89,6 +89,7 @@ pub fn open_practice(gear: Gear) -> BrowserTab {
 pub fn play_exactly(tab: BrowserTab, planned: Vault, start: Int = 0, from: Int = 0) {
   tab.press("space")
   var model = Vault(planned.gear, planned.bar), moment = F64(start) * vault.tick_seconds
+  var held = List<Text>()
   for cue in planned.cues {
     var ms = 0
     while moment < (F64(cue.tick) - 0.6) * vault.tick_seconds {
@@ -102,13 +103,16 @@ pub fn play_exactly(tab: BrowserTab, planned: Vault, start: Int = 0, from: Int =
     if cue.tick < from { continue }
     match cue.command {
       :tap => tab.press("space")
-      :aim(aim) => tab.key_down(if aim == 200 { "right" } else { "up" })
+      :aim(aim) => {
+        key = if aim == 200 { "right" } else { "up" }
+        tab.key_down(key)
+        held.push(key)
+      }
     }
   }
 
   await_replay(tab)
-  tab.key_up("up")
-  tab.key_up("right")
+  for key in held { tab.key_up(key) }
 }
 
 pub fn await_replay(tab: BrowserTab) {

@@ -4,6 +4,7 @@ h2 { color: var(--bend); font-size: 1.15rem; font-weight: 800; letter-spacing: 0
 
 p { margin: 0; font-size: 0.9rem; line-height: 1.4 }
 .summary { margin-top: -0.3rem; color: var(--quiet); font-size: 0.82rem }
+.change { color: var(--height); font-weight: 700 }
 .advice strong { color: var(--speed) }
 
 ul { display: grid; gap: 0.1rem; margin: 0; padding: 0; list-style: none; font-size: 0.8rem }

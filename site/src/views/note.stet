@@ -9,6 +9,9 @@ pub view Note(review: Review, rival: Str) {
   <section class="note" class.cleared={@is_cleared}>
     <h2>"{if @is_cleared { "Cleared" } else { "Missed" }} {meters(review.attempt.bar)}"</h2>
     <p class="summary">{summary(review, rival)}</p>
+    if review.occasion is :retry(old_height) {
+      <p class="change">{comparison(review.splits.reached, old_height)}</p>
+    }
     <p class="advice">
       if review.weakest is some(stage) {
         <strong>"The {stage.name} lost most: {review.loss(stage)} cm."</strong>
@@ -27,6 +30,18 @@ fn summary(review: Review, rival: Str) -> Text {
   reach = "Good for {meters(review.splits.reached)}"
   if review.is_new_best() { return "{reach}, a new best! The ghost is {best}." }
   "{reach}. The ghost is {best}."
+}
+
+// A vault that's good for nothing never got past the bar.
+fn comparison(height: Int, old_height: Int) -> Text {
+  match (height, old_height) {
+    (0, 0) => "This retry never got past the bar, and nor did the old vault."
+    (0, _) => "This retry never got past the bar, though the old vault did."
+    (_, 0) => "The old vault never got past the bar."
+    _ if height > old_height => "It went {height - old_height} cm higher than the old vault."
+    _ if height < old_height => "It went {old_height - height} cm lower than the old vault."
+    else => "It went as high as the old vault."
+  }
 }
 
 view Stages(review: Review) {

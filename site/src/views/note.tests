@@ -145,3 +145,8 @@ test "a jog on a high grip is given both speeds, and isn't sent to a stiffer pol
       + "She ran 6.9 m/s, and this gear needs 8.1 m/s."
   )
 }
+
+test "a retry that never got past the bar isn't given a difference in centimeters" {
+  expect comparison(0, 432) == "This retry never got past the bar, though the old vault did."
+  expect comparison(0, 0) == "This retry never got past the bar, and nor did the old vault."
+}

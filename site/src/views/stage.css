@@ -20,26 +20,8 @@ canvas.live { cursor: pointer; touch-action: none }
 
 .caption strong { font-size: clamp(1.15rem, 2vw, 1.5rem) }
 
-.onward {
-  position: absolute;
-  right: 1rem;
-  bottom: 1rem;
-  height: 3rem;
-  padding-inline: 1.6rem;
-  border: 0;
-  border-radius: 2rem;
-  background: var(--lime);
-  color: var(--night);
-  font-size: 1.1rem;
-  font-weight: 800;
-  box-shadow: 0 6px 24px rgb(12 16 51 / 0.6);
-}
-
-.onward:hover { background: #dcff7a }
-
 @media (hover: none) { .prompt kbd { display: none } }
 
 @media (width < 720px) {
   .prompt { inset: 3.6rem auto auto 0.75rem }
-  .onward { right: auto; left: 0.75rem; bottom: 0.5rem; padding-inline: 1.2rem; font-size: 1rem; height: 2.75rem }
 }

@@ -1,5 +1,6 @@
-// The stadium's canvas, and the words and the button that lie over it.
+// The stadium's canvas, and the words and the buttons that lie over it.
 import browser
+import ./onward { Onward }
 import ./scoreboard { Scoreboard }
 import ../words { meters }
 import ../draw/brush
@@ -34,14 +35,20 @@ pub view Stage() {
   </div>
 }
 
+// A retry waits in mid-run, and asks nothing of her while she's watching.
+fn current_prompt() -> prompts.Prompt {
+  if game.mode == :ready { return :set_off }
+  if game.is_watching and game.shown.verdict is none { :watch } else { prompts.prompt(game.shown) }
+}
+
 view Prompt() {
-  live prompt = prompts.prompt(game.shown)
+  live prompt = current_prompt()
 
   <div class="prompt is-{@prompt.name}">
     <small>"Bar at {meters(game.shown.bar)}"</small>
     <strong>{@prompt.title}</strong>
     <span>
-      {@prompt.hint}
+      if game.is_watching and game.retry is some(retry) { {retry.kind.hint} } else { {@prompt.hint} }
       if not @prompt.key.is_empty() { <kbd>{@prompt.key}</kbd> }
     </span>
   </div>
@@ -66,25 +73,12 @@ fn ghost_name() -> Str {
   if game.review?.is_new_best() == true { "your previous best" } else { "your best vault" }
 }
 
-view Onward() {
-  <button
-    class="onward"
-    autofocus
-    on.click={
-      game.get_ready()
-      Window.focus("stage")
-    }
-  >
-    if game.is_over { "New contest" } else { "Vault {meters(game.bar)}" }
-  </button>
-}
-
 fn paint(canvas: HTMLCanvasElement) {
   loop {
     _ = await Window.next_frame()
     ready = brush.prepare(canvas) else continue
     scene.draw(ready, game.shown, game.frame, game.visible_ghost)
-    if prompts.prompt(game.shown).is_steering and pointer.gesture is some(drag) {
+    if current_prompt().is_steering and pointer.gesture is some(drag) {
       guide.draw(ready, drag, game.shown.progress())
     }
   }

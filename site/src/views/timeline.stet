@@ -40,7 +40,7 @@ pub view Timeline() {
         aria-label="Her energy through the vault, as speed, bend and height"
         on.mount={await paint(element)}
       ></canvas>
-      if game.mode == :ready {
+      if game.shown.ticks == 0 and game.mode == :ready {
         <p>"Her energy will be drawn here, as it moves between speed, bend and height."</p>
       }
       <input
