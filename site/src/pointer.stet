@@ -4,31 +4,32 @@ import ./game
 import ./rules/drag { Drag }
 import ./rules/vector { Vector, at }
 
-// On the runway this starts again at every move, so that it's under the pointer at takeoff.
+// Until it steers, this starts again at every move, so that it's under the pointer at that moment.
 pub var gesture: Drag? = none
 
 // The latest finger to land is the one that steers.
 var steering_id = 0
 
-live is_airborne = game.mode == :vaulting and game.shown.flight is not none
+live is_steering = game.mode == :vaulting and game.shown.flight is not none and not game.is_watching
 
-// What's left of the last vault's gesture mustn't steer the next one.
-task forget_gesture {
-  restart on game.mode
+// What's left of the last vault's gesture mustn't steer the next one. In a retry the pointer may
+// lie still until she takes over, so its place is kept, and the drag is measured from there.
+task restart_gesture {
+  restart on game.mode, game.is_watching
 
-  @gesture = none
+  @gesture = if game.retry is none { none } else { @gesture?.restarted(game.shown.progress()) }
 }
 
 pub fn press(event: PointerEvent) {
   if event.button != 0 { return }
   game.tap(event.time_stamp)
-  if event.touch or not @is_airborne { begin(event) }
+  if event.touch or not @is_steering { begin(event) }
 }
 
 // The whole page hears this, so that a drag can run past the edge of the stadium.
 pub fn move(event: PointerEvent) {
   if event.touch and event.id != @steering_id { return }
-  if not @is_airborne { return begin(event) }
+  if not @is_steering { return begin(event) }
   var moved = @gesture else return begin(event)
   moved.move_to(locate(event).0)
   @gesture = moved
@@ -43,7 +44,7 @@ pub fn release(event: PointerEvent) {
 fn begin(event: PointerEvent) {
   @steering_id = event.id
   (point, area) = locate(event)
-  progress = if @is_airborne { game.shown.progress() } else { 0.0 }
+  progress = if @is_steering { game.shown.progress() } else { 0.0 }
   is_in_stadium = 0.0 <= point.x <= area.x and 0.0 <= point.y <= area.y
   @gesture = if is_in_stadium { Drag(point, area, progress) } else { none }
 }

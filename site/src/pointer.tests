@@ -1,5 +1,7 @@
-import test_tabs { BrowserTab, css, wait }
-import ./helpers { open_game, prompt, sprint }
+import test_tabs { BoundingBox, BrowserTab, becomes_true, css, open_blank_tab, wait }
+import ./helpers { await_replay, listed, open_game, prompt, ribbon_labels, sprint, summary }
+import ./draw/camera
+import ./rules/vector { at }
 
 with test_tabs
 
@@ -151,4 +153,125 @@ test "a mouse that was moved off the stadium on the runway doesn't swing her" {
   for y in [200.0, 50.0] { tab.point_at(css(".panel"), 30.0, y) }
   wait(7s)
   expect tab.has_text(css(".advice"), "never swung")
+}
+
+// Lines up a retry of the coach's vault, on her own gear.
+fn retry_the_coach(label: Str) -> BrowserTab {
+  tab = open_game()
+  tab.click("Practice")
+  tab.type("Grip", "375")
+  tab.click(label)
+  tab
+}
+
+fn await_prompt(tab: BrowserTab, title: Str) { expect becomes_true(8s, () => prompt(tab) == title) }
+
+test "a drag that's made while she's watching does nothing, then or later" {
+  set_time_limit(2m)
+  tab = retry_the_coach("From the turn")
+  tab.point_at(scene, 100.0, 300.0)
+  tab.press("space")
+  wait(2500ms)
+  for (x, y) in [(100.0, 290.0), (100.0, 150.0), (300.0, 150.0)] { tab.point_at(scene, x, y) }
+  await_prompt(tab, "Drag right")
+  tab.point_at(scene, 301.0, 150.0)
+  await_replay(tab)
+  expect tab.has_text(css(".advice"), "She got to the bar without turning")
+}
+
+test "a pointer that lay still until the handover turns her with one move to the right" {
+  set_time_limit(2m)
+  is_touch = each(false, true)
+  tab = retry_the_coach("From the turn")
+  if is_touch {
+    tab.finger_down(scene, 100.0, 250.0)
+  } else {
+    tab.point_at(scene, 100.0, 250.0)
+    tab.press("space")
+  }
+
+  await_prompt(tab, "Drag right")
+  wait(200ms)
+  if is_touch { tab.finger_move(scene, 215.0, 250.0) } else { tab.point_at(scene, 215.0, 250.0) }
+  await_replay(tab)
+
+  // That's about when the coach turns, and hers is good for 4.29 m. With no turn it's under 4 m.
+  expect "Good for 4.20" < summary(tab) < "Good for 4.40"
+}
+
+test "a retry from the swing is swung from where the mouse was at the takeoff" {
+  set_time_limit(2m)
+  is_swung = each(false, true)
+  tab = retry_the_coach("From the swing")
+  tab.point_at(scene, 100.0, 350.0)
+  tab.pointer_down()
+  tab.pointer_up()
+  tab.point_at(scene, 100.0, 200.0)
+  await_prompt(tab, "Drag up")
+  tab.point_at(scene, 100.0, if is_swung { 80.0 } else { 199.0 })
+  await_replay(tab)
+  expect tab.is_enabled("From the turn") == is_swung
+}
+
+fn is_on_screen(box: BoundingBox, width: Int, height: Int) -> Bool {
+  0.0 <= box.x
+    and box.x + box.width <= F64(width)
+    and 0.0 <= box.y
+    and box.y + box.height <= F64(height)
+}
+
+// All that she could cover as she crosses a bar of 2.50 m to 5.50 m.
+fn around_the_bar(tab: BrowserTab) -> BoundingBox {
+  box = tab.bounding_box(scene)
+  view = camera.following(0.8, box.width, box.height)
+  (from, to) = (view.to_screen(at(-0.7, 6.4)), view.to_screen(at(2.3, 1.2)))
+  BoundingBox { x: from.x, y: from.y, width: to.x - from.x, height: to.y - from.y }
+}
+
+test "on a phone, practice takes only a finger, and no scrolling" {
+  set_time_limit(3m)
+  (width, height) = each((390, 800), (800, 380))
+  tab = open_blank_tab()
+  tab.add_touch_screen()
+  tab.visit("/")
+  tab.resize(width, height)
+  tab.set_frame_rate(11)
+  tab.tap("Practice")
+  wait(200ms)
+  expect ribbon_labels(tab) == 5
+
+  tab.tap("Vault 3.10 m")
+  var is_down = false
+  sprint(() => {
+    if is_down { tab.finger_up() }
+    tab.finger_down(scene, 100.0, 220.0)
+    is_down = true
+  })
+
+  wait(600ms)
+  tab.finger_move(scene, 100.0, 90.0)
+  await_prompt(tab, "Cleared!")
+  tab.finger_up()
+  await_replay(tab)
+  expect tab.count(css(".choices button")) == 5 and not tab.overflows_horizontally(css("html"))
+  for box in tab.bounding_boxes(css(".stage button")) {
+    expect is_on_screen(box, width, height) and not box.overlaps(around_the_bar(tab))
+  }
+
+  tab.tap("From the turn")
+  tab.tap(scene)
+  await_prompt(tab, "Drag right")
+  tab.finger_down(scene, 100.0, 200.0)
+  tab.finger_move(scene, 230.0, 200.0)
+  tab.finger_up()
+  await_replay(tab)
+  expect tab.has_text(css(".change"), "cm higher")
+
+  tab.tap("From the swing")
+  tab.tap(scene)
+  wait(2s)
+  stop = tab.bounding_box("Stop")
+  expect is_on_screen(stop, width, height) and not stop.overlaps(tab.bounding_box(scene))
+  tab.tap("Stop")
+  expect prompt(tab) == "Replay" and listed(tab).size == 2 and tab.bounding_box(scene).y == 0.0
 }

@@ -26,6 +26,9 @@ pub fn Drag.new(pointer: Vector, area: Vector, progress: F64) -> Drag {
   drag
 }
 
+// A new gesture, from where the pointer is now.
+pub fn Drag.restarted(self, progress: F64) -> Drag { Drag(@pointer, @area, progress) }
+
 fn Drag.stroke(self) -> F64 { (0.28 * min(@area.x, @area.y)).clamp(80.0, 150.0) }
 
 fn Drag.stroke_within(self, room: F64) -> F64 { (room - margin).clamp(shortest_stroke, @stroke()) }
