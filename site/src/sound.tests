@@ -57,3 +57,16 @@ test "a leg that comes back into the bar is shown and sounded only as a miss"
   expect tab.texts(css(".scorecard li")) == ["3.40 m X"]
   expect tab.has_text(css(".summary"), "Good for 3.28 m.")
 }
+
+test "a retry sounds only the taps that come after it starts"
+    with test_tabs, Speaker = Listener {} {
+  set_time_limit(2m)
+  tab = open_game()
+  tab.click("Practice")
+  tab.click("Vault 3.10 m")
+  vault_by_keys(tab)
+  helpers.await_replay(tab)
+  tab.click("Watch again")
+  helpers.await_replay(tab)
+  expect Speaker.pitches == run_up + fanfare + run_up[4..] + fanfare
+}
