@@ -43,3 +43,28 @@ test "random clicks and keys break nothing" {
   set_time_limit(3m)
   open_game().run_random_steps(40)
 }
+
+test "the lesson explains practice, on a phone too" {
+  tab = open_blank_tab()
+  tab.add_touch_screen()
+  tab.visit("/")
+  expect tab.has_text(css(".lesson"), "In practice nothing counts")
+  expect not tab.has_text(css(".lesson"), "Or use the keys")
+}
+
+test "practice fits a small phone, a tablet and a narrow window" {
+  tab = open_game()
+  tab.click("Practice")
+  for (width, height) in [(340, 700), (720, 400), (768, 1024), (960, 600)] {
+    tab.resize(width, height)
+    for part in ["html", ".stage", ".choices button"] {
+      expect not tab.overflows_horizontally(css(part))
+    }
+
+    expect tab.bounding_box(css(".choices")).x >= 0.0
+    tab.click("From the swing")
+    expect not tab.overflows_horizontally(css(".timeline"))
+    expect not tab.bounding_box(css(".prompt")).overlaps(tab.bounding_box(css(".corner")))
+    tab.click("Stop")
+  }
+}

@@ -22,6 +22,9 @@ pub live is_practice = @session is not none
 pub live retry = keeper.current.retry
 pub live is_watching = keeper.current.is_watching()
 
+// The note on her latest vault, though in practice she may be replaying an earlier one.
+pub live latest_review = @session?.vaults.first()?.review else keeper.current.last.review
+
 // Practice goes on even after three misses.
 pub live is_over = @contest.is_over() and not @is_practice
 

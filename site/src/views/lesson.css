@@ -16,4 +16,4 @@ dd { margin: 0; color: var(--quiet) }
 .current dd { color: var(--chalk) }
 
 p { margin: 0; color: var(--quiet); font-size: 0.82rem; line-height: 1.4 }
-@media (hover: none) { p { display: none } }
+@media (hover: none) { .keys { display: none } }

@@ -23,6 +23,11 @@ pub view Lesson() {
         </div>
       }
     </dl>
-    <p>"Or use the keys: Space to run and plant, then hold ↑ and →."</p>
+    <p class="keys">"Or use the keys: Space to run and plant, then hold ↑ and →."</p>
+    <p>
+      "In practice nothing counts, and you set the bar. Retry a replay from the plant, the swing or "
+      "the turn: she repeats it up to there, and then you take over. Or watch it again on other gear. "
+      "Stop, or Escape, abandons a try."
+    </p>
   </section>
 }

@@ -34,7 +34,7 @@ pub view Locker() {
     </div>
     <p id="needed">
       "Needs a run of about " <b>{speed(game.chosen.needed_speed())}</b> ". "
-      if game.review is some(review) { "Her last was {speed(review.run_speed)}. " }
+      if game.latest_review is some(review) { "Her last was {speed(review.run_speed)}. " }
       "Stiffer and higher can go further, if she's fast enough."
     </p>
   </fieldset>

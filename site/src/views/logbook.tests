@@ -138,3 +138,13 @@ test "she can go to practice from the top of the runway, and comes back there" {
   tab.click("Back to the contest")
   expect prompt(tab) == "Tap to set off" and tab.is_visible("Bar at 3.10 m")
 }
+
+test "her last run is still the newest one while an earlier vault is replayed" {
+  set_time_limit(2m)
+  tab = open_practice(Gear {})
+  tab.click("Watch again")
+  await_replay(tab)
+  miss(tab)
+  tab.click(listed(tab)[1])
+  expect tab.count(css(".change")) == 1 and tab.has_text(css("#needed"), "Her last was 6.9 m/s.")
+}
