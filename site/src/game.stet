@@ -14,8 +14,9 @@ pub live mode = keeper.current.mode
 pub live contest = keeper.current.contest
 pub live chosen = keeper.current.chosen
 pub live shown = keeper.current.shown
-pub live review = keeper.current.replay().review
-pub live ghost = keeper.current.replay().ghost
+live replay = keeper.current.replay()
+pub live review = @replay.review
+pub live ghost = @replay.ghost
 pub live bar = keeper.current.bar()
 pub live session = keeper.current.practice
 pub live is_practice = @session is not none
@@ -122,7 +123,12 @@ pub fn try_again(kind: Kind) {
 
 pub fn toggle_practice() {
   if @mode == :vaulting { return }
-  change((edit meet) => if meet.practice is none { meet.start_practice() } else { meet.end_practice() })
+  change((edit meet) => if meet.practice is none {
+    meet.start_practice()
+  } else {
+    meet.end_practice()
+  })
+
   rewind()
 }
 

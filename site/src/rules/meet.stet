@@ -23,7 +23,7 @@ pub type Meet {
 
   // Her last attempt in a contest, with its note and the best vault that came before it. At first
   // it's the coach's.
-  pub readonly last: Replay,
+  pub readonly last: Frozen<Replay>,
 
   // The contest waits while there's one of these.
   pub readonly practice: Practice? = none,
@@ -113,14 +113,14 @@ pub fn Meet.new(chosen: Gear) -> Meet {
 
   shown = coach.demonstrate()
   best = Best(shown)
-  last = Replay.without_note(shown)
+  last = Frozen.of(Replay.without_note(shown))
   Meet { mode: :replay, contest: Contest(), chosen, shown, best, last }
 }
 
 // The vault that's being replayed, or that was before she got ready.
-pub fn Meet.replay(self) -> read Replay { replayed(@last, @practice) }
+pub fn Meet.replay(self) -> Frozen<Replay> { replayed(@last, @practice) }
 
-fn replayed(last: Replay, session: Practice?) -> read Replay {
+fn replayed(last: Frozen<Replay>, session: Practice?) -> Frozen<Replay> {
   if session is some(open) and not open.vaults.is_empty() { open.vaults[open.place] } else { last }
 }
 
@@ -274,14 +274,15 @@ pub fn Meet.play(edit self, seconds: F64, real_seconds: F64) -> F64 {
   } else if not @shown.is_finished() {
     identical(self, Meet { ..old self, shown: @shown })
   } else if @practice is not none {
-    @mode == :replay and identical(@replay(), Replay(@shown, old @best, in_practice(old @retry)))
+    @mode == :replay
+      and identical(@replay().value, Replay(@shown, old @best, in_practice(old @retry)))
   } else {
     @mode == :replay
       and @contest.attempts
         == old @contest.attempts
           + [Attempt { bar: old @contest.bar, reached: @shown.splits.reached }]
       and @contest.bar >= old @contest.bar
-      and identical(@last, Replay(@shown, old @best, :contest))
+      and identical(@last.value, Replay(@shown, old @best, :contest))
       and (identical(@best, old @best) or identical(@best.vault, @shown))
   }
 
@@ -290,10 +291,10 @@ pub fn Meet.play(edit self, seconds: F64, real_seconds: F64) -> F64 {
   if not @shown.is_finished() { return moment }
 
   if edit @practice is some(session) {
-    session.add(Replay(@shown, @best, in_practice(@retry)))
+    session.add(Frozen.of(Replay(@shown, @best, in_practice(@retry))))
   } else {
     @contest.record(@shown.splits.reached)
-    @last = Replay(@shown, @best, :contest)
+    @last = Frozen.of(Replay(@shown, @best, :contest))
     @best.consider(@shown)
   }
 

@@ -14,7 +14,8 @@ pub type Practice {
   pub readonly bar: Int,
 
   // Her last few vaults, newest first, and the place in that list of the one that's replayed.
-  pub readonly vaults: List<Replay> = [],
+  // They're frozen because the page copies its meet at every frame.
+  pub readonly vaults: List<Frozen<Replay>> = [],
   pub readonly place: Size = 0,
 
   // Whether she left the contest from the top of the runway, and not from its replay.
@@ -28,7 +29,7 @@ pub fn Practice.new(bar: Int, was_ready: Bool) -> Practice { Practice { bar, was
 
 pub fn Practice.set_bar(edit self, bar: Setting) { @bar = bar }
 
-pub fn Practice.add(edit self, take replay: Replay) {
+pub fn Practice.add(edit self, take replay: Frozen<Replay>) {
   proved require replay.review is some(note) and not note.is_new_best()
   claim @place == 0 and identical(@vaults[0], replay)
   claim @vaults.size == min(old @vaults.size + 1, 5)

@@ -12,7 +12,7 @@ const reaction = 0.08
 
 pub table Prompt | is_steering: Bool | key: Str | title: Str          | hint: Str {
   set_off        | false             | "Space"  | "Tap to set off"    | "Then tap as each ring closes"
-  watch | false | "" | "Watching" | ""
+  watch          | false             | ""       | "Watching"          | ""
   run            | false             | "Space"  | "Tap on each mark"  | "Just as its ring closes"
   plant          | true              | "Space"  | "Plant on the pink" | "Press, and keep holding"
   hang           | true              | ""       | "Hang…"             | "Let the pole take her speed"

@@ -60,7 +60,10 @@ pub fn Review.lead(self) -> Int { Int(@splits.reached) - @best.reached }
 
 // A miss never becomes the best vault, however high it flew, and nor does a vault in practice.
 pub fn Review.is_new_best(self) -> Bool {
-  claim result == (@occasion == :contest and @attempt.reached >= @attempt.bar and @splits.reached > @best.reached)
+  claim result
+    == (@occasion == :contest
+      and @attempt.reached >= @attempt.bar
+      and @splits.reached > @best.reached)
 
   @occasion == :contest and @attempt.is_cleared() and @lead() > 0
 }

@@ -48,7 +48,11 @@ view Prompt() {
     <small>"Bar at {meters(game.shown.bar)}"</small>
     <strong>{@prompt.title}</strong>
     <span>
-      if game.is_watching and game.retry is some(retry) { {retry.kind.hint} } else { {@prompt.hint} }
+      if game.is_watching and game.retry is some(retry) {
+        {retry.kind.hint}
+      } else {
+        {@prompt.hint}
+      }
       if not @prompt.key.is_empty() { <kbd>{@prompt.key}</kbd> }
     </span>
   </div>
