@@ -93,9 +93,10 @@ fn follow_aim() {
 }
 
 fn finish() {
-  if keeper.current.practice is none {
+  finished = copy keeper.current
+  if finished.practice is none {
     remeasure_saved_best()
-    saved.add_attempt(keeper.current)
+    saved.add_attempt(finished)
   }
 
   rewind()

@@ -85,6 +85,19 @@ pub fn Retry.steer(self, edit vault: Vault) {
   vault.obey(:aim(@kept_aim(vault.ticks)))
 }
 
+// While she's watching, the vault gets the same commands whatever she has pressed.
+pub proof fn watching_is_unaffected(retry: Retry, vault: Vault, command: Command) {
+  require retry.is_watched(vault)
+  claim identical(steered(retry, vault, some(command)), steered(retry, vault, none))
+}
+
+spec fn steered(retry: Retry, vault: Vault, pressed: Command?) -> Vault {
+  var hearing = retry, after = vault
+  if pressed is some(command) { hearing.hear(edit after, command) }
+  hearing.steer(edit after)
+  after
+}
+
 fn Retry.kept_aim(self, tick: Int) -> Aim {
   // None of the old turn is kept, unless she's only watching.
   claim @kind == :watch or result <= 100
