@@ -25,5 +25,5 @@ button:enabled:hover { background: var(--edge) }
   button { height: 2.75rem; padding-inline: 1.2rem; font-size: 1rem }
 
   .practice { inset: auto 0.4rem 0.3rem }
-  .practice button { flex: 1 1 0; min-width: 0; height: 2.75rem; padding-inline: 0.2rem; border-radius: 0.6rem; font-size: 0.78rem; line-height: 1.15; white-space: normal }
+  .practice button { flex: 1 1 auto; min-width: 0; height: 2.75rem; padding-inline: 0.2rem; border-radius: 0.6rem; font-size: 0.78rem; line-height: 1.15; white-space: normal }
 }
