@@ -5,7 +5,7 @@ import ./coach
 import ./contest { Attempt, Contest }
 import ./gear { Gear }
 import ./playback
-import ./practice { Practice, Setting }
+import ./practice { Practice, Setting, follows_in_list }
 import ./replay { Replay }
 import ./retry { Kind, Retry }
 import ./review { Occasion }
@@ -67,6 +67,14 @@ pub type Meet {
   claim every pub method { leaves_contest_waiting(old self, self) }
   claim every pub method except [recall] {
     if old @practice is not none or @practice is not none { identical(@best, old @best) }
+  }
+  // Only a vault's end changes the list, and only that or her choice changes the one that's
+  // replayed.
+  claim every pub method except [play] {
+    if old @practice is some(was) and @practice is some(now) { identical(now.vaults, was.vaults) }
+  }
+  claim every pub method except [play, pick] {
+    if old @practice is some(was) and @practice is some(now) { now.place == was.place }
   }
 
 // All that a control or the clock may do to the page's meet. The claims above are only about its
@@ -267,6 +275,10 @@ pub fn Meet.play(edit self, seconds: F64, real_seconds: F64) -> F64 {
   claim old @retry is not none or @shown.cues == old @shown.cues
   claim old @shown.verdict is none or @shown.verdict == old @shown.verdict
   claim (@practice is none) == (old @practice is none)
+
+  claim if old @practice is some(was) and @practice is some(now) and @mode != old @mode {
+    now.place == 0 and follows_in_list(was.vaults, now.vaults)
+  }
 
   // Each vault is recorded once, and is set beside the best one that came before it.
   claim if old @mode != :vaulting {

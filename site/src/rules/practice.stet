@@ -29,11 +29,15 @@ pub fn Practice.new(bar: Int, was_ready: Bool) -> Practice { Practice { bar, was
 
 pub fn Practice.set_bar(edit self, bar: Setting) { @bar = bar }
 
+// The earlier vaults have each moved down a place, and only a sixth is dropped.
+pub spec fn follows_in_list(was: [Frozen<Replay>], now: [Frozen<Replay>]) -> Bool {
+  now.size == min(was.size + 1, 5) and every i in 1..now.size { identical(now[i], was[i - 1]) }
+}
+
 pub fn Practice.add(edit self, take replay: Frozen<Replay>) {
   proved require replay.review is some(note) and not note.is_new_best()
   claim @place == 0 and identical(@vaults[0], replay)
-  claim @vaults.size == min(old @vaults.size + 1, 5)
-  claim every i in 1..@vaults.size { identical(@vaults[i], (old @vaults)[i - 1]) }
+  claim follows_in_list(old @vaults, @vaults)
 
   @vaults.insert(0, replay)
   @vaults.truncate(vaults_listed)

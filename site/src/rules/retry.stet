@@ -76,6 +76,11 @@ pub fn Retry.hear(edit self, edit vault: Vault, command: Command) {
 
 // Gives the vault its commands for the coming tick.
 pub fn Retry.steer(self, edit vault: Vault) {
+  // She turns only when the player asks, unless it's all being watched again.
+  claim before Vault.obey(_, command) {
+    if command is :aim(aim) { @kind == :watch or aim <= max(100, @aim) }
+  }
+
   if not @is_watched(vault) {
     // The old swing may not be quite finished as she takes over.
     return vault.obey(:aim(max(@kept_aim(vault.ticks), @aim)))
@@ -99,9 +104,6 @@ spec fn steered(retry: Retry, vault: Vault, pressed: Command?) -> Vault {
 }
 
 fn Retry.kept_aim(self, tick: Int) -> Aim {
-  // None of the old turn is kept, unless she's only watching.
-  claim @kind == :watch or result <= 100
-
   var old_aim: Aim = 0
   for cue in @cues {
     if cue.tick <= tick and cue.command is :aim(aim) { old_aim = aim }
