@@ -43,6 +43,7 @@ A retry waits for a tap, and starts 1.5 seconds before the takeoff. **Watch agai
 ## The rules, and how far they're checked
 
 **The pole never returns more energy than it stored.** A vault's energy is kept in a ledger of whole millijoules, and her speed and height are read back from it.
+- Practice vaults and retries keep the same ledger, so all of this covers them.
 - Proved: the ledger's pole never gives back more than went into it, those two totals count every transfer, and her speed, bend, height and losses always add up to the work that she has done.
 - Proved: she starts with only the energy of her height. On the runway the pole is empty, she gains no height, and her muscles pay for no more than the speed that she has earned. In the air, all the energy that she gains is counted as returned by the pole. Once she lets go, it gives nothing more.
 - Proved: in the air her muscles work only while she holds the pole and moves her body. That work all goes into the pole, and is no more than the move bends it. She can't take a move back and be paid for it again.
@@ -51,7 +52,7 @@ A retry waits for a tap, and starts 1.5 seconds before the takeoff. **Watch agai
 
 **The note names the stage with the largest measured loss against the best vault.**
 - Proved: no stage lost more than the one that's named, a tie goes to the earlier one, and none is named just when none lost anything. The five losses add up to the difference between the two vaults' heights, so a lower vault always gets a note. The advice is the one that's written for the named stage.
-- Proved: the note compares the vault that just ended with the best one before it, which is also the ghost. The best starts as the coach's, and gives way only to a higher vault that cleared its bar, whether that was just played or was saved. No clearance in the contest is higher than it.
+- Proved: in a contest and in practice, the note compares the vault that just ended with the best one before it, which is also the ghost. A vault that's replayed later keeps that note and that ghost. The best starts as the coach's, and gives way only to a higher vault that cleared its bar, whether that was just played or was saved. No clearance in the contest is higher than it.
 - Proved: each stage's loss comes from the same measurements in both vaults.
 - Only tested: taking the measurements, and the wording of each stage's advice. So is saving the best vault, replaying it, and hearing of one from another tab.
 
@@ -61,7 +62,7 @@ A retry waits for a tap, and starts 1.5 seconds before the takeoff. **Watch agai
 
 **Three misses in a row end the contest, and only cleared heights count.**
 - Proved: a contest is over just when its last three attempts missed, and nothing is recorded after that. The score is the highest bar that was cleared. Adding a miss to the saved records changes nothing.
-- Proved: her attempts stand, and the bar never comes down, until the contest is over. Once she has set off she can't back out, and the vault is recorded once, against the contest's bar.
+- Proved: her attempts stand, and the bar never comes down, until the contest is over. Once she has set off in a contest she can't back out, and the vault is recorded once, against the contest's bar.
 - Proved: a bar that she was measured as striking isn't cleared, and one that all of her was measured as passing over, and not coming back into, is.
 - Only tested: measuring where her limbs passed, handing that to the contest, and the scorecard's marks.
 
@@ -69,7 +70,16 @@ A retry waits for a tap, and starts 1.5 seconds before the takeoff. **Watch agai
 - Proved: every finished vault has a verdict, and nothing changes one that has been given. It agrees with her measured height at the moment that it's given. The prompt is "Cleared!" or "Miss" just when that's the verdict.
 - Only tested: that it still agrees once she has landed, and so is the one on the scorecard. So is that the cheer comes in the air, and that each verdict is sounded once.
 
-The proofs about the ghost and about keeping her attempts are of one record, `Meet`. The compiler checks that no handler or task makes a new one, and that only keeper.stet writes to the page's. Every control, task and tick of the clock goes through `change` there, and is proved not to undo an attempt, lower the bar, go back on a vault or lose the best one, even by putting back an earlier copy. A second way to write in keeper.stet itself would escape that proof, and only the page's tests would notice.
+**Nothing done in practice changes the contest, the record or the best vault.**
+- Proved: the contest, with its last replay and note, is the same from the moment that she goes into practice until she's back. So is the best vault, unless a saved one comes from another tab. An attempt is only saved outside practice.
+- Proved: a practice vault's note doesn't count it as a new best. A vault that's stopped changes nothing in practice either, and the replay before it comes back. The list holds her last five, newest first.
+- Only tested: that the browser's storage is left alone in every other way, and the note's wording.
+
+**On the same gear, a retry moves exactly as the old vault did until she takes over.**
+- Only tested: that rule itself, frame by frame on random vaults, and the moment of each handover. So is measuring a drag from there.
+- Proved: until she takes over, nothing that she presses changes the vault or the commands that it's given next. Only "Watch again" keeps any of the old turn, and a contest has no retries.
+
+The proofs about the ghost and about keeping her attempts are of one record, `Meet`. The compiler checks that no handler or task makes a new one, and that only keeper.stet writes to the page's. Every control, task and tick of the clock goes through `change` there, and is proved not to undo an attempt, lower the contest's bar, go back on a contest's vault or lose the best one, even by putting back an earlier copy. A second way to write in keeper.stet itself would escape that proof, and only the page's tests would notice.
 
 The proofs are about calls that return. That the physics never panics, as it would on an energy that isn't a number, and that she always lands, are only tested.
 
@@ -86,9 +96,14 @@ What the page shows is only tested. The tests play whole vaults by mouse, touch 
 - The note suggests a softer pole, or a stiffer one, only if the same attempt is good for more on some pole that way, at her grip. It suggests a higher grip only if the same attempt is good for more with one 10 cm higher, or 4.60 m if that's lower. The same attempt is her own taps and drags, at the same moments, at the same bar. A lower grip is suggested without being tried.
 - A vault that peaks more than 20 cm before the bar is told that the pole stalled short of it only if it missed. A clearance is told that she peaked before the bar.
 - A run is too slow for her gear if it's more than 0.05 m/s under what that needs. The note then gives both speeds, after an early peak or after "The timing was good". They get a second decimal place if they'd otherwise look the same.
+- The bar's label moves to the runway's side as she crosses, and is drawn behind her. A stage that's narrower than its name still gets it, with the names nudged apart.
 - The ribbon's time is even for 1.8 seconds after the takeoff, and is then squeezed so that any vault fits.
 - You may pass to a higher bar. Your misses go with you, and the bar never comes down.
 - The browser keeps your highest bar, your best vault, your gear and the sound switch. A clearance is saved once she has landed. Open tabs share the best vault.
+- If she goes to practice from the top of the runway, that's where she comes back to. In practice, "Back to the contest" waits until she has landed or stopped. "Stop" also works before she sets off.
+- She's upside down once nine tenths of the swing is done, as she is for the prompts and the note. If the old swing wasn't quite finished then, a retry from the turn finishes it as it did before. On other gear she may never get upside down, and then you only watch.
+- Only the arrow keys count as held at a handover. The plant needs a new press of Space.
+- "Watch again" is a practice vault like any other, so it gets its verdict and is listed. No retry stands out if the note names no stage, or if the one for that stage is unavailable.
 - A reload starts a new contest, with no score and no misses.
 - The best vault is saved as its commands, and measured again as the page opens and as each vault ends. Your highest bar stays, even if a change to the physics means that the vault that set it would now miss. That best vault is forgotten.
 - The physics is a model for play. Her arms steer a little toward the bar, which adds no energy. Her muscles do add some in the swing and the turn, which is why the ribbon grows.
@@ -97,6 +112,6 @@ What the page shows is only tested. The tests play whole vaults by mouse, touch 
 
 ## The code
 
-In site/src, rules/ has the simulation and the rules, with no vars or views. meet.stet there ties them together. keeper.stet holds the page's `Meet`, game.stet has its controls and its clock, pointer.stet and keys.stet have the input, draw/ the canvas, and views/ the markup.
+In site/src, rules/ has the simulation and the rules, with no vars or views. meet.stet there ties them together, and practice.stet and retry.stet have what's particular to practice. keeper.stet holds the page's `Meet`, game.stet has its controls and its clock, pointer.stet and keys.stet have the input, draw/ the canvas, and views/ the markup.
 
-The page uses Stet's look, icons and storage. It leaves out extra/data_table, since the scorecard is a row of chips and the stages are a bar chart, with nothing to sort. It leaves out widgets/dialog, since a modal result would hide the last replay, and widgets/shortcuts, which doesn't hear a key being let go.
+The page uses Stet's look, icons and storage. It leaves out extra/data_table, since the scorecard is a row of chips, the practice list is five buttons and the stages are a bar chart, with nothing to sort. It leaves out widgets/dialog, since a modal result would hide the last replay, and widgets/shortcuts, which doesn't hear a key being let go. Escape is handled with the other keys.
