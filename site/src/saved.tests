@@ -131,3 +131,15 @@ test "the ghost and the saved best go by what a vault replays to, whatever figur
   expect kept.map(script => words.meters(script.perform().splits.reached))
     == max(reach_of(tab), words.meters(real))
 }
+
+test "a best from another tab is the ghost in practice, which saves nothing over it" {
+  set_time_limit(2m)
+  tab = helpers.open_practice(Gear { grip: 400 })
+  tab.click("Vault 4.00 m")
+  save_from_another_version(tab, Gear { grip: 400 }, 450)
+  theirs = tab.stored(:local, "vault-records")
+  helpers.vault_by_keys(tab)
+  helpers.await_replay(tab)
+  expect reach_of(tab) > "4.50 m" and tab.has_text(css(".summary"), "m. The ghost is your 4.50 m.")
+  expect tab.stored(:local, "vault-records") == theirs
+}

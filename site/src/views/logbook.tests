@@ -101,6 +101,7 @@ test "Stop and Escape abandon a practice vault, whether or not she has set off" 
   before = note(tab)
   for (is_off, is_by_key) in [(false, false), (false, true), (true, false), (true, true)] {
     tab.click("Vault 4.00 m")
+    expect tab.is_visible(role(:button, "Stop"))
     if is_off {
       tab.press("space")
       wait(500ms)
@@ -109,7 +110,7 @@ test "Stop and Escape abandon a practice vault, whether or not she has set off" 
 
     if is_by_key { tab.press("escape") } else { tab.click("Stop") }
     expect prompt(tab) == "Replay" and note(tab) == before and listed(tab).size == 1
-    expect tab.is_focused("Vault 4.00 m") and not tab.is_visible("Stop")
+    expect tab.is_focused("Vault 4.00 m") and not tab.is_visible(role(:button, "Stop"))
   }
 }
 
@@ -120,7 +121,9 @@ test "in a contest, Escape does nothing and practice waits until she has landed"
   sprint(() => tab.press("space"))
   wait(300ms)
   tab.press("escape")
-  expect prompt(tab) == "Hang…" and tab.is_disabled("Practice") and not tab.is_visible("Stop")
+  expect prompt(tab) == "Hang…"
+    and tab.is_disabled("Practice")
+    and not tab.is_visible(role(:button, "Stop"))
   await_replay(tab)
   expect tab.is_enabled("Practice") and tab.texts(css(".scorecard li")) == ["3.10 m X"]
 }
