@@ -40,6 +40,12 @@ A retry waits for a tap, and starts 1.5 seconds before the takeoff. **Watch agai
 
 **Back to the contest** returns to all that you left, with the gear that's chosen now, and empties the list. A reload ends practice too.
 
+## Coming back
+
+The browser keeps the contest, however long you're away. After a reload, or when the page is opened again, the bar, the misses, the height cleared and the scorecard are as you left them. A finished contest comes back with its result. The page still opens on the coach's replay, since your last replay and its note aren't kept.
+
+If no contest was saved, or it can't be read, a new one starts at 3.10 m. If the browser won't save, the game plays on.
+
 ## The rules, and how far they're checked
 
 **The pole never returns more energy than it stored.** A vault's energy is kept in a ledger of whole millijoules, and her speed and height are read back from it.
@@ -99,12 +105,14 @@ What the page shows is only tested. The tests play whole vaults by mouse, touch 
 - The bar's label moves to the runway's side as she crosses, and is drawn behind her. A stage that's narrower than its name still gets it, with the names nudged apart.
 - The ribbon's time is even for 1.8 seconds after the takeoff, and is then squeezed so that any vault fits.
 - You may pass to a higher bar. Your misses go with you, and the bar never comes down.
-- The browser keeps your highest bar, your best vault, your gear and the sound switch. A clearance is saved once she has landed. Open tabs share the best vault.
+- The browser keeps your contest, your highest bar, your best vault, your gear and the sound switch. A clearance is saved once she has landed. Open tabs share the best vault.
 - If she goes to practice from the top of the runway, that's where she comes back to. In practice, "Back to the contest" waits until she has landed or stopped. "Stop" also works before she sets off.
 - She's upside down once nine tenths of the swing is done, as she is for the prompts and the note. If the old swing wasn't quite finished then, a retry from the turn finishes it as it did before. On other gear she may never get upside down, and then you only watch.
 - Only the arrow keys count as held at a handover. The plant needs a new press of Space.
 - "Watch again" is a practice vault like any other, so it gets its verdict and is listed. No retry stands out if the note names no stage, or if the one for that stage is unavailable.
-- A reload starts a new contest, with no score and no misses.
+- A reload is no way to back out of a vault. If the page goes while she's on her way in a contest, that vault is played out with no more taps or drags, and counts. Early on that's a miss, and after "Cleared!" it's a clearance, with any record that it sets. Waiting at the top of the runway costs nothing.
+- A browser has one contest, which its open tabs share, so that an old tab can't save over newer marks. A tab that's in practice catches up when she comes back. If she leaves one tab in mid-vault, and opens another or plays on there, that vault is played out as after a reload.
+- A contest that can't be saved brings up no notice. A reload then goes back to the last one that was saved, if any was.
 - The best vault is saved as its commands, and measured again as the page opens and as each vault ends. Your highest bar stays, even if a change to the physics means that the vault that set it would now miss. That best vault is forgotten.
 - The physics is a model for play. Her arms steer a little toward the bar, which adds no energy. Her muscles do add some in the swing and the turn, which is why the ribbon grows.
 - What her muscles put into the pole counts as stored, and "stored" is a running total. So the pole can return more than it ever holds at once, and she can come off it with more than she ran in with.
