@@ -14,7 +14,10 @@ pub Attempt is Json
 
 pub fn Attempt.is_cleared(self) -> Bool { @reached >= @bar }
 
+// It's saved as it is, and one that breaks these claims can't be read back.
 pub type Contest {
+  // How many came before it, which tells a new contest from an old copy of this one.
+  pub readonly number: Int,
   pub readonly bar: Int,
   pub readonly attempts: List<Attempt>,
 
@@ -35,6 +38,18 @@ pub type Contest {
     not a.is_cleared() or (@score is some(best) and a.bar <= best)
   }
   claim if @score is some(best) { best < @bar }
+  // The bar has only gone up, and past the highest pass only by a step for each attempt.
+  claim is_height(@bar) and @bar <= highest_pass + 5 * @attempts.size
+  claim every a in @attempts { is_height(a.bar) and a.bar <= @bar }
+  claim every i in 1..@attempts.size { @attempts[i - 1].bar <= @attempts[i].bar }
+  claim @number >= 0
+
+pub Contest is Json
+
+// Whether a contest's bar ever stands at this height.
+fn is_height(bar: Int) -> Bool {
+  bar is 310 | 340 | 370 | 400 | 420 | 440 | 450 | 460 | 470 or (bar >= 480 and bar % 5 == 0)
+}
 
 // Whether the first `count` attempts end in three misses.
 spec fn ends_in_three_misses(attempts: [Attempt], count: Int) -> Bool {
@@ -47,7 +62,20 @@ spec fn ends_in_three_misses(attempts: [Attempt], count: Int) -> Bool {
 pub fn Contest.new() -> Contest {
   claim result.attempts.is_empty()
 
-  Contest { bar: opening_height, attempts: [], misses: 0, score: none }
+  Contest { number: 0, bar: opening_height, attempts: [], misses: 0, score: none }
+}
+
+pub fn Contest.next(self) -> Contest {
+  claim identical(result, Contest { ..Contest(), number: @number + 1 })
+
+  Contest { ..Contest(), number: @number + 1 }
+}
+
+// Whether it's `earlier` with any more attempts and passes, or a contest that came after it.
+pub fn Contest.continues(self, earlier: Contest) -> Bool {
+  if @number != earlier.number { return @number > earlier.number }
+  count = earlier.attempts.size
+  @bar >= earlier.bar and @attempts.size >= count and @attempts[..count] == earlier.attempts
 }
 
 pub fn Contest.is_over(self) -> Bool {

@@ -155,7 +155,7 @@ pub fn Meet.get_ready(edit self) {
   claim if old @contest.is_over() and @practice is none { @contest.attempts.is_empty() }
 
   if @mode == :vaulting { return }
-  if @contest.is_over() and @practice is none { @contest = Contest() }
+  if @contest.is_over() and @practice is none { @contest = @contest.next() }
   @shown = Vault(@chosen, @bar())
   (@mode, @retry) = (:ready, none)
 }
