@@ -7,6 +7,7 @@ import ./pointer
 import ./rules/energy { Ledger }
 import ./rules/meet { Meet }
 import ./rules/vault { Vault }
+import ./saved
 import ./sound { BrowserSpeaker, Speaker }
 import ./views/panel { Panel }
 import ./views/stage { Stage }
@@ -22,6 +23,10 @@ claim never uses Meet.new except [keeper.meet]
 
 // Only a saved vault is offered as the best from outside the contest, so a practice one can't be.
 claim never uses Meet.recall except [game.recall_saved_best]
+
+// Nothing else can put another contest in the place of hers, and what's saved is always hers.
+claim never uses Meet.resume except [game.resume]
+claim never uses saved.set_card except [keeper.change]
 
 view Page() {
   <main

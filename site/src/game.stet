@@ -1,5 +1,6 @@
 // The page's controls, and the clock that moves the meet.
 import ./keeper { change }
+import ./rules/contest { Contest }
 import ./rules/gear { Gear }
 import ./rules/playback
 import ./rules/practice { Setting }
@@ -51,7 +52,12 @@ task recall_saved_best {
   change((edit meet) => meet.recall(script.perform()))
 }
 
-task remeasure_on_opening { remeasure_saved_best() }
+task pick_up_on_opening {
+  remeasure_saved_best()
+  resume(saved.card.contest)
+}
+
+fn resume(kept: Contest) { change((edit meet) => meet.resume(kept)) }
 
 // The saved height is corrected as the page opens and as a vault ends, and not whenever it changes.
 // Otherwise tabs of two versions would correct each other without end.

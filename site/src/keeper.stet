@@ -1,4 +1,6 @@
-// Keeps the page's meet. Only this file can write to it, so every control goes through `change`.
+// Keeps the page's meet, and saves its contest. Only this file can write to it, so every control
+// goes through `change`.
+import ./rules/card { Card }
 import ./rules/meet { Meet, carries_on }
 import ./saved
 
@@ -11,5 +13,6 @@ pub fn change(step: fn(edit Meet)) {
   var next = copy @meet
   step(edit next)
   proved require carries_on(@meet, next)
+  if Card.of(next) != Card.of(@meet) { saved.set_card(Card.of(next)) }
   @meet = next
 }

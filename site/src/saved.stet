@@ -1,5 +1,7 @@
 // What the browser remembers. The game keeps its own copies, so it plays on if a save fails.
 import storage
+import ./rules/card { Card }
+import ./rules/contest { Contest }
 import ./rules/gear { Gear }
 import ./rules/meet { Meet }
 import ./rules/records { Records, Script }
@@ -7,8 +9,17 @@ import ./rules/records { Records, Script }
 live record_slot = storage.slot("vault-records", Records {})
 live gear_slot = storage.slot("vault-gear", Gear {})
 
+// It's saved in mid-vault, when a notice would be in her way.
+live card_slot = storage.slot(
+  "vault-contest",
+  Card { contest: Contest() },
+  from_text: Card.read,
+  shows_notice: false,
+)
+
 pub live highest_bar = @record_slot.value.highest_bar
 pub live best_script = @record_slot.value.best
+pub live card = @card_slot.value
 
 pub fn last_gear() -> Gear { @gear_slot.value }
 
@@ -18,6 +29,8 @@ pub fn add_attempt(meet: Meet) {
 
   @record_slot.change(it => it.add(Script.of(meet.last.vault)))
 }
+
+pub fn set_card(latest: Card) { @card_slot.set(latest) }
 
 pub fn set_gear(chosen: Gear) { @gear_slot.set(chosen) }
 

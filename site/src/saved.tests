@@ -7,7 +7,7 @@ import ./words
 
 with test_tabs
 
-test "the record, the gear and the ghost outlast a reload, and the contest doesn't" {
+test "the record, the gear, the ghost and the contest outlast a reload" {
   set_time_limit(3m)
   tab = open_game()
   expect tab.count(css("#record")) == 0
@@ -18,8 +18,8 @@ test "the record, the gear and the ghost outlast a reload, and the contest doesn
   reach = reach_of(tab)
 
   tab.reload()
-  expect tab.texts(css("#record")) == ["3.40 m"] and tab.texts(css("#score")) == ["–"]
-  expect tab.value("Grip") == "400" and tab.is_visible("Vault 3.10 m")
+  expect tab.texts(css("#record")) == ["3.40 m"] and tab.texts(css("#score")) == ["3.40 m"]
+  expect tab.value("Grip") == "400" and tab.is_visible("Vault 3.70 m")
   miss(tab)
   expect tab.has_text(css(".summary"), "The ghost is your {reach}.")
 }

@@ -30,6 +30,10 @@ pub type Meet {
 
   // What steers her until she takes over, if the vault that's lined up or under way is a retry.
   pub readonly retry: Retry? = none,
+
+  // How many of the contest's attempts came from the browser's storage. Their best vault is saved
+  // apart, and they stand even if it has been lost.
+  resumed_attempts: Size = 0,
 }
   // Nothing but the player ever steers her in a contest.
   claim if @retry is not none { @practice is not none and @mode != :replay }
@@ -45,8 +49,12 @@ pub type Meet {
   claim if @practice is some(session) and session.was_ready { not @contest.is_over() }
   // The vault that's replayed is the one that the note is about.
   claim if @mode == :replay { identical(@shown, replayed(@last, @practice).vault) }
-  // No vault that cleared its bar in this contest is higher than the best one.
-  claim every a in @contest.attempts { a.reached < a.bar or a.reached <= @best.reached() }
+  // No vault that has cleared its bar in this contest since then is higher than the best one.
+  claim @resumed_attempts <= @contest.attempts.size
+  claim every i, a in @contest.attempts {
+    i < @resumed_attempts or a.reached < a.bar or a.reached <= @best.reached()
+  }
+  claim every pub method except [resume] { @resumed_attempts <= old @resumed_attempts }
   claim every pub method { is_kept_or_beaten(old @best, @best) }
   // Once she has set off in a contest, she can't back out or start again.
   claim every pub method except [obey, play] {
@@ -55,12 +63,13 @@ pub type Meet {
     }
   }
   // Her attempts, and so her misses and her score, stand until the contest is over. So does the
-  // bar, unless she raises it.
-  claim every pub method except [play] {
+  // bar, unless she raises it. A saved contest only ever takes her further on.
+  claim every pub method except [play, resume] {
     if not old @contest.is_over() {
       @contest.attempts == old @contest.attempts and @contest.bar >= old @contest.bar
     }
   }
+  claim every pub method { @contest.continues(old @contest) }
   // Only a vault's end changes the contest's note or its ghost.
   claim every pub method except [play] { identical(@last, old @last) }
   // Practice leaves the contest alone, and the best vault too, unless one comes from another tab.
@@ -81,7 +90,8 @@ pub type Meet {
 // methods, and this also rules out putting back an earlier copy.
 pub spec fn carries_on(before: Meet, after: Meet) -> Bool {
   may_be_stopped = before.practice is not none and after.mode == :replay
-  keeps_attempts(before, after)
+  (keeps_attempts(before, after) or is_resumed(before, after))
+    and after.contest.continues(before.contest)
     and (before.mode != :vaulting or goes_on(before.shown, after.shown) or may_be_stopped)
     and is_kept_or_beaten(before.best, after.best)
     and leaves_contest_waiting(before, after)
@@ -98,6 +108,11 @@ spec fn keeps_attempts(before: Meet, after: Meet) -> Bool {
   ended = Attempt { bar: was.bar, reached: after.shown.splits.reached }
   now.bar >= was.bar
     and now.attempts == if has_ended { was.attempts + [ended] } else { was.attempts }
+}
+
+// Between vaults, the contest is replaced by a saved one.
+spec fn is_resumed(before: Meet, after: Meet) -> Bool {
+  before.mode != :vaulting and after.resumed_attempts == after.contest.attempts.size
 }
 
 spec fn goes_on(before: Vault, after: Vault) -> Bool {
@@ -148,6 +163,19 @@ pub fn Meet.recall(edit self, earlier: Vault) {
   @best.consider(earlier)
 }
 
+// Takes up a contest from another visit or tab, if that has gone further than this one.
+pub fn Meet.resume(edit self, saved: Contest) {
+  spec is_free = old @mode != :vaulting and old @practice is none
+  claim @contest == if is_free and saved.continues(old @contest) { saved } else { old @contest }
+  claim @chosen == old @chosen and identical(@best, old @best)
+
+  if @mode == :vaulting or @practice is not none { return }
+  if saved == @contest or not saved.continues(@contest) { return }
+  (@contest, @resumed_attempts) = (saved, saved.attempts.size)
+  if saved.is_over() { @mode = :replay }
+  @shown = if @mode == :ready { Vault(@chosen, saved.bar) } else { @last.vault }
+}
+
 // Sends her to the top of the runway. Outside practice, that's in a new contest if the last is
 // over.
 pub fn Meet.get_ready(edit self) {
@@ -155,7 +183,10 @@ pub fn Meet.get_ready(edit self) {
   claim if old @contest.is_over() and @practice is none { @contest.attempts.is_empty() }
 
   if @mode == :vaulting { return }
-  if @contest.is_over() and @practice is none { @contest = @contest.next() }
+  if @contest.is_over() and @practice is none {
+    (@contest, @resumed_attempts) = (@contest.next(), 0)
+  }
+
   @shown = Vault(@chosen, @bar())
   (@mode, @retry) = (:ready, none)
 }

@@ -65,7 +65,7 @@ test "a practice vault of 5.13 m is no best and no record, here, in another tab 
   expect_no_best(tab)
   tab.click("Practice")
   tab.reload()
-  expect tab.is_visible(role(:img, "0 of 3 misses")) and tab.value("Grip") == "440"
+  expect tab.is_visible(role(:img, "1 of 3 misses")) and tab.value("Grip") == "440"
   expect_no_best(tab)
   tab.hide()
   other.show()

@@ -1,0 +1,142 @@
+// The contest, from one visit to the next.
+import json
+import test_tabs { BrowserTab, css, open_blank_tab, role, wait }
+import ./helpers { listed, miss, open_game, prompt, summary, vault_well }
+import ./rules/gear { Gear }
+import ./rules/records { Records, Script }
+import ./rules/technique { Technique, perform }
+
+with test_tabs
+
+fn expect_contest(tab: BrowserTab, button: Str, misses: Int, cleared: Str, marks: Str) {
+  expect tab.texts(css(".onward")) == [button] and tab.texts(css("#score")) == [cleared]
+  expect tab.is_visible(role(:img, "{misses} of 3 misses"))
+  expect tab.texts(css(".scorecard li")).join(", ") == marks
+}
+
+test "the contest goes on after a reload, from the coach's replay" {
+  set_time_limit(3m)
+  tab = open_game()
+  vault_well(tab)
+  miss(tab)
+  expect tab.count(css(".note")) == 1
+  tab.reload()
+  expect_contest(tab, "Vault 3.40 m", 1, "3.10 m", "3.10 m O, 3.40 m X")
+  expect prompt(tab) == "The coach's vault" and tab.count(css(".note")) == 0
+
+  vault_well(tab)
+  tab.reload()
+  expect_contest(tab, "Vault 3.70 m", 0, "3.40 m", "3.10 m O, 3.40 m XO")
+}
+
+test "a bar that she passed to is still there a week later" {
+  first = open_game()
+  first.click("Pass to 3.40 m")
+  first.click("Pass to 3.70 m")
+  first.close()
+  wait(24h * 7)
+  tab = open_game()
+  expect_contest(tab, "Vault 3.70 m", 0, "–", "")
+  expect tab.is_visible("Pass to 4.00 m")
+}
+
+test "a finished contest comes back with its result, and the next is kept in its place" {
+  set_time_limit(4m)
+  tab = open_game()
+  vault_well(tab)
+  for _ in 0..3 { miss(tab) }
+  tab.reload()
+  expect_contest(tab, "New contest", 3, "3.10 m", "3.10 m O, 3.40 m XXX")
+  expect tab.texts(css(".result p")) == ["You cleared 3.10 m"]
+
+  tab.click("New contest")
+  tab.click("Pass to 3.40 m")
+  tab.reload()
+  expect_contest(tab, "Vault 3.40 m", 0, "–", "")
+  expect tab.texts(css("#record")) == ["3.10 m"] and tab.count(css(".result")) == 0
+}
+
+test "a reload ends practice, and she's back in the contest" {
+  set_time_limit(3m)
+  tab = open_game()
+  vault_well(tab)
+  kept = tab.stored(:local, "vault-contest")
+  tab.click("Practice")
+  tab.click("Ash, firm")
+  tab.type("Bar", "500")
+  miss(tab)
+  expect listed(tab).size == 1 and tab.stored(:local, "vault-contest") == kept
+  tab.reload()
+  expect_contest(tab, "Vault 3.40 m", 0, "3.10 m", "3.10 m O")
+  expect tab.attribute("Ash, firm", "aria-pressed") == "true"
+
+  tab.click("Practice")
+  expect listed(tab).is_empty() and tab.value("Bar") == "340"
+}
+
+// Opens the page with what a version that kept no contest had saved.
+fn open_with_old_records() -> BrowserTab {
+  best = Script.of(perform(Technique {}, Gear { grip: 420 }, 400))
+  tab = open_game()
+  tab.store(:local, "vault-records", json.encode(Records { highest_bar: 400, best }))
+  tab.store(:local, "vault-gear", `{"pole":"willow","grip":420}`)
+  tab.reload()
+  tab
+}
+
+fn expect_only_old_records(tab: BrowserTab) {
+  expect_contest(tab, "Vault 3.10 m", 0, "–", "")
+  expect tab.texts(css("#record")) == ["4.00 m"] and tab.value("Grip") == "420"
+  expect tab.attribute("Willow, medium", "aria-pressed") == "true"
+  miss(tab)
+  expect summary(tab).ends_with("The ghost is your 4.90 m.")
+}
+
+test "a contest that's missing or damaged costs her no record, best vault or gear" {
+  set_time_limit(3m)
+  tab = open_with_old_records()
+  expect_only_old_records(tab)
+  tab.store(:local, "vault-contest", "\{nonsense")
+  tab.reload()
+  expect_only_old_records(tab)
+
+  tab.reload()
+  expect_contest(tab, "Vault 3.10 m", 1, "–", "3.10 m X")
+}
+
+test "her marks stand when it's the records that are damaged" {
+  set_time_limit(3m)
+  tab = open_game()
+  tab.type("Grip", "400")
+  vault_well(tab)
+  tab.store(:local, "vault-records", "\{nonsense")
+  tab.reload()
+  expect_contest(tab, "Vault 3.40 m", 0, "3.10 m", "3.10 m O")
+  miss(tab)
+  expect summary(tab).ends_with("The ghost is the coach's 4.29 m.")
+}
+
+test "in a browser that won't save, she plays on, and a reload starts a new contest" {
+  set_time_limit(3m)
+  tab = open_game()
+  tab.set_storage_full(true)
+  vault_well(tab)
+  miss(tab)
+  expect_contest(tab, "Vault 3.40 m", 1, "3.10 m", "3.10 m O, 3.40 m X")
+  vault_well(tab)
+  expect_contest(tab, "Vault 3.70 m", 0, "3.40 m", "3.10 m O, 3.40 m XO")
+  tab.reload()
+  expect_contest(tab, "Vault 3.10 m", 0, "–", "")
+}
+
+test "a contest that can't be saved shows just what one that's saved does" {
+  (saving, full) = (open_blank_tab(), open_blank_tab(browser: "full"))
+  full.set_storage_full(true)
+  for tab in [saving, full] {
+    tab.visit("/")
+    tab.click("Vault 3.10 m")
+    tab.click("Pass to 3.40 m")
+  }
+
+  expect full.screen() == saving.screen() and full.is_visible("Bar at 3.40 m")
+}
