@@ -54,7 +54,8 @@ task recall_saved_best {
 
 task pick_up_on_opening {
   remeasure_saved_best()
-  resume(saved.card.contest)
+  opened = copy keeper.current
+  if opened.practice is none { resume(saved.play_out(opened)) }
 }
 
 fn resume(kept: Contest) { change((edit meet) => meet.resume(kept)) }

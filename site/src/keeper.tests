@@ -1,7 +1,7 @@
 // The contest, from one visit to the next.
 import json
-import test_tabs { BrowserTab, css, open_blank_tab, role, wait }
-import ./helpers { listed, miss, open_game, prompt, summary, vault_well }
+import test_tabs { BrowserTab, becomes_true, css, open_blank_tab, role, wait }
+import ./helpers { listed, miss, open_game, prompt, sprint, summary, vault_by_keys, vault_well }
 import ./rules/gear { Gear }
 import ./rules/records { Records, Script }
 import ./rules/technique { Technique, perform }
@@ -139,4 +139,57 @@ test "a contest that can't be saved shows just what one that's saved does" {
   }
 
   expect full.screen() == saving.screen() and full.is_visible("Bar at 3.40 m")
+}
+
+test "a reload once she has set off is one miss, however often she reloads" {
+  set_time_limit(2m)
+  tab = open_game()
+  tab.click("Vault 3.10 m")
+  tab.reload()
+  expect_contest(tab, "Vault 3.10 m", 0, "–", "")
+
+  tab.click("Vault 3.10 m")
+  tab.press("space")
+  for _ in 0..2 {
+    tab.reload()
+    expect_contest(tab, "Vault 3.10 m", 1, "–", "3.10 m X")
+  }
+
+  tab.click("Vault 3.10 m")
+  sprint(() => tab.press("space"))
+  wait(600ms)
+  expect prompt(tab) == "Drag up"
+  tab.reload()
+  expect_contest(tab, "Vault 3.10 m", 2, "–", "3.10 m XX")
+
+  tab.click("Vault 3.10 m")
+  tab.press("space")
+  tab.close()
+  later = open_game()
+  expect_contest(later, "New contest", 3, "–", "3.10 m XXX")
+  expect later.texts(css(".result p")) == ["No height cleared"] and later.count(css("#record")) == 0
+}
+
+test "a reload between the cheer and her landing keeps the clearance, the record and the best" {
+  set_time_limit(2m)
+  tab = open_game()
+  tab.type("Grip", "400")
+  tab.click("Vault 3.10 m")
+  vault_by_keys(tab)
+  expect becomes_true(2s, () => prompt(tab) == "Cleared!") and tab.count(css("#record")) == 0
+  tab.reload()
+  expect_contest(tab, "Vault 3.40 m", 0, "3.10 m", "3.10 m O")
+  expect tab.texts(css("#record")) == ["3.10 m"]
+  miss(tab)
+  expect tab.has_text(css(".summary"), "The ghost is your 4.")
+}
+
+test "a reload in the middle of a practice vault costs nothing" {
+  tab = open_game()
+  tab.click("Practice")
+  tab.click("Vault 3.10 m")
+  tab.press("space")
+  wait(500ms)
+  tab.reload()
+  expect_contest(tab, "Vault 3.10 m", 0, "–", "")
 }

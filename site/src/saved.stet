@@ -30,6 +30,16 @@ pub fn add_attempt(meet: Meet) {
   @record_slot.change(it => it.add(Script.of(meet.last.vault)))
 }
 
+// Returns the saved contest once any vault that was cut short is in it, and saves that vault if
+// it's a record.
+pub fn play_out(meet: Meet) -> Contest {
+  proved require meet.practice is none
+
+  (contest, ended) = @card.play_out()
+  if ended is some(script) { @record_slot.change(it => it.add(script)) }
+  contest
+}
+
 pub fn set_card(latest: Card) { @card_slot.set(latest) }
 
 pub fn set_gear(chosen: Gear) { @gear_slot.set(chosen) }

@@ -1,3 +1,5 @@
+import ./technique { Technique }
+
 // This is what players have in their browsers, so it has to go on being read.
 const two_attempts = `{"contest":{"number":2,"bar":370,"attempts":[{"bar":310,"reached":429},`
   + `{"bar":340,"reached":0}],"misses":1,"score":310}}`
@@ -18,10 +20,48 @@ test "a damaged card isn't read" {
     `{"contest":{}}`,
     two_attempts[..60],
     two_attempts.replace(`"number":2`, `"number":9223372036854775807`),
+    `{"contest":{"number":0,"bar":310,"misses":3,"attempts":[`
+      + "{miss},{miss},{miss}"
+      + `]},"under_way":{"gear":{},"cues":[]}}`,
     `{"contest":{"number":0,"bar":340,"misses":0,"score":310,"attempts":[`
       + "{miss},{miss},{miss},"
       + `{"bar":310,"reached":400}]}}`,
   )
 
   expect Card.read(text) is none
+}
+
+test "a vault that's cut short at any moment counts once, with any verdict that she was shown" (
+  gear: Gear,
+  passes: u8,
+  delay: u8,
+  lead: u8,
+) {
+  var meet = Meet(gear)
+  for _ in 0..passes % 12 { meet.pass() }
+  meet.get_ready()
+  meet.set_off()
+  steering = Technique { swing_delay: F64(delay) / 400.0, turn_lead: F64(lead) / 400.0 }
+  bar = meet.contest.bar
+  planned = technique.perform(steering, gear, bar)
+
+  var before = meet.shown.verdict
+  while meet.mode == :vaulting {
+    for cue in planned.cues {
+      if cue.tick == meet.shown.ticks { meet.obey(cue.command) }
+    }
+
+    verdict = meet.shown.verdict
+    if verdict != before or meet.shown.ticks % 1000 == 0 {
+      card = Card.read(json.encode(Card.of(meet))) else panic("it was just written")
+      attempts = card.play_out().0.attempts
+      expect attempts.size == 1 and attempts[0].bar == bar
+      expect verdict is none or attempts[0].is_cleared() == (verdict == :cleared)
+    }
+
+    before = verdict
+    _ = meet.play(meet.shown.seconds(), 0.001)
+  }
+
+  expect meet.shown.cues == planned.cues and Card.of(meet).play_out() == (meet.contest, none)
 }
