@@ -54,11 +54,39 @@ task recall_saved_best {
 
 task pick_up_on_opening {
   remeasure_saved_best()
-  opened = copy keeper.current
-  if opened.practice is none { resume(saved.play_out(opened)) }
+  _ = pick_up()
 }
 
-fn resume(kept: Contest) { change((edit meet) => meet.resume(kept)) }
+// Takes over the saved contest, which ends any vault that was left under way in it. Returns whether
+// that changed hers. A press then does no more, since it was meant for the contest that she saw.
+fn pick_up() -> Bool {
+  before = copy keeper.current
+  if before.practice is not none or before.mode == :vaulting { return false }
+  resume(saved.play_out(before))
+  @contest != before.contest
+}
+
+// A tab that only looks on leaves another's vault alone until it has ended.
+task follow_other_tabs {
+  run while not @is_practice
+  restart on saved.card.contest
+
+  kept = saved.card.contest
+  if kept == @contest or not kept.continues(@contest) { return }
+  if @mode == :vaulting {
+    // The other tab has played this vault out, and it has to end the same way here.
+    while @mode == :vaulting { play_on(1.0) }
+    finish()
+  }
+
+  resume(kept)
+}
+
+fn resume(kept: Contest) {
+  was_ready = @mode == :ready
+  change((edit meet) => meet.resume(kept))
+  if was_ready { rewind() }
+}
 
 // The saved height is corrected as the page opens and as a vault ends, and not whenever it changes.
 // Otherwise tabs of two versions would correct each other without end.
@@ -90,8 +118,12 @@ fn catch_up(now_ms: F64) {
 }
 
 fn advance_vault(real_seconds: F64) {
-  change((edit meet) => { @playhead = meet.play(@playhead, real_seconds) })
+  play_on(real_seconds)
   if @mode == :replay { finish() } else { follow_aim() }
+}
+
+fn play_on(real_seconds: F64) {
+  change((edit meet) => { @playhead = meet.play(@playhead, real_seconds) })
 }
 
 // She follows whichever asks for more, so that one that's only nudged can't hold her back.
@@ -119,6 +151,7 @@ fn rewind() {
 }
 
 pub fn get_ready() {
+  if pick_up() { return }
   change((edit meet) => meet.get_ready())
   if @mode == :ready { rewind() }
 }
@@ -160,11 +193,14 @@ pub fn choose(gear: Gear) {
   saved.set_gear(@chosen)
 }
 
-pub fn pass() { change((edit meet) => meet.pass()) }
+pub fn pass() {
+  if not pick_up() { change((edit meet) => meet.pass()) }
+}
 
 // The first tap sets her off.
 pub fn tap(now_ms: F64) {
   catch_up(now_ms)
+  if @mode == :ready and pick_up() { return }
   change((edit meet) => if meet.mode == :ready { meet.set_off() } else { meet.obey(:tap) })
 }
 

@@ -2,6 +2,7 @@
 import json
 import test_tabs { BrowserTab, becomes_true, css, open_blank_tab, role, wait }
 import ./helpers { listed, miss, open_game, prompt, sprint, summary, vault_by_keys, vault_well }
+import ./rules/contest { Contest }
 import ./rules/gear { Gear }
 import ./rules/records { Records, Script }
 import ./rules/technique { Technique, perform }
@@ -192,4 +193,115 @@ test "a reload in the middle of a practice vault costs nothing" {
   wait(500ms)
   tab.reload()
   expect_contest(tab, "Vault 3.10 m", 0, "–", "")
+}
+
+// A tab that isn't being played is hidden, and so draws nothing.
+fn switch_tabs(from: BrowserTab, to: BrowserTab) {
+  from.hide()
+  to.show()
+}
+
+test "two tabs take turns at one contest, and neither saves over the other's marks" {
+  set_time_limit(4m)
+  (first, second) = (open_game(), open_game())
+  second.click("Vault 3.10 m")
+  second.hide()
+  vault_well(first)
+  miss(first)
+  switch_tabs(first, second)
+  expect second.is_visible("Bar at 3.40 m")
+  second.click("Pass to 3.70 m")
+  second.press("space")
+  wait(12s)
+  switch_tabs(second, first)
+  first.reload()
+  expect_contest(first, "Vault 3.70 m", 2, "3.10 m", "3.10 m O, 3.40 m X, 3.70 m X")
+
+  first.click("Vault 3.70 m")
+  switch_tabs(first, second)
+  miss(second)
+  expect_contest(first, "New contest", 3, "3.10 m", "3.10 m O, 3.40 m X, 3.70 m XX")
+  second.click("New contest")
+  expect_contest(first, "Vault 3.10 m", 0, "–", "")
+}
+
+test "a tab that's in practice catches up when she comes back" {
+  set_time_limit(2m)
+  (first, second) = (open_game(), open_game())
+  second.click("Practice")
+  second.hide()
+  first.click("Pass to 3.40 m")
+  miss(first)
+  switch_tabs(first, second)
+  expect second.value("Bar") == "310"
+  second.click("Back to the contest")
+  expect_contest(second, "Vault 3.40 m", 1, "–", "3.40 m X")
+}
+
+test "a vault that's left in one tab counts once when she opens another" {
+  set_time_limit(3m)
+  first = open_game()
+  first.click("Vault 3.10 m")
+  sprint(() => first.press("space"))
+  first.hide()
+  second = open_game()
+  expect_contest(second, "Vault 3.10 m", 1, "–", "3.10 m X")
+  vault_well(second)
+  switch_tabs(second, first)
+  expect_contest(first, "Vault 3.40 m", 0, "3.10 m", "3.10 m XO")
+  first.reload()
+  expect_contest(first, "Vault 3.40 m", 0, "3.10 m", "3.10 m XO")
+}
+
+test "closing a tab in mid-vault is no way to back out, though another is already open" {
+  set_time_limit(2m)
+  (first, second) = (open_game(), open_game())
+  press = each("Vault 3.10 m", "Pass to 3.40 m", "space")
+  if press == "space" { second.click("Vault 3.10 m") }
+  first.click("Vault 3.10 m")
+  first.press("space")
+  first.close()
+  if press == "space" { second.press(press) } else { second.click(press) }
+  expect second.texts(css(".scorecard li")) == ["3.10 m X"] and second.is_enabled("Pass to 3.40 m")
+}
+
+// Saves a contest with two misses, as another tab would while this one is frozen.
+fn miss_twice_unheard(tab: BrowserTab) {
+  var contest = Contest()
+  for _ in 0..2 { contest.record(0) }
+  tab.store(:local, "vault-contest", json.encode(Card { contest }), is_heard: false)
+}
+
+test "a tab that slept through another's marks doesn't save over them" {
+  set_time_limit(2m)
+  tab = open_game()
+  if each(false, true) {
+    tab.click("Vault 3.10 m")
+    tab.press("space")
+    miss_twice_unheard(tab)
+    wait(1s)
+    tab.press("space")
+  } else {
+    miss_twice_unheard(tab)
+    tab.click("Pass to 3.40 m")
+  }
+
+  expect_contest(tab, "Vault 3.10 m", 2, "–", "3.10 m XX")
+  tab.reload()
+  expect_contest(tab, "Vault 3.10 m", 2, "–", "3.10 m XX")
+}
+
+test "if saving stops in mid-vault, that vault isn't counted again" {
+  set_time_limit(2m)
+  tab = open_game()
+  tab.click("Vault 3.10 m")
+  tab.press("space")
+  tab.set_storage_full(true)
+  wait(12s)
+  tab.click("Pass to 3.40 m")
+  expect_contest(tab, "Vault 3.40 m", 1, "–", "3.10 m X")
+  tab.set_storage_full(false)
+  tab.click("Pass to 3.70 m")
+  tab.reload()
+  expect_contest(tab, "Vault 3.70 m", 1, "–", "3.10 m X")
 }

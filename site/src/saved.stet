@@ -31,16 +31,22 @@ pub fn add_attempt(meet: Meet) {
 }
 
 // Returns the saved contest once any vault that was cut short is in it, and saves that vault if
-// it's a record.
+// it's a record. If her own contest couldn't be saved, it returns that one.
 pub fn play_out(meet: Meet) -> Contest {
   proved require meet.practice is none
 
+  @card_slot.read_again()
+  if not @card.contest.continues(meet.contest) { return meet.contest }
   (contest, ended) = @card.play_out()
   if ended is some(script) { @record_slot.change(it => it.add(script)) }
   contest
 }
 
-pub fn set_card(latest: Card) { @card_slot.set(latest) }
+// Another tab may have gone further, and this one may have been asleep when it did.
+pub fn set_card(latest: Card) {
+  @card_slot.read_again()
+  if not latest.is_behind(@card) { @card_slot.set(latest) }
+}
 
 pub fn set_gear(chosen: Gear) { @gear_slot.set(chosen) }
 

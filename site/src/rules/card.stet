@@ -36,6 +36,11 @@ pub fn Card.read(text: Str) -> Card? {
   if card.contest.number <= highest_number { card } else { none }
 }
 
+// Whether saving it in the place of `saved` would take something back, or at best add nothing.
+pub fn Card.is_behind(self, saved: Card) -> Bool {
+  saved.contest.continues(@contest) and (saved.contest != @contest or @under_way is none)
+}
+
 // Lets any vault that was under way end with no more commands. Returns the contest after it, and
 // that vault.
 pub fn Card.play_out(self) -> (Contest, Script?) {
