@@ -66,13 +66,16 @@ fn pick_up() -> Bool {
   @contest != before.contest
 }
 
-// A tab that only looks on leaves another's vault alone until it has ended.
 task follow_other_tabs {
-  run while not @is_practice
-  restart on saved.card.contest
+  restart on saved.card.contest, @is_practice
 
-  kept = saved.card.contest
-  if kept == @contest or not kept.continues(@contest) { return }
+  follow_saved()
+}
+
+// A tab that only looks on leaves another's vault alone until it has ended.
+fn follow_saved() {
+  kept = saved.newest_card().contest
+  if @is_practice or kept == @contest or not kept.continues(@contest) { return }
   if @mode == :vaulting {
     // The other tab has played this vault out, and it has to end the same way here.
     while @mode == :vaulting { play_on(1.0) }
@@ -108,6 +111,8 @@ task keep_time {
 
 // Input calls this too, so a tap is judged by when it came and not by the frame before it.
 fn catch_up(now_ms: F64) {
+  // She may have played on in another tab during a pause.
+  if now_ms - @clock_ms > longest_gap_ms { follow_saved() }
   seconds = (now_ms - @clock_ms).clamp(0.0, longest_gap_ms) / 1000.0
   @clock_ms = max(now_ms, @clock_ms)
   match @mode {

@@ -291,6 +291,26 @@ test "a tab that slept through another's marks doesn't save over them" {
   expect_contest(tab, "Vault 3.10 m", 2, "–", "3.10 m XX")
 }
 
+test "a tab that wakes in mid-air can't finish a vault that another has counted" {
+  set_time_limit(2m)
+  tab = open_game()
+  tab.click("Vault 3.10 m")
+  sprint(() => tab.press("space"))
+  wait(600ms)
+  tab.hide()
+  left = Card.read(tab.stored(:local, "vault-contest") else "") else panic("it's saved")
+  var contest = left.play_out().0
+  contest.record(0)
+  tab.store(:local, "vault-contest", json.encode(Card { contest }), is_heard: false)
+  wait(1h)
+  tab.show()
+  tab.key_down("up")
+  wait(1s)
+  expect_contest(tab, "Vault 3.10 m", 2, "–", "3.10 m XX")
+  tab.reload()
+  expect_contest(tab, "Vault 3.10 m", 2, "–", "3.10 m XX")
+}
+
 test "if saving stops in mid-vault, that vault isn't counted again" {
   set_time_limit(2m)
   tab = open_game()

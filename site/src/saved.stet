@@ -23,6 +23,12 @@ pub live card = @card_slot.value
 
 pub fn last_gear() -> Gear { @gear_slot.value }
 
+// A tab that's frozen in the background doesn't hear of another's saves.
+pub fn newest_card() -> Card {
+  @card_slot.read_again()
+  @card
+}
+
 // Saves her last attempt in the contest, if it's a record.
 pub fn add_attempt(meet: Meet) {
   proved require meet.practice is none
@@ -35,17 +41,15 @@ pub fn add_attempt(meet: Meet) {
 pub fn play_out(meet: Meet) -> Contest {
   proved require meet.practice is none
 
-  @card_slot.read_again()
-  if not @card.contest.continues(meet.contest) { return meet.contest }
-  (contest, ended) = @card.play_out()
+  kept = newest_card()
+  if not kept.contest.continues(meet.contest) { return meet.contest }
+  (contest, ended) = kept.play_out()
   if ended is some(script) { @record_slot.change(it => it.add(script)) }
   contest
 }
 
-// Another tab may have gone further, and this one may have been asleep when it did.
 pub fn set_card(latest: Card) {
-  @card_slot.read_again()
-  if not latest.is_behind(@card) { @card_slot.set(latest) }
+  if not latest.is_behind(newest_card()) { @card_slot.set(latest) }
 }
 
 pub fn set_gear(chosen: Gear) { @gear_slot.set(chosen) }
