@@ -38,6 +38,16 @@ pub fn Card.read(text: Str) -> Card? {
 
 // Whether saving it in the place of `saved` would take something back, or at best add nothing.
 pub fn Card.is_behind(self, saved: Card) -> Bool {
+  // A card that has a later contest, more marks or a higher bar than the saved one isn't refused.
+  spec now = @contest
+  spec was = saved.contest
+  claim if result {
+    now.number < was.number
+      or (now.number == was.number
+        and now.attempts.size <= was.attempts.size
+        and now.bar <= was.bar)
+  }
+
   saved.contest.continues(@contest) and (saved.contest != @contest or @under_way is none)
 }
 
@@ -58,4 +68,29 @@ pub fn Card.play_out(self) -> (Contest, Script?) {
   var contest = copy @contest
   contest.record(ended.attempt.reached)
   (contest, ended)
+}
+
+// A page that opens on what another saved has all of her marks, in their order. It has the very
+// same contest unless she was on her way, and then it has that one attempt more.
+pub proof fn comes_back(left: Meet, gear: Gear) {
+  require left.contest.number <= highest_number
+
+  spec card = Card.of(left)
+  claim Card.read(json.encode(card)) == card
+  claim if card.play_out() returns (contest, _) and Meet(gear) returns opened {
+    back = resumed(opened, contest)
+    if left.mode == :vaulting and left.practice is none {
+      back.attempts.size == left.contest.attempts.size + 1
+        and back.attempts[..left.contest.attempts.size] == left.contest.attempts
+        and back.attempts.last()?.bar == left.contest.bar
+    } else {
+      back == left.contest
+    }
+  }
+}
+
+spec fn resumed(opened: Meet, kept: Contest) -> Contest {
+  var meet = copy opened
+  meet.resume(kept)
+  meet.contest
 }

@@ -73,6 +73,13 @@ pub fn Contest.next(self) -> Contest {
 
 // Whether it's `earlier` with any more attempts and passes, or a contest that came after it.
 pub fn Contest.continues(self, earlier: Contest) -> Bool {
+  // Going on from one never loses or moves a mark, or lowers the bar, short of a new contest.
+  claim if result and @number <= earlier.number {
+    @number == earlier.number
+      and @bar >= earlier.bar
+      and every i, attempt in earlier.attempts { @attempts.get(i) == attempt }
+  }
+
   if @number != earlier.number { return @number > earlier.number }
   count = earlier.attempts.size
   @bar >= earlier.bar and @attempts.size >= count and @attempts[..count] == earlier.attempts

@@ -132,7 +132,7 @@ spec fn leaves_contest_waiting(before: Meet, after: Meet) -> Bool {
 pub fn Meet.new(chosen: Gear) -> Meet {
   claim result.contest.attempts.is_empty() and result.last.review is none
   claim identical(result.best.vault, coach.demonstrate()) and not result.best.is_own
-  claim result.practice is none
+  claim result.practice is none and result.mode == :replay and result.contest == Contest()
 
   shown = coach.demonstrate()
   best = Best(shown)
