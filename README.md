@@ -58,9 +58,9 @@ If no contest was saved, or it can't be read, a new one starts at 3.10 m. If the
 
 **The note names the stage with the largest measured loss against the best vault.**
 - Proved: no stage lost more than the one that's named, a tie goes to the earlier one, and none is named just when none lost anything. The five losses add up to the difference between the two vaults' heights, so a lower vault always gets a note. The advice is the one that's written for the named stage.
-- Proved: in a contest and in practice, the note compares the vault that just ended with the best one before it, which is also the ghost. A vault that's replayed later keeps that note and that ghost. The best starts as the coach's, and gives way only to a higher vault that cleared its bar, whether that was just played or was saved. No clearance in the contest is higher than it.
+- Proved: in a contest and in practice, the note compares the vault that just ended with the best one before it, which is also the ghost. A vault that's replayed later keeps that note and that ghost. The best starts as the coach's, and gives way only to a higher vault that cleared its bar, whether that was just played or was saved. No clearance that she has made in this contest, since the page opened or last caught up with another tab, is higher than it.
 - Proved: each stage's loss comes from the same measurements in both vaults.
-- Only tested: taking the measurements, and the wording of each stage's advice. So is saving the best vault, replaying it, and hearing of one from another tab.
+- Only tested: taking the measurements, and the wording of each stage's advice. So is saving the best vault, replaying it, and hearing of one from another tab. An earlier clearance is the best by way of that save, so it may be higher than the ghost if the save was lost.
 
 **A pole or a higher grip that the note suggests would have made that attempt good for more.**
 - The note plays the attempt again on that gear each time, before it suggests it.
@@ -68,9 +68,19 @@ If no contest was saved, or it can't be read, a new one starts at 3.10 m. If the
 
 **Three misses in a row end the contest, and only cleared heights count.**
 - Proved: a contest is over just when its last three attempts missed, and nothing is recorded after that. The score is the highest bar that was cleared. Adding a miss to the saved records changes nothing.
-- Proved: her attempts stand, and the bar never comes down, until the contest is over. Once she has set off in a contest she can't back out, and the vault is recorded once, against the contest's bar.
+- Proved: her attempts stand, and the bar never comes down, until the contest is over or a later one comes from storage. Once she has set off in a contest she can't back out, and the vault is recorded once, against the contest's bar.
 - Proved: a bar that she was measured as striking isn't cleared, and one that all of her was measured as passing over, and not coming back into, is.
 - Only tested: measuring where her limbs passed, handing that to the contest, and the scorecard's marks.
+
+**The scorecard that comes back has every mark that she had on it, in the same order.**
+- Proved: what's written for a contest reads back the same, and a page that opens on it has that very contest. If she was on her way, it has all of her attempts and one more, at that bar.
+- Proved: a saved contest only replaces hers between vaults and outside practice. It has to be a later one, or have all of her attempts and a bar that's no lower.
+- Only tested: that the page saves at every change and picks it up as it opens, and that tabs don't save over each other's marks. So is that a vault that's cut short keeps any verdict that was shown, and sets its record.
+
+**A saved contest that's missing or damaged never stops the game, or costs her the record, the best vault or her gear.**
+- It's saved under a key of its own. Each time that it's read, it's checked against the contest's rules, and one that breaks them counts as missing.
+- Proved: taking up a saved contest leaves her gear and the best vault as they were.
+- Only tested: that the game goes on, and that what else is saved is left alone.
 
 **Once a verdict has been shown, it doesn't change.**
 - Proved: every finished vault has a verdict, and nothing changes one that has been given. It agrees with her measured height at the moment that it's given. The prompt is "Cleared!" or "Miss" just when that's the verdict.
@@ -85,7 +95,7 @@ If no contest was saved, or it can't be read, a new one starts at 3.10 m. If the
 - Only tested: that rule itself, frame by frame on random vaults, and the moment of each handover. So is measuring a drag from there.
 - Proved: until she takes over, nothing that she presses changes the vault or the commands that it's given next. Only "Watch again" keeps any of the old turn, and a contest has no retries.
 
-The proofs about the ghost and about keeping her attempts are of one record, `Meet`. The compiler checks that no handler or task makes a new one, and that only keeper.stet writes to the page's. Every control, task and tick of the clock goes through `change` there, and is proved not to undo an attempt, lower the contest's bar, go back on a contest's vault or lose the best one, even by putting back an earlier copy. A second way to write in keeper.stet itself would escape that proof, and only the page's tests would notice.
+The proofs about the ghost and about keeping her attempts are of one record, `Meet`. The compiler checks that no handler or task makes a new one, and that only keeper.stet writes to the page's. Every control, task and tick of the clock goes through `change` there, and is proved not to return to an earlier contest, undo an attempt or lower the bar within one, go back on a contest's vault or lose the best one, even by putting back an earlier copy. A second way to write in keeper.stet itself would escape that proof, and only the page's tests would notice.
 
 The proofs are about calls that return. That the physics never panics, as it would on an energy that isn't a number, and that she always lands, are only tested.
 
@@ -105,13 +115,13 @@ What the page shows is only tested. The tests play whole vaults by mouse, touch 
 - The bar's label moves to the runway's side as she crosses, and is drawn behind her. A stage that's narrower than its name still gets it, with the names nudged apart.
 - The ribbon's time is even for 1.8 seconds after the takeoff, and is then squeezed so that any vault fits.
 - You may pass to a higher bar. Your misses go with you, and the bar never comes down.
-- The browser keeps your contest, your highest bar, your best vault, your gear and the sound switch. A clearance is saved once she has landed. Open tabs share the best vault.
+- The browser keeps your contest, your highest bar, your best vault, your gear and the sound switch. A record is saved once she has landed, or her vault has been played out. Open tabs share the best vault.
 - If she goes to practice from the top of the runway, that's where she comes back to. In practice, "Back to the contest" waits until she has landed or stopped. "Stop" also works before she sets off.
 - She's upside down once nine tenths of the swing is done, as she is for the prompts and the note. If the old swing wasn't quite finished then, a retry from the turn finishes it as it did before. On other gear she may never get upside down, and then you only watch.
 - Only the arrow keys count as held at a handover. The plant needs a new press of Space.
 - "Watch again" is a practice vault like any other, so it gets its verdict and is listed. No retry stands out if the note names no stage, or if the one for that stage is unavailable.
 - A reload is no way to back out of a vault. If the page goes while she's on her way in a contest, that vault is played out with no more taps or drags, and counts. Early on that's a miss, and after "Cleared!" it's a clearance, with any record that it sets. Waiting at the top of the runway costs nothing.
-- A browser has one contest, which its open tabs share, so that an old tab can't save over newer marks. A tab that's in practice catches up when she comes back. If she leaves one tab in mid-vault, and opens another or plays on there, that vault is played out as after a reload.
+- A browser has one contest, which its open tabs share, so that an old tab can't save over newer marks. A tab that's in practice catches up when she comes back. If she leaves one tab in mid-vault, and opens another or plays on there, that vault is played out as after a reload. A press that finds the contest changed in that way only brings it up to date. If two tabs do come to differ, as after a failed save, the one that saves last is kept.
 - A contest that can't be saved brings up no notice. A reload then goes back to the last one that was saved, if any was.
 - The best vault is saved as its commands, and measured again as the page opens and as each vault ends. Your highest bar stays, even if a change to the physics means that the vault that set it would now miss. That best vault is forgotten.
 - The physics is a model for play. Her arms steer a little toward the bar, which adds no energy. Her muscles do add some in the swing and the turn, which is why the ribbon grows.
@@ -120,6 +130,6 @@ What the page shows is only tested. The tests play whole vaults by mouse, touch 
 
 ## The code
 
-In site/src, rules/ has the simulation and the rules, with no vars or views. meet.stet there ties them together, and practice.stet and retry.stet have what's particular to practice. keeper.stet holds the page's `Meet`, game.stet has its controls and its clock, pointer.stet and keys.stet have the input, draw/ the canvas, and views/ the markup.
+In site/src, rules/ has the simulation and the rules, with no vars or views. meet.stet there ties them together, practice.stet and retry.stet have what's particular to practice, and card.stet has what's saved of the contest. keeper.stet holds the page's `Meet` and saves its contest, saved.stet has the browser's storage, game.stet has its controls and its clock, pointer.stet and keys.stet have the input, draw/ the canvas, and views/ the markup.
 
 The page uses Stet's look, icons and storage. It leaves out extra/data_table, since the scorecard is a row of chips, the practice list is five buttons and the stages are a bar chart, with nothing to sort. It leaves out widgets/dialog, since a modal result would hide the last replay, and widgets/shortcuts, which doesn't hear a key being let go. Escape is handled with the other keys.
