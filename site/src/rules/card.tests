@@ -65,3 +65,8 @@ test "a vault that's cut short at any moment counts once, with any verdict that 
 
   expect meet.shown.cues == planned.cues and Card.of(meet).play_out() == (meet.contest, none)
 }
+
+// Every press waits for this, so a vault that couldn't be played out would stop the game.
+test "a vault that's under way ends, whatever has become of its commands" (under_way: UnderWay) {
+  expect Card { contest: Contest(), under_way }.play_out().0.attempts.size == 1
+}
