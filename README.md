@@ -44,60 +44,66 @@ A retry waits for a tap, and starts 1.5 seconds before the takeoff. **Watch agai
 
 The browser keeps the contest, however long you're away. After a reload, or when the page is opened again, the bar, the misses, the height cleared and the scorecard are as you left them. A finished contest comes back with its result. The page still opens on the coach's replay, since your last replay and its note aren't kept.
 
-If no contest was saved, or it can't be read, a new one starts at 3.10 m. If the browser won't save, the game plays on.
+If no contest was saved, or it can't be read, a new one starts at 3.10 m. If the browser won't save, the game plays on. A browser that's killed outright can lose about a minute of saves, records included.
 
 ## The rules, and how far they're checked
 
+The proofs are about the game in one open tab, and what it does with the saves that it's handed. None of them shows that the browser keeps a save, or that two tabs agree. REVIEWS.md has the cases in which a rule is known to fail.
+
 **The pole never returns more energy than it stored.** A vault's energy is kept in a ledger of whole millijoules, and her speed and height are read back from it.
 - Practice vaults and retries keep the same ledger, so all of this covers them.
-- Proved: the ledger's pole never gives back more than went into it, those two totals count every transfer, and her speed, bend, height and losses always add up to the work that she has done.
+- Proved: in the ledger, the pole never gives back more than went into it, and nothing goes in or out uncounted. Speed, bend, height and losses always add up to the work that she has done.
 - Proved: she starts with only the energy of her height. On the runway the pole is empty, she gains no height, and her muscles pay for no more than the speed that she has earned. In the air, all the energy that she gains is counted as returned by the pole. Once she lets go, it gives nothing more.
 - Proved: in the air her muscles work only while she holds the pole and moves her body. That work all goes into the pole, and is no more than the move bends it. She can't take a move back and be paid for it again.
 - Only tested: the formulas that those proofs take as given, for the speed that taps earn, where her hand is and what a bent pole holds. So is the total that her muscles add in the air, which stays under 1,350 J, and that the ledger matches the motion, the bend and the ribbon that are drawn.
 - Only tested: the pole pushes with the force that its bend gives, in every stage.
 
 **The note names the stage with the largest measured loss against the best vault.**
-- Proved: no stage lost more than the one that's named, a tie goes to the earlier one, and none is named just when none lost anything. The five losses add up to the difference between the two vaults' heights, so a lower vault always gets a note. The advice is the one that's written for the named stage.
-- Proved: in a contest and in practice, the note compares the vault that just ended with the best one before it, which is also the ghost. A vault that's replayed later keeps that note and that ghost. The best starts as the coach's, and gives way only to a higher vault that cleared its bar, whether that was just played or was saved. No clearance that she has made in this contest, since the page opened or last caught up with another tab, is higher than it.
-- Proved: each stage's loss comes from the same measurements in both vaults.
-- Only tested: taking the measurements, and the wording of each stage's advice. So is saving the best vault, replaying it, and hearing of one from another tab. An earlier clearance is the best by way of that save, so it may be higher than the ghost if the save was lost.
+- Proved: if any stage lost height, the note names the one that lost most, and gives that stage's advice. A tie goes to the earlier stage. If no stage lost, none is named.
+- Proved: each stage's loss comes from the same measurements in both vaults. The five losses add up to the difference in height, so a lower vault always has a stage named.
+- Proved: in a contest and in practice, the note and the ghost use the best vault that the tab knows of as she lands. A vault that's replayed later keeps that note and that ghost.
+- Proved: the best starts as the coach's, and gives way only to a higher vault that cleared its bar. It's at least as high as each clearance in this contest, apart from any that came back from a save.
+- Only tested: taking the measurements, and the wording of the advice. So is saving the best vault, replaying it, and hearing of one from another tab. If that save is lost, the ghost may be lower than a clearance on her scorecard.
+- Not proved: that the best is an *earlier* vault. If another tab plays out a new best before she lands, its note compares it with itself.
 
 **A pole or a higher grip that the note suggests would have made that attempt good for more.**
-- The note plays the attempt again on that gear each time, before it suggests it.
+- This is checked each time, by playing the attempt again on that gear. "A stiffer pole" or "a softer pole" means that at least one would do, which may not be the next one. A lower grip and a change of timing are suggested without being tried.
 - Only tested: that replay, that the wording follows it, and that a clearance is never told that it fell short.
 
 **Three misses in a row end the contest, and only cleared heights count.**
-- Proved: a contest is over just when its last three attempts missed, and nothing is recorded after that. The score is the highest bar that was cleared. Adding a miss to the saved records changes nothing.
-- Proved: her attempts stand, and the bar never comes down, until the contest is over or a later one comes from storage. Once she has set off in a contest she can't back out, and the vault is recorded once, against the contest's bar.
-- Proved: a bar that she was measured as striking isn't cleared, and one that all of her was measured as passing over, and not coming back into, is.
-- Only tested: measuring where her limbs passed, handing that to the contest, and the scorecard's marks.
+- Proved: a contest ends at three misses in a row and no sooner, and nothing is recorded after that. The score is the highest bar that was cleared. A miss never sets a record.
+- Proved: within a contest, her attempts stand and the bar never comes down. Once she has set off, no control lets her back out, and the vault is recorded once, against the contest's bar.
+- Proved: going by where her limbs were measured, a bar that she struck isn't cleared. One that all of her passed over, and didn't swing back into, is.
+- Only tested: measuring where her limbs passed, handing that to the contest, and the scorecard's marks. So is that a vault still counts once after a reload, or with a second tab open.
 
 **The scorecard that comes back has every mark that she had on it, in the same order.**
-- Proved: what's written for a contest reads back the same, and a page that opens on it has that very contest. If she was on her way, it has all of her attempts and one more, at that bar.
-- Proved: a saved contest only replaces hers between vaults and outside practice. It has to be a later one, or have all of her attempts and a bar that's no lower.
-- Only tested: that the page saves at every change and picks it up as it opens, and that tabs don't save over each other's marks. So is that a vault that's cut short keeps any verdict that was shown, and sets its record.
+- Proved: a saved contest reads back the same, and a new game that takes it up has that very contest. If it was saved in mid-vault, the game has all of her attempts and one more, at that bar.
+- Proved: a saved contest only replaces hers between vaults and outside practice. Either it has all of her attempts and a bar that's no lower, or it's a later contest.
+- "Later" goes by a count of her contests, which starts again if the save is lost. A tab that was already open can then replace newer marks with its own.
+- Only tested: that the page saves at every change and takes the contest up as it opens, and that tabs don't otherwise save over each other's marks. So is that a vault that's cut short keeps any verdict that was shown, and sets its record.
+- This rule fails if the browser loses its last saves. Marks go missing, and if the save that's left was made in mid-vault, a clearance can come back as a miss.
 
 **A saved contest that's missing or damaged never stops the game, or costs her the record, the best vault or her gear.**
 - It's saved under a key of its own. Each time that it's read, it's checked against the contest's rules, and one that breaks them counts as missing.
-- Proved: taking up a saved contest leaves her gear and the best vault as they were.
+- Proved: taking up a saved contest doesn't change the gear that's chosen, or lower the best vault that the tab knows of.
 - Only tested: that the game goes on, and that what else is saved is left alone.
 
 **Once a verdict has been shown, it doesn't change.**
-- Proved: every finished vault has a verdict, and nothing changes one that has been given. It agrees with her measured height at the moment that it's given. The prompt is "Cleared!" or "Miss" just when that's the verdict.
-- Only tested: that it still agrees once she has landed, and so is the one on the scorecard. So is that the cheer comes in the air, and that each verdict is sounded once.
+- Proved: every finished vault has a verdict, and nothing changes one that has been given. It agrees with her measured height at the moment that it's given. The prompt says "Cleared!" or "Miss" when that's the verdict, and at no other time.
+- Only tested: that it still agrees once she has landed, and so is the one on the scorecard. So is that the cheer comes in the air, and that each verdict is sounded once. For a verdict after a reload, see the scorecard's rule above.
 
 **Nothing done in practice changes the contest, the record or the best vault.**
 - Proved: the contest, with its last replay and note, is the same from the moment that she goes into practice until she's back. So is the best vault, unless a saved one comes from another tab. An attempt is only saved outside practice.
-- Proved: a practice vault's note doesn't count it as a new best. A vault that's stopped changes nothing in practice either, and the replay before it comes back. The list holds her last five, newest first.
+- Proved: a practice vault's note doesn't count it as a new best. The list holds her last five, newest first. Stopping a vault leaves the list alone, and brings back the replay before it.
 - Only tested: that the browser's storage is left alone in every other way, and the note's wording.
 
 **On the same gear, a retry moves exactly as the old vault did until she takes over.**
 - Only tested: that rule itself, frame by frame on random vaults, and the moment of each handover. So is measuring a drag from there.
 - Proved: until she takes over, nothing that she presses changes the vault or the commands that it's given next. Only "Watch again" keeps any of the old turn, and a contest has no retries.
 
-The proofs about the ghost and about keeping her attempts are of one record, `Meet`. The compiler checks that no handler or task makes a new one, and that only keeper.stet writes to the page's. Every control, task and tick of the clock goes through `change` there, and is proved not to return to an earlier contest, undo an attempt or lower the bar within one, go back on a contest's vault or lose the best one, even by putting back an earlier copy. A second way to write in keeper.stet itself would escape that proof, and only the page's tests would notice.
+It's proved that no control, and nothing that the page does by itself, can go back to an earlier contest, undo an attempt, lower a contest's bar, restart its vault or lose the best one. That rests on every change to the game going through `change` in keeper.stet. The compiler keeps other files to that, but only the page's tests would notice a second way in that was added to keeper.stet itself.
 
-The proofs are about calls that return. That the physics never panics, as it would on an energy that isn't a number, and that she always lands, are only tested.
+It's only tested that she always lands, and that the physics never stops with an error. The proofs take both for granted.
 
 What the page shows is only tested. The tests play whole vaults by mouse, touch and keys, and read back the figures and some of the canvas's pixels. They hear which tones are played, but nothing checks how those sound.
 
