@@ -26,12 +26,13 @@ pub fn sprint(tap: fn()) {
 
 pub fn prompt(tab: BrowserTab) -> Text { tab.texts(css(".prompt strong")).join("") }
 
-// Plays from the top of the runway until she's over the bar.
-pub fn vault_by_keys(tab: BrowserTab) {
+// Plays from the top of the runway until she's over the bar. The swing and the turn are timed from
+// the plant.
+pub fn vault_by_keys(tab: BrowserTab, swing: Duration = 600ms, turn: Duration = 2100ms) {
   sprint(() => tab.press("space"))
-  wait(600ms)
+  wait(swing)
   tab.key_down("up")
-  wait(1500ms)
+  wait(turn - swing)
   tab.key_down("right")
   wait(3s)
   tab.key_up("up")

@@ -1,7 +1,7 @@
-import test_tabs { BrowserTab, TestColor, css, wait }
+import test_tabs { BrowserTab, TestColor, becomes_true, css, wait }
 import ../draw/camera
 import ../draw/colors
-import ../helpers { hex, miss, open_game, vault_well }
+import ../helpers { await_replay, hex, miss, open_game, prompt, summary, vault_by_keys, vault_well }
 import ../rules/coach
 import ../rules/gear { Gear }
 import ../rules/technique { Technique }
@@ -51,6 +51,41 @@ test "a bar that she clears stays at its height, and one that she strikes falls"
 
   // Her trail passes through where the bar was, and unlike the bar it has little red in it.
   expect color_at(tab, at(0.8, 4.4), 2.5).r < 130
+}
+
+// Passes this many times, and vaults on the Reed at 4.20 m. Returns the verdict that's shown.
+fn swing_late(tab: BrowserTab, passes: Int, swing: Duration) -> Text {
+  tab.click("Reed, soft")
+  tab.type("Grip", "420")
+  for _ in 0..passes { tab.click(css(".scorecard button")) }
+  tab.click(css(".onward"))
+  vault_by_keys(tab, swing: swing, turn: 2800ms)
+  expect becomes_true(3s, () => prompt(tab) is "Cleared!" | "Miss")
+  verdict = prompt(tab)
+  await_replay(tab)
+  verdict
+}
+
+test "a foot that reaches under the bar and comes back doesn't spoil a vault that goes over it" {
+  set_time_limit(2m)
+  (swing, lowest, highest) = each((1230ms, "4.78", "4.84"), (1050ms, "4.71", "4.72"))
+  tab = open_game()
+  expect swing_late(tab, 3, swing) == "Cleared!"
+  expect tab.texts(css(".scorecard li")) == ["4.00 m O"]
+  expect "Good for {lowest}" <= summary(tab)[.."Good for 4.00".size] <= "Good for {highest}"
+  expect summary(tab).contains("a new best!")
+  show_moment(tab, 200)
+  expect hex(color_at(tab, at(0.8, 4.0), 2.5)) == colors.chalk
+}
+
+test "a foot that hits the bar on the way up knocks it off" {
+  set_time_limit(2m)
+  tab = open_game()
+  expect swing_late(tab, 0, 1230ms) == "Miss"
+  expect tab.texts(css(".scorecard li")) == ["3.10 m X"]
+  expect "Good for 0.00" < summary(tab) < "Good for 3.10"
+  show_moment(tab, 200)
+  expect color_at(tab, at(0.8, 3.1), 2.5).r < 130
 }
 
 test "her trail is mostly speed as she takes off, and mostly height near the top" {
