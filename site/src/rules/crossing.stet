@@ -21,6 +21,13 @@ pub type Crossing {
 pub fn Crossing.new() -> Crossing { Crossing {} }
 
 pub fn Crossing.watch(edit self, joints: Joints) {
+  // A bar at any height is struck when a bone touches it, and in no other way.
+  claim every bar: Int {
+    @has_struck(bar)
+      == (old @has_struck(bar)
+        or any i, bone in joints.bones() { touches(old @last_bones.get(i) else bone, bone, bar) })
+  }
+
   bones = joints.bones()
   for i, bone in bones {
     if swept(@last_bones.get(i) else bone, bone) is some(heights) {
@@ -36,6 +43,10 @@ pub fn Crossing.watch(edit self, joints: Joints) {
 
   @is_past = @bones_through.size == bones.size
   @last_bones = bones
+}
+
+spec fn touches(was: (Vector, Vector), now: (Vector, Vector), bar: Int) -> Bool {
+  swept(was, now) is some((low, high)) and centimeters(low) < bar <= centimeters(high)
 }
 
 // The heights that a bone covered in the plane of the bar, as it moved between two looks. A steep

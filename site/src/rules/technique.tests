@@ -237,3 +237,74 @@ test "a well-timed vault clears the lower bars too, without touching them" (
 test "a perfect vault on the Willow at 4.60 m, whose pole is still bent in the turn, makes 4.44 m" {
   expect perform(Technique {}, Gear { grip: 460 }, 310).splits.reached == 444
 }
+
+// Where she is at each tick in the air. The bar makes no difference to that.
+fn path_of(technique: Technique, gear: Gear) -> List<Joints> {
+  var vault = Vault(gear, 400), path = List<Joints>()
+  while not vault.is_finished() {
+    technique.steer(edit vault)
+    vault.tick()
+    if vault.flight is not none { path.push(vault.frame().joints()) }
+  }
+
+  path
+}
+
+fn distance_to(bar: Vector, bone: (Vector, Vector)) -> F64 {
+  (along, to_bar) = (bone.1 - bone.0, bar - bone.0)
+  share = (to_bar.x * along.x + to_bar.y * along.y) / (along.length() * along.length())
+  (to_bar - along * share.clamp(0.0, 1.0)).length()
+}
+
+// The bar falls at 7 cm, and a limb can come a little nearer between two ticks.
+fn stays_clear_of(bar: Vector, path: [Joints]) -> Bool {
+  path.all(her => {
+    (her.hip - bar).length() > 1.3 or her.bones().all(bone => distance_to(bar, bone) > 0.08)
+  })
+}
+
+// Whether her hips went clockwise round the bar, from the runway to beyond the top.
+fn goes_round(bar: Vector, path: [Joints]) -> Bool {
+  var degrees = (path[0].hip - bar).angle().to_degrees().floor_mod(360.0)
+  for her in path {
+    degrees += ((her.hip - bar).angle().to_degrees() - degrees + 180.0).floor_mod(360.0) - 180.0
+  }
+
+  degrees < 90.0
+}
+
+// Any bar that she stays clear of stays up, and she's good for it just if she went over it.
+fn expect_fair_judging(technique: Technique, gear: Gear) {
+  path = path_of(technique, gear)
+  good_for = perform(technique, gear, 900).splits.reached
+  for height in 250..=550 by 15 {
+    bar = Vector { x: 0.8, y: F64(height) / 100.0 }
+    if not stays_clear_of(bar, path) { continue }
+    vault = perform(technique, gear, height)
+    is_over = goes_round(bar, path)
+    expect vault.moments.knock is none and (vault.verdict == :cleared) == is_over
+    expect vault.splits.reached == good_for and (good_for >= height) == is_over
+  }
+}
+
+test "however she vaults, a bar that she doesn't touch stays up, and counts if she went over it" (
+  gear: Gear,
+  stride: Percent,
+  swing: Percent,
+  turn: Percent,
+) {
+  set_time_limit(2m)
+  technique = Technique {
+    stride_error: between(0.0, 0.8, stride),
+    swing_delay: between(0.0, 0.6, swing),
+    turn_lead: between(-0.2, 0.9, turn),
+  }
+
+  expect_fair_judging(technique, gear)
+}
+
+test "so it is after a late swing, whose feet may reach between the uprights on the way up" {
+  set_time_limit(2m)
+  gear = Gear { pole: each(Pole.all), grip: each(380, 420, 440) }
+  expect_fair_judging(Technique { swing_delay: each(0.3, 0.36, 0.42, 0.48) }, gear)
+}
