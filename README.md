@@ -73,8 +73,12 @@ The proofs are about the game in one open tab, and what it does with the saves t
 **Three misses in a row end the contest, and only cleared heights count.**
 - Proved: a contest ends at three misses in a row and no sooner, and nothing is recorded after that. The score is the highest bar that was cleared. A miss never sets a record.
 - Proved: within a contest, her attempts stand and the bar never comes down. Once she has set off, no control lets her back out, and the vault is recorded once, against the contest's bar.
-- Proved: going by where her limbs were measured, a bar that she struck isn't cleared. One that all of her passed over, and didn't swing back into, is.
-- Only tested: measuring where her limbs passed, handing that to the contest, and the scorecard's marks. So is that a vault still counts once after a reload, or with a second tab open.
+- Only tested: the scorecard's marks, and that a vault never counts twice after a reload, or with a second tab open.
+
+**The bar falls only when she touches it.**
+- Proved: going by where her limbs were measured, the bar falls just when one of them touches it. If none does, and each has gone over it, it's cleared, even if a limb reached under it before or afterward.
+- Proved: she's good for the highest bar that all of her went over and none of her touched. If she knocked off the real bar, it's the highest such bar below that one.
+- Only tested: measuring the heights at which a limb passes between the uprights, and drawing the bar. Whole vaults are set beside a separate measure of how near she came to the bar, and which way round it she went.
 
 **The scorecard that comes back has every mark that she had on it, in the same order.**
 - Proved: a saved contest reads back the same, and a new game that takes it up has that very contest. If it was saved in mid-vault, the game has all of her attempts and one more, at that bar.
@@ -111,7 +115,7 @@ What the page shows is only tested. The tests play whole vaults by mouse, touch 
 
 - A vault is *good for* the highest bar that she would have passed over and left standing. It clears the bar if it's good for that height or more, but it only scores the bar's height.
 - The bar falls when a limb's middle comes within 7 cm above or below it. A limb's thickness counts only that way, so a sideways brush isn't a miss.
-- A limb that has gone over may swing back under the bar, but not into it. If it does, the bar falls, and the vault is good only for a lower one. It takes a badly timed turn.
+- A limb may reach under the bar on the way up, or swing back under it afterward, but not into it. If it does, the bar falls, and the vault is good only for a lower one.
 - Each attempt gets one verdict, shown and sounded once, and it's the one on the scorecard. "Cleared!" comes in the air, once all of her is over and nothing can bring a limb back into the bar. That's known when her turn is finished, or when she gets ready to land. "Miss" comes when she strikes the bar, or has fallen too low to get over it.
 - The best vault is the one that was good for the most, among those that cleared their bar. It's the coach's until you beat hers, so the first attempt has a ghost too. A new best is compared with the one before it, and of two that are as good, the earlier stays.
 - Stages are measured in centimeters, and a tie goes to the earlier one. If she leaves the pole before she's upside down and still gets to the bar, all that follows counts as the swing, in her vault and in the ghost's.

@@ -69,8 +69,12 @@ fn Joints.center_of_mass(self) -> Vector {
   upper + (@lead_knee + @trail_knee) * 0.075 + (@lead_foot + @trail_foot) * 0.025
 }
 
+pub const bone_count = 7
+
 // Every part of her that could touch the bar.
 pub fn Joints.bones(self) -> List<(Vector, Vector)> {
+  claim result.size == bone_count
+
   [
     (@shoulder, @hand),
     (@shoulder, @head),

@@ -1,20 +1,19 @@
 // Watches her pass between the uprights, to find the highest bar that she would have cleared.
-import ./body { Joints }
+import ./body { Joints, bone_count }
 import ./pit { bar_x }
 import ./vector { Vector }
 
 // Half the thickness of a limb, in meters.
 const limb_radius = 0.07
 
+// Bars are named by their heights, in centimeters.
 pub type Crossing {
-  // The lowest and the highest that any bone has been, on its way through the plane of the bar.
-  span: (F64, F64)? = none,
-  bones_through: Set<Int> = Set(),
-  is_past: Bool = false,
+  // The bars that a bone has touched in their plane, whichever way it was going.
+  touched: Set<Int> = Set(),
 
-  // A bone that's through may swing back under the bar without fault, but not into it. These are
-  // the heights, in centimeters, at which one has come back.
-  kicked: Set<Int> = Set(),
+  // For each bone that has been right through, the highest bar that it went over on its way. So it
+  // may reach under the bar first, or swing back under it afterward.
+  gone_over: Map<Int, Int> = Map(),
   last_bones: List<(Vector, Vector)> = [],
 }
 
@@ -28,21 +27,51 @@ pub fn Crossing.watch(edit self, joints: Joints) {
         or any i, bone in joints.bones() { touches(old @last_bones.get(i) else bone, bone, bar) })
   }
 
+  // A bone that comes through above a bar has gone over it, whatever it does before or after.
+  claim every i, bone in joints.bones() {
+    every bar: Int {
+      @has_gone_over(i, bar)
+        == (old @has_gone_over(i, bar) or goes_over(old @last_bones.get(i) else bone, bone, bar))
+    }
+  }
+
   bones = joints.bones()
   for i, bone in bones {
-    if swept(@last_bones.get(i) else bone, bone) is some(heights) {
-      if @bones_through.has(i) {
-        for bar in centimeters(heights.0) + 1..=centimeters(heights.1) { @kicked.add(bar) }
-      } else {
-        @span = widened(@span, heights)
+    invariant every bar: Int {
+      @has_struck(bar)
+        == (old @has_struck(bar)
+          or any j in 0..i { touches(@last_bones.get(j) else bones[j], bones[j], bar) })
+    }
+
+    invariant every j, other in bones {
+      every bar: Int {
+        @has_gone_over(j, bar)
+          == (old @has_gone_over(j, bar)
+            or (j < i and goes_over(@last_bones.get(j) else other, other, bar)))
       }
     }
 
-    if bone.0.x >= bar_x and bone.1.x >= bar_x { @bones_through.add(i) }
+    (low, high) = swept(@last_bones.get(i) else bone, bone) else continue
+    under = centimeters(low)
+    add_all(edit @touched, under + 1, centimeters(high))
+    if is_through(bone) { @gone_over[i] = max(under, @gone_over.get(i) else under) }
   }
 
-  @is_past = @bones_through.size == bones.size
   @last_bones = bones
+}
+
+fn add_all(edit bars: Set<Int>, lowest: Int, highest: Int) {
+  claim every bar: Int {
+    bars.has(bar) == ((old bars).has(bar) or lowest <= bar <= highest)
+  }
+
+  for bar in lowest..=highest { bars.add(bar) }
+}
+
+fn is_through(bone: (Vector, Vector)) -> Bool { bone.0.x >= bar_x and bone.1.x >= bar_x }
+
+spec fn goes_over(was: (Vector, Vector), now: (Vector, Vector), bar: Int) -> Bool {
+  is_through(now) and swept(was, now) is some((low, _)) and bar <= centimeters(low)
 }
 
 spec fn touches(was: (Vector, Vector), now: (Vector, Vector), bar: Int) -> Bool {
@@ -67,37 +96,36 @@ fn widened(span: (F64, F64)?, more: (F64, F64)) -> (F64, F64) {
   (min(low, more.0), max(high, more.1))
 }
 
-// The highest bar that she would have left standing, in whole centimeters. It's 0 until all of her
-// is through, and if she knocked off the real `bar`, it's below that one.
+// The highest bar that she would have passed over and left standing. It's 0 until all of her is
+// through, and if she knocked off the real `bar`, it's below that one.
 pub fn Crossing.clearance(self, bar: Int) -> Int {
   // Neither the real bar nor the one that she's said to be good for counts if she struck it.
-  claim result == 0 or not @has_struck(result)
+  claim result == 0 or (@has_passed_over(result) and not @has_struck(result))
   claim result == 0 or result < bar or not @has_struck(bar)
 
-  // A bar that all of her went over, and none of her came back into, is cleared.
-  claim if @is_past and @span is some((lowest, _)) {
-    bar > centimeters(lowest) or @kicked.has(bar) or result >= bar
+  // She's good for any bar that all of her went over and none of her touched, the real one
+  // included.
+  claim every height: Int {
+    if @has_passed_over(height) and not @has_struck(height) {
+      result >= height or (@has_struck(bar) and bar < height)
+    }
   }
 
-  (low, _) = @span else return 0
-  if not @is_past { return 0 }
-  var height = centimeters(low)
-  if @kicked.has(bar) { height = min(height, bar) }
-  while height != 0 and @kicked.has(height) {
-    invariant height <= centimeters(low) and (height <= bar or not @kicked.has(bar))
-    invariant bar > centimeters(low) or @kicked.has(bar) or height >= bar
-
-    height -= 1
-  }
-
+  var height = @gone_over.get(0) else return 0
+  for bone in 1..bone_count { height = min(height, @gone_over.get(bone) else return 0) }
+  if @has_struck(bar) { height = min(height, bar) }
+  while height != 0 and @has_struck(height) { height -= 1 }
   height
 }
 
-// Whether she has swung back into a bar at this height, or has been both below and above it, and
-// so has gone through it.
-pub fn Crossing.has_struck(self, bar: Int) -> Bool {
-  (low, high) = @span else return false
-  @kicked.has(bar) or centimeters(low) < bar <= centimeters(high)
+pub fn Crossing.has_struck(self, bar: Int) -> Bool { @touched.has(bar) }
+
+pub spec fn Crossing.has_passed_over(self, bar: Int) -> Bool {
+  every bone in 0..bone_count { @has_gone_over(bone, bar) }
+}
+
+spec fn Crossing.has_gone_over(self, bone: Int, bar: Int) -> Bool {
+  @gone_over.get(bone) is some(highest) and bar <= highest
 }
 
 // Heights are rounded down, as an official would.

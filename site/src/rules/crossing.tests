@@ -32,6 +32,14 @@ test "a foot that swings back under the bar afterward is no fault" {
   expect crossing.clearance(310) == slid_to(300).clearance(310)
 }
 
+test "a foot that reaches under the bar beforehand costs her only the bars that it touched" {
+  var crossing = Crossing()
+  for x in [-100, 0, -100] { crossing.watch(plank.joints(at(F64(x) / 100.0, 2.505))) }
+  for x in -100..=300 { crossing.watch(plank.joints(at(F64(x) / 100.0, 3.985))) }
+  expect not crossing.has_struck(310) and crossing.clearance(310) == slid_to(300).clearance(310)
+  expect crossing.has_struck(250) and crossing.clearance(250) == 245
+}
+
 // Once she's through, she drops to this many centimeters, and her hand swings back past the plane.
 fn swung_back_at(height: Int) -> Crossing {
   var crossing = slid_to(300)

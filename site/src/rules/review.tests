@@ -98,7 +98,7 @@ fn totals(pole: Pole) -> (Int, List<Int>) {
 
 // These figures aren't worked out by hand. They're here so that they never change by accident.
 test "vaults are good for the heights that they were, and lose as much in the same stages" {
-  expect totals(:reed) == (9600, [0, 117, 1368, 213, 1551])
+  expect totals(:reed) == (9773, [0, 117, 1368, 213, 1378])
   expect totals(:willow) == (10007, [5, 117, 1213, 911, 739])
   expect totals(:ash) == (10138, [10, 117, 1204, 1307, 657])
   expect totals(:oak) == (8744, [0, 39, 1246, 2133, 797])

@@ -103,20 +103,20 @@ fn ends_of(joints: Joints) -> List<Vector> {
     + [joints.lead_knee, joints.lead_foot, joints.trail_knee, joints.trail_foot]
 }
 
-// The height of her lowest joint as each first gets to the bar, or none if one never does.
-fn lowest_joint(technique: Technique, edit vault: Vault) -> F64? {
-  var heights = Map<Int, F64>()
+// For each of her joints, the heights in centimeters at which it passes the uprights, either way.
+fn passes(technique: Technique, edit vault: Vault) -> List<List<F64>> {
+  var heights = List.filled(8, List<F64>())
   while not vault.is_finished() {
     before = ends_of(vault.frame().joints())
     technique.steer(edit vault)
     vault.tick()
     for i, now in ends_of(vault.frame().joints()) {
-      if now.x < 0.8 or heights.has(i) { continue }
-      heights[i] = before[i].blend(now, (0.8 - before[i].x) / (now.x - before[i].x)).y
+      if (now.x < 0.8) == (before[i].x < 0.8) { continue }
+      heights[i].push(100.0 * before[i].blend(now, (0.8 - before[i].x) / (now.x - before[i].x)).y)
     }
   }
 
-  if heights.size == 8 { heights.values().min_by(y => (y * 1e6).to_int_clamped()) } else { none }
+  heights
 }
 
 test "she's never credited with a bar that one of her joints would have touched" {
@@ -127,10 +127,13 @@ test "she's never credited with a bar that one of her joints would have touched"
   }
 
   var vault = Vault(Gear { pole: each(Pole.all), grip: each(380, 420) }, 400)
-  lowest = lowest_joint(technique, edit vault)
+  joints = passes(technique, edit vault)
+  bar = F64(vault.splits.reached)
 
   // A limb is 14 cm thick.
-  expect F64(vault.splits.reached) <= (lowest.map(y => 100.0 * y - 7.0) else 0.0) + 0.01
+  for heights in joints {
+    expect bar == 0.0 or (heights.any(y => y > bar) and heights.all(y => (y - bar).abs() >= 6.99))
+  }
 }
 
 test "the ribbon shows the books, and adds up to the work that she has done" {
@@ -216,7 +219,7 @@ test "however she vaults, a bar that any of her goes through falls and doesn't c
   }
 }
 
-test "a well-timed vault clears the lower bars too, without touching them" (
+test "a well-timed vault clears the lower bars too, unless a foot hits one on the way up" (
   gear: Gear,
   swing: Percent,
   turn: Percent,
@@ -228,8 +231,11 @@ test "a well-timed vault clears the lower bars too, without touching them" (
 
   reached = reach(technique, gear)
   if reached < 310 { return }
+  path = path_of(technique, gear)
+  way_up = path[..path.find_where(her => her.hip.x >= 0.8) else panic("she got past the bar")]
   for spare in [10, 30, 60, 90] {
     var vault = Vault(gear, max(310, reached - spare))
+    if not stays_clear_of(Vector { x: 0.8, y: F64(vault.bar) / 100.0 }, way_up) { continue }
     expect not goes_through_bar(technique, edit vault) and vault.splits.reached == reached
   }
 }

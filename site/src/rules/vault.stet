@@ -91,6 +91,10 @@ pub type Vault {
       @flight is some(after) and is_fair_step(before, old @ledger, after, @ledger)
     }
   }
+  // The bar falls just when she has touched it. If she hasn't, and all of her has gone over, it's
+  // cleared.
+  claim (@moments.knock is not none) == @crossing.has_struck(@bar)
+  claim if @crossing.has_passed_over(@bar) and @moments.knock is none { @splits.reached >= @bar }
   // She has a verdict before she comes to rest, and once it's given it doesn't change.
   claim @ticks_at_rest == 0 or @verdict is not none
   claim every pub method { old @verdict is none or @verdict == old @verdict }
@@ -172,9 +176,10 @@ fn Vault.measure(edit self, before: Flight, after: Flight) {
     @splits.is_swing_unfinished = @moments.progress_off_the_pole < swing_done
   }
 
+  now = @seconds()
   @crossing.watch(after.joints(@ledger))
   @splits.reached = Centimeters(@crossing.clearance(@bar))
-  if @moments.knock is none and @crossing.has_struck(@bar) { @moments.knock = @seconds() }
+  if @moments.knock is none and @crossing.has_struck(@bar) { @moments.knock = now }
 }
 
 // Gives the verdict, unless it could still go either way.
