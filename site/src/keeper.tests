@@ -1,7 +1,9 @@
 // The contest, from one visit to the next.
 import json
 import test_tabs { BrowserTab, becomes_true, css, open_blank_tab, role, wait }
-import ./helpers { listed, miss, open_game, prompt, sprint, summary, vault_by_keys, vault_well }
+import ./helpers {
+  await_replay, listed, miss, open_game, prompt, sprint, summary, vault_by_keys, vault_well,
+}
 import ./rules/contest { Contest }
 import ./rules/gear { Gear }
 import ./rules/records { Records, Script }
@@ -324,4 +326,62 @@ test "if saving stops in mid-vault, that vault isn't counted again" {
   tab.click("Pass to 3.70 m")
   tab.reload()
   expect_contest(tab, "Vault 3.70 m", 1, "–", "3.10 m X")
+}
+
+test "a clearance that couldn't be saved doesn't come back as a miss" {
+  set_time_limit(3m)
+  tab = open_game()
+  vault_well(tab)
+  miss(tab)
+  tab.click("Vault 3.40 m")
+  var taps = 0
+  sprint(() => {
+    tab.press("space")
+    taps += 1
+    if taps == 1 { tab.set_storage_full(true) }
+  })
+
+  wait(600ms)
+  tab.key_down("up")
+  wait(1500ms)
+  tab.key_down("right")
+  await_replay(tab)
+  expect_contest(tab, "Vault 3.70 m", 0, "3.40 m", "3.10 m O, 3.40 m XO")
+  tab.reload()
+  expect_contest(tab, "Vault 3.40 m", 1, "3.10 m", "3.10 m O, 3.40 m X")
+}
+
+test "whenever the browser is killed, three clearances come back with no miss among them" {
+  set_time_limit(4m)
+  tab = open_game()
+  tab.type("Grip", "400")
+  var saves = Set<Text?>()
+  for _ in 0..3 {
+    tab.click(css(".onward"))
+    sprint(() => {
+      tab.press("space")
+      saves.add(tab.stored(:local, "vault-contest"))
+    })
+
+    for step in 1..=28 {
+      wait(300ms)
+      if step == 2 { tab.key_down("up") }
+      if step == 7 { tab.key_down("right") }
+      saves.add(tab.stored(:local, "vault-contest"))
+    }
+
+    for key in ["up", "right"] { tab.key_up(key) }
+  }
+
+  tab.close()
+  var scorecards = Set<Text>()
+  later = open_game()
+  for save in saves {
+    later.store(:local, "vault-contest", save, is_heard: false)
+    later.reload()
+    scorecards.add(later.texts(css(".scorecard li")).join(", "))
+  }
+
+  expect scorecards
+    == Set.of(["", "3.10 m O", "3.10 m O, 3.40 m O", "3.10 m O, 3.40 m O, 3.70 m O"])
 }
