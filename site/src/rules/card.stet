@@ -19,6 +19,9 @@ pub data Card { contest: Contest, under_way: UnderWay? = none }
 pub Card is Json
 
 pub fn Card.of(meet: Meet) -> Card {
+  // Any save may be the last to be kept, so none has a vault that could still go either way.
+  claim result.under_way is none or meet.shown.verdict is not none
+
   claim identical(result.contest, meet.contest)
   claim if meet.mode == :vaulting and meet.practice is none {
     result.under_way == UnderWay { gear: meet.shown.gear, cues: meet.shown.cues }

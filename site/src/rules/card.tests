@@ -66,6 +66,36 @@ test "a vault that's cut short at any moment counts once, with any verdict that 
   expect meet.shown.cues == planned.cues and Card.of(meet).play_out() == (meet.contest, none)
 }
 
+fn marks_of(contest: Contest) -> List<(Int, Bool)> {
+  contest.attempts.map(attempt => (attempt.bar, attempt.is_cleared()))
+}
+
+test "whichever save is the last to be kept, it gives her only marks that she made" (
+  gear: Gear,
+  timings: [(u8, u8); 3],
+) {
+  var meet = Meet(gear), saves = List<Card>()
+  for (delay, lead) in timings {
+    meet.get_ready()
+    meet.set_off()
+    steering = Technique { swing_delay: F64(delay) / 400.0, turn_lead: F64(lead) / 400.0 }
+    planned = technique.perform(steering, gear, meet.contest.bar)
+    while meet.mode == :vaulting {
+      for cue in planned.cues {
+        if cue.tick == meet.shown.ticks { meet.obey(cue.command) }
+      }
+
+      _ = meet.play(meet.shown.seconds(), 0.001)
+      if saves.last() != Card.of(meet) { saves.push(Card.of(meet)) }
+    }
+  }
+
+  for save in saves {
+    marks = marks_of(save.play_out().0)
+    expect marks == marks_of(meet.contest)[..marks.size]
+  }
+}
+
 // Every press waits for this, so a vault that couldn't be played out would stop the game.
 test "a vault that's under way ends, whatever has become of its commands" (under_way: UnderWay) {
   expect Card { contest: Contest(), under_way }.play_out().0.attempts.size == 1
