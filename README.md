@@ -44,11 +44,24 @@ A retry waits for a tap, and starts 1.5 seconds before the takeoff. **Watch agai
 
 The browser keeps the contest, however long you're away. After a reload, or when the page is opened again, the bar, the misses, the height cleared and the scorecard are as you left them. A finished contest comes back with its result. The page still opens on the coach's replay, since your last replay and its note aren't kept.
 
-If no contest was saved, or it can't be read, a new one starts at 3.10 m. If the browser won't save, the game plays on. A browser that's killed outright can lose about a minute of saves, records included.
+A contest's vault that's cut short counts if its verdict had been shown, or if you reload, close or leave the page during it. It's played out with no more taps or drags, so early on that's a miss, and after "Cleared!" it's a clearance, with any record that it sets. If nothing was saved to show either, as when the browser is killed or drops the tab, it leaves no mark and you take that bar again. It's also dropped, in both tabs, if you pass or get a verdict in another tab before it has its own.
+
+If no contest was saved, or it can't be read, a new one starts at 3.10 m. If the browser won't save, the game plays on.
+
+## Limits
+
+- Lost saves can cost marks, though they never give false ones. A browser that's killed can lose about a minute of saves, records included, and one that stops saving goes back to its last save, with no notice.
+- So killing the browser, or playing on in another tab, is a way out of a vault that has no verdict yet. So is closing a tab, if the browser doesn't tell the page, as a phone's may not.
+- A vault that an earlier version of the page saved in mid-air leaves no mark, since that version didn't save whether it had a verdict.
+- Damaged records are lost whole: a damaged best vault takes the highest bar with it.
+- After a damaged save, a tab that was already open can replace newer marks with its own.
+- A lower grip and a change of timing are suggested without being tried.
+- The pole that's suggested may not be the next one, and the note doesn't say which it is.
+- A small phone on its side dims the highest bars, which are behind the scoreboard.
 
 ## The rules, and how far they're checked
 
-The proofs are about the game in one open tab, and what it does with the saves that it's handed. None of them shows that the browser keeps a save, or that two tabs agree. REVIEWS.md has the cases in which a rule is known to fail.
+The proofs are about the game in one open tab, and what it does with the saves that it's handed. None of them shows that the browser keeps a save, or that two tabs agree.
 
 **The pole never returns more energy than it stored.** A vault's energy is kept in a ledger of whole millijoules, and her speed and height are read back from it.
 - Practice vaults and retries keep the same ledger, so all of this covers them.
@@ -72,7 +85,7 @@ The proofs are about the game in one open tab, and what it does with the saves t
 
 **Three misses in a row end the contest, and only cleared heights count.**
 - Proved: a contest ends at three misses in a row and no sooner, and nothing is recorded after that. The score is the highest bar that was cleared. A miss never sets a record.
-- Proved: within a contest, her attempts stand and the bar never comes down. Once she has set off, no control lets her back out, and the vault is recorded once, against the contest's bar.
+- Proved: within a contest, her attempts stand and the bar never comes down. Once she has set off, the vault is recorded once, against the contest's bar. The only way out is a saved contest that has gone further, before her verdict.
 - Only tested: the scorecard's marks, and that a vault never counts twice after a reload, or with a second tab open.
 
 **The bar falls only when she touches it.**
@@ -80,12 +93,12 @@ The proofs are about the game in one open tab, and what it does with the saves t
 - Proved: she's good for the highest bar that all of her went over and none of her touched. If she knocked off the real bar, it's the highest such bar below that one.
 - Only tested: measuring the heights at which a limb passes between the uprights, and drawing the bar. Whole vaults are set beside a separate measure of how near she came to the bar, and which way round it she went.
 
-**The scorecard that comes back has every mark that she had on it, in the same order.**
-- Proved: a saved contest reads back the same, and a new game that takes it up has that very contest. If it was saved in mid-vault, the game has all of her attempts and one more, at that bar.
-- Proved: a saved contest only replaces hers between vaults and outside practice. Either it has all of her attempts and a bar that's no lower, or it's a later contest.
+**Every mark that comes back on the scorecard is one that she made. If the last save is kept, they all come back, in order.**
+- Proved: while the page is open, a vault is saved only once it has its verdict. The compiler checks that only the code that listens for the page going can save one sooner.
+- Proved: a saved contest reads back the same, and a new game that takes it up has that very contest. If she left in mid-vault, or that vault had its verdict, the game has all of her attempts and one more, at that bar.
+- Proved: a saved contest only replaces hers outside practice, and never between a vault's verdict and its end. Either it has all of her attempts and a bar that's no lower, or it's a later contest.
 - "Later" goes by a count of her contests, which starts again if the save is lost. A tab that was already open can then replace newer marks with its own.
-- Only tested: that the page saves at every change and takes the contest up as it opens, and that tabs don't otherwise save over each other's marks. So is that a vault that's cut short keeps any verdict that was shown, and sets its record.
-- This rule fails if the browser loses its last saves. Marks go missing, and if the save that's left was made in mid-vault, a clearance can come back as a miss.
+- Only tested: that the page saves at every change and as it goes, that it takes the contest up as it opens, and that tabs agree and don't otherwise save over each other's marks. So is that a vault that's cut short keeps any verdict that was shown, and sets its record.
 
 **A saved contest that's missing or damaged never stops the game, or costs her the record, the best vault or her gear.**
 - It's saved under a key of its own. Each time that it's read, it's checked against the contest's rules, and one that breaks them counts as missing.
@@ -130,9 +143,8 @@ What the page shows is only tested. The tests play whole vaults by mouse, touch 
 - She's upside down once nine tenths of the swing is done, as she is for the prompts and the note. If the old swing wasn't quite finished then, a retry from the turn finishes it as it did before. On other gear she may never get upside down, and then you only watch.
 - Only the arrow keys count as held at a handover. The plant needs a new press of Space.
 - "Watch again" is a practice vault like any other, so it gets its verdict and is listed. No retry stands out if the note names no stage, or if the one for that stage is unavailable.
-- A reload is no way to back out of a vault. If the page goes while she's on her way in a contest, that vault is played out with no more taps or drags, and counts. Early on that's a miss, and after "Cleared!" it's a clearance, with any record that it sets. Waiting at the top of the runway costs nothing.
-- A browser has one contest, which its open tabs share, so that an old tab can't save over newer marks. A tab that's in practice catches up when she comes back. If she leaves one tab in mid-vault, and opens another or plays on there, that vault is played out as after a reload. A press that finds the contest changed in that way only brings it up to date. If two tabs do come to differ, as after a failed save, the one that saves last is kept.
-- A contest that can't be saved brings up no notice. A reload then goes back to the last one that was saved, if any was.
+- Going to another page in mid-vault counts as closing this one, even if she comes straight back. Switching tabs only pauses her, and leaving while she waits at the top of the runway costs nothing.
+- A browser has one contest, which its open tabs share, so that an old tab can't save over newer marks. A tab that's in practice catches up when she comes back. If she leaves one tab between a verdict and her landing, and opens another or plays on there, that vault is played out as after a reload. A press that finds the contest changed in that way only brings it up to date. If two tabs do come to differ, as after a failed save, the one that saves last is kept.
 - The best vault is saved as its commands, and measured again as the page opens and as each vault ends. Your highest bar stays, even if a change to the physics means that the vault that set it would now miss. That best vault is forgotten.
 - The physics is a model for play. Her arms steer a little toward the bar, which adds no energy. Her muscles do add some in the swing and the turn, which is why the ribbon grows.
 - What her muscles put into the pole counts as stored, and "stored" is a running total. So the pole can return more than it ever holds at once, and she can come off it with more than she ran in with.

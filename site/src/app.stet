@@ -26,7 +26,10 @@ claim never uses Meet.recall except [game.recall_saved_best]
 
 // Nothing else can put another contest in the place of hers, and what's saved is always hers.
 claim never uses Meet.resume except [game.resume]
-claim never uses saved.set_card except [keeper.change]
+claim never uses saved.set_card except [keeper.change, keeper.leave]
+
+// A vault is saved before its verdict only as the page goes.
+claim never uses keeper.leave except [game.count_vault_on_leaving]
 
 view Page() {
   <main

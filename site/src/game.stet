@@ -1,4 +1,5 @@
 // The page's controls, and the clock that moves the meet.
+import browser
 import ./keeper { change }
 import ./rules/contest { Contest }
 import ./rules/gear { Gear }
@@ -57,11 +58,19 @@ task pick_up_on_opening {
   _ = pick_up()
 }
 
-// Takes over the saved contest, which ends any vault that was left under way in it. Returns whether
-// that changed hers. A press then does no more, since it was meant for the contest that she saw.
+// A reload or a closed tab sends this. A killed browser, or a tab that it drops, doesn't.
+task count_vault_on_leaving {
+  window.on_pagehide(_ => {
+    if @mode == :vaulting and not pick_up() { keeper.leave() }
+  })
+}
+
+// Takes over the saved contest, which ends any vault that counts in it. Returns whether that changed
+// hers. A press then does no more, since it was meant for the contest that she saw.
 fn pick_up() -> Bool {
+  if keeper.current.is_decided() { return false }
   before = copy keeper.current
-  if before.practice is not none or before.mode == :vaulting { return false }
+  if before.practice is not none { return false }
   resume(saved.play_out(before))
   @contest != before.contest
 }
@@ -76,7 +85,7 @@ task follow_other_tabs {
 fn follow_saved() {
   kept = saved.newest_card().contest
   if @is_practice or kept == @contest or not kept.continues(@contest) { return }
-  if @mode == :vaulting {
+  if keeper.current.is_decided() {
     // The other tab has played this vault out, and it has to end the same way here.
     while @mode == :vaulting { play_on(1.0) }
     finish()
@@ -86,9 +95,9 @@ fn follow_saved() {
 }
 
 fn resume(kept: Contest) {
-  was_ready = @mode == :ready
+  was = keeper.current.mode
   change((edit meet) => meet.resume(kept))
-  if was_ready { rewind() }
+  if was == :ready or @mode != was { rewind() }
 }
 
 // The saved height is corrected as the page opens and as a vault ends, and not whenever it changes.
@@ -123,6 +132,8 @@ fn catch_up(now_ms: F64) {
 }
 
 fn advance_vault(real_seconds: F64) {
+  // Another tab's vault may have had its verdict first, or she may have left this one and come back.
+  if saved.card.counted is not none and pick_up() { return }
   play_on(real_seconds)
   if @mode == :replay { finish() } else { follow_aim() }
 }
@@ -205,7 +216,7 @@ pub fn pass() {
 // The first tap sets her off.
 pub fn tap(now_ms: F64) {
   catch_up(now_ms)
-  if @mode == :ready and pick_up() { return }
+  if @mode != :replay and pick_up() { return }
   change((edit meet) => if meet.mode == :ready { meet.set_off() } else { meet.obey(:tap) })
 }
 

@@ -187,6 +187,22 @@ test "a reload between the cheer and her landing keeps the clearance, the record
   expect tab.has_text(css(".summary"), "The ghost is your 4.")
 }
 
+test "a reload on the runway is a miss, and one after the cheer is a clearance" {
+  set_time_limit(2m)
+  tab = open_game()
+  tab.click("Vault 3.10 m")
+  tab.press("space")
+  wait(1s)
+  tab.reload()
+  expect_contest(tab, "Vault 3.10 m", 1, "–", "3.10 m X")
+  tab.click("Vault 3.10 m")
+  vault_by_keys(tab)
+  expect becomes_true(2s, () => prompt(tab) == "Cleared!")
+  tab.reload()
+  expect_contest(tab, "Vault 3.40 m", 0, "3.10 m", "3.10 m XO")
+  expect tab.texts(css("#record")) == ["3.10 m"]
+}
+
 test "a reload in the middle of a practice vault costs nothing" {
   tab = open_game()
   tab.click("Practice")
@@ -240,19 +256,48 @@ test "a tab that's in practice catches up when she comes back" {
   expect_contest(second, "Vault 3.40 m", 1, "–", "3.40 m X")
 }
 
-test "a vault that's left in one tab counts once when she opens another" {
+test "a vault that's left in one tab before its verdict is dropped when she plays on in another" {
   set_time_limit(3m)
   first = open_game()
   first.click("Vault 3.10 m")
   sprint(() => first.press("space"))
   first.hide()
   second = open_game()
-  expect_contest(second, "Vault 3.10 m", 1, "–", "3.10 m X")
+  expect_contest(second, "Vault 3.10 m", 0, "–", "")
   vault_well(second)
   switch_tabs(second, first)
-  expect_contest(first, "Vault 3.40 m", 0, "3.10 m", "3.10 m XO")
+  expect_contest(first, "Vault 3.40 m", 0, "3.10 m", "3.10 m O")
   first.reload()
-  expect_contest(first, "Vault 3.40 m", 0, "3.10 m", "3.10 m XO")
+  expect_contest(first, "Vault 3.40 m", 0, "3.10 m", "3.10 m O")
+}
+
+test "of two vaults at one bar, the first to get its verdict is the one that counts in both tabs" {
+  set_time_limit(3m)
+  (first, second) = (open_game(), open_game())
+  first.click("Vault 3.10 m")
+  first.press("space")
+  switch_tabs(first, second)
+  second.click("Vault 3.10 m")
+  vault_by_keys(second)
+  expect becomes_true(2s, () => prompt(second) == "Cleared!")
+  second.hide()
+  if each(false, true) { first.reload() }
+  first.show()
+  wait(12s)
+  switch_tabs(first, second)
+  await_replay(second)
+  for tab in [first, second] { expect_contest(tab, "Vault 3.40 m", 0, "3.10 m", "3.10 m O") }
+}
+
+test "a vault counts once if she leaves the page in it and comes back" {
+  set_time_limit(2m)
+  tab = open_game()
+  tab.click("Vault 3.10 m")
+  tab.press("space")
+  tab.visit("/icon.svg")
+  tab.back()
+  wait(1s)
+  expect_contest(tab, "Vault 3.10 m", 1, "–", "3.10 m X")
 }
 
 test "closing a tab in mid-vault is no way to back out, though another is already open" {
@@ -293,17 +338,14 @@ test "a tab that slept through another's marks doesn't save over them" {
   expect_contest(tab, "Vault 3.10 m", 2, "–", "3.10 m XX")
 }
 
-test "a tab that wakes in mid-air can't finish a vault that another has counted" {
+test "a tab that wakes in mid-air can't finish a vault whose turn another has taken" {
   set_time_limit(2m)
   tab = open_game()
   tab.click("Vault 3.10 m")
   sprint(() => tab.press("space"))
   wait(600ms)
   tab.hide()
-  left = Card.read(tab.stored(:local, "vault-contest") else "") else panic("it's saved")
-  var contest = left.play_out().0
-  contest.record(0)
-  tab.store(:local, "vault-contest", json.encode(Card { contest }), is_heard: false)
+  miss_twice_unheard(tab)
   wait(1h)
   tab.show()
   tab.key_down("up")

@@ -36,7 +36,7 @@ pub fn add_attempt(meet: Meet) {
   @record_slot.change(it => it.add(Script.of(meet.last.vault)))
 }
 
-// Returns the saved contest once any vault that was cut short is in it, and saves that vault if
+// Returns the saved contest once any vault that counts is in it, and saves that vault if
 // it's a record. If her own contest couldn't be saved, it returns that one.
 pub fn play_out(meet: Meet) -> Contest {
   proved require meet.practice is none

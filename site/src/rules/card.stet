@@ -9,29 +9,41 @@ import ./vault { Cue }
 // Only damage gives a contest a higher number, which might leave none for the next.
 const highest_number = 1 << 53
 
-// A contest's vault as far as it has gone. It's kept so that a reload is no way to back out.
+// A contest's vault as far as it has gone.
 pub data UnderWay { gear: Gear, cues: List<Cue> }
 pub UnderWay is Json
 
-pub data Card { contest: Contest, under_way: UnderWay? = none }
-  where under_way is none or not contest.is_over()
+// `counted` is a vault that counts even if she never lands, since its verdict has been shown or she
+// has left the page.
+pub data Card { contest: Contest, counted: UnderWay? = none }
+  where counted is none or not contest.is_over()
 
-pub Card is Json
+// An older card's `under_way` was saved from her first step, so it may not be how the vault went.
+pub Card is Json { removed = ["under_way"] }
 
+// What's saved while the page is open.
 pub fn Card.of(meet: Meet) -> Card {
   // Any save may be the last to be kept, so none has a vault that could still go either way.
-  claim result.under_way is none or meet.shown.verdict is not none
+  claim result.counted is none or meet.shown.verdict is not none
 
   claim identical(result.contest, meet.contest)
+  claim meet.shown.verdict is none or identical(result, Card.on_leaving(meet))
+
+  if meet.is_decided() { Card.on_leaving(meet) } else { Card { contest: meet.contest } }
+}
+
+// What's saved as the page goes, so that a reload is no way to back out.
+pub fn Card.on_leaving(meet: Meet) -> Card {
+  claim identical(result.contest, meet.contest)
   claim if meet.mode == :vaulting and meet.practice is none {
-    result.under_way == UnderWay { gear: meet.shown.gear, cues: meet.shown.cues }
+    result.counted == UnderWay { gear: meet.shown.gear, cues: meet.shown.cues }
   } else {
-    result.under_way is none
+    result.counted is none
   }
 
   if meet.mode != :vaulting or meet.practice is not none { return Card { contest: meet.contest } }
-  under_way = UnderWay { gear: meet.shown.gear, cues: meet.shown.cues }
-  Card { contest: meet.contest, under_way }
+  counted = UnderWay { gear: meet.shown.gear, cues: meet.shown.cues }
+  Card { contest: meet.contest, counted }
 }
 
 pub fn Card.read(text: Str) -> Card? {
@@ -51,13 +63,13 @@ pub fn Card.is_behind(self, saved: Card) -> Bool {
         and now.bar <= was.bar)
   }
 
-  saved.contest.continues(@contest) and (saved.contest != @contest or @under_way is none)
+  saved.contest.continues(@contest) and (saved.contest != @contest or @counted is none)
 }
 
-// Lets any vault that was under way end with no more commands. Returns the contest after it, and
+// Lets any vault that counts end with no more commands. Returns the contest after it, and
 // that vault.
 pub fn Card.play_out(self) -> (Contest, Script?) {
-  claim (result.1 is none) == (@under_way is none) and result.0.continues(@contest)
+  claim (result.1 is none) == (@counted is none) and result.0.continues(@contest)
   claim if result.1 is some(ended) {
     result.0.attempts
       == @contest.attempts + [Attempt { bar: @contest.bar, reached: ended.attempt.reached }]
@@ -65,7 +77,7 @@ pub fn Card.play_out(self) -> (Contest, Script?) {
     identical(result.0, @contest)
   }
 
-  begun = @under_way else return (@contest, none)
+  begun = @counted else return (@contest, none)
   unmeasured = Attempt { bar: @contest.bar, reached: 0 }
   ended = Script.of(Script { gear: begun.gear, attempt: unmeasured, cues: begun.cues }.perform())
   var contest = copy @contest
@@ -74,15 +86,16 @@ pub fn Card.play_out(self) -> (Contest, Script?) {
 }
 
 // A page that opens on what another saved has all of her marks, in their order. It has the very
-// same contest unless she was on her way, and then it has that one attempt more.
-pub proof fn comes_back(left: Meet, gear: Gear) {
+// same contest, or one attempt more if she left in mid-vault or that vault had its verdict.
+pub proof fn comes_back(left: Meet, was_killed: Bool, gear: Gear) {
   require left.contest.number <= highest_number
 
-  spec card = Card.of(left)
+  spec card = if was_killed { Card.of(left) } else { Card.on_leaving(left) }
   claim Card.read(json.encode(card)) == card
   claim if card.play_out() returns (contest, _) and Meet(gear) returns opened {
     back = resumed(opened, contest)
-    if left.mode == :vaulting and left.practice is none {
+    is_lost = was_killed and left.shown.verdict is none
+    if left.mode == :vaulting and left.practice is none and not is_lost {
       back.attempts.size == left.contest.attempts.size + 1
         and back.attempts[..left.contest.attempts.size] == left.contest.attempts
         and back.attempts.last()?.bar == left.contest.bar

@@ -10,6 +10,12 @@ test "a card that's already saved is read" {
   expect contest.scorecard().map(line => "{line.bar} {line.marks}") == ["310 O", "340 X"]
 }
 
+test "an older card keeps its marks, and gets none for a vault that it saved on the way" {
+  older = two_attempts[..two_attempts.size - 1]
+    + `,"under_way":{"gear":{"pole":"willow","grip":380},"cues":[{"tick":791,"command":"tap"}]}}`
+  expect Card.read(older) == Card.read(two_attempts)
+}
+
 test "a damaged card isn't read" {
   miss = `{"bar":310,"reached":0}`
   text = each(
@@ -22,7 +28,7 @@ test "a damaged card isn't read" {
     two_attempts.replace(`"number":2`, `"number":9223372036854775807`),
     `{"contest":{"number":0,"bar":310,"misses":3,"attempts":[`
       + "{miss},{miss},{miss}"
-      + `]},"under_way":{"gear":{},"cues":[]}}`,
+      + `]},"counted":{"gear":{},"cues":[]}}`,
     `{"contest":{"number":0,"bar":340,"misses":0,"score":310,"attempts":[`
       + "{miss},{miss},{miss},"
       + `{"bar":310,"reached":400}]}}`,
@@ -53,10 +59,13 @@ test "a vault that's cut short at any moment counts once, with any verdict that 
 
     verdict = meet.shown.verdict
     if verdict != before or meet.shown.ticks % 1000 == 0 {
-      card = Card.read(json.encode(Card.of(meet))) else panic("it was just written")
+      card = Card.read(json.encode(Card.on_leaving(meet))) else panic("it was just written")
       attempts = card.play_out().0.attempts
       expect attempts.size == 1 and attempts[0].bar == bar
       expect verdict is none or attempts[0].is_cleared() == (verdict == :cleared)
+
+      // If the browser is killed instead, it's only the verdict that makes it count.
+      expect Card.of(meet).play_out().0.attempts == if verdict is none { [] } else { attempts }
     }
 
     before = verdict
@@ -97,6 +106,6 @@ test "whichever save is the last to be kept, it gives her only marks that she ma
 }
 
 // Every press waits for this, so a vault that couldn't be played out would stop the game.
-test "a vault that's under way ends, whatever has become of its commands" (under_way: UnderWay) {
-  expect Card { contest: Contest(), under_way }.play_out().0.attempts.size == 1
+test "a vault that's under way ends, whatever has become of its commands" (counted: UnderWay) {
+  expect Card { contest: Contest(), counted }.play_out().0.attempts.size == 1
 }

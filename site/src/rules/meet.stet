@@ -56,8 +56,9 @@ pub type Meet {
   }
   claim every pub method except [resume] { @resumed_attempts <= old @resumed_attempts }
   claim every pub method { is_kept_or_beaten(old @best, @best) }
-  // Once she has set off in a contest, she can't back out or start again.
-  claim every pub method except [obey, play] {
+  // Once she has set off in a contest, she can't back out or start again. Only another tab can take
+  // her turn.
+  claim every pub method except [obey, play, resume] {
     if old @mode == :vaulting and old @practice is none {
       @mode == :vaulting and identical(@shown, old @shown) and @practice is none
     }
@@ -89,7 +90,7 @@ pub type Meet {
 // All that a control or the clock may do to the page's meet. The claims above are only about its
 // methods, and this also rules out putting back an earlier copy.
 pub spec fn carries_on(before: Meet, after: Meet) -> Bool {
-  may_be_stopped = before.practice is not none and after.mode == :replay
+  may_be_stopped = (before.practice is not none or is_resumed(before, after)) and after.mode == :replay
   (keeps_attempts(before, after) or is_resumed(before, after))
     and after.contest.continues(before.contest)
     and (before.mode != :vaulting or goes_on(before.shown, after.shown) or may_be_stopped)
@@ -110,9 +111,11 @@ spec fn keeps_attempts(before: Meet, after: Meet) -> Bool {
     and now.attempts == if has_ended { was.attempts + [ended] } else { was.attempts }
 }
 
-// Between vaults, the contest is replaced by a saved one.
+// The contest is replaced by a saved one, between vaults or in the place of one that has no verdict.
 spec fn is_resumed(before: Meet, after: Meet) -> Bool {
-  before.mode != :vaulting and after.resumed_attempts == after.contest.attempts.size
+  is_overtaken = before.shown.verdict is none and after.contest != before.contest
+  (before.mode != :vaulting or is_overtaken)
+    and after.resumed_attempts == after.contest.attempts.size
 }
 
 spec fn goes_on(before: Vault, after: Vault) -> Bool {
@@ -150,6 +153,11 @@ fn replayed(last: Frozen<Replay>, session: Practice?) -> Frozen<Replay> {
 // The height of her next vault's bar.
 pub fn Meet.bar(self) -> Int { @practice?.bar else @contest.bar }
 
+// Whether a contest's vault has had its verdict, and she has yet to land and come to rest.
+pub fn Meet.is_decided(self) -> Bool {
+  @mode == :vaulting and @practice is none and @shown.verdict is not none
+}
+
 // Her next vault, as it is while she waits to set off.
 fn lined_up(gear: Gear, bar: Int, retry: Retry?) -> Vault {
   if retry is some(again) { again.line_up(gear, bar) } else { Vault(gear, bar) }
@@ -163,16 +171,18 @@ pub fn Meet.recall(edit self, earlier: Vault) {
   @best.consider(earlier)
 }
 
-// Takes up a contest from another visit or tab, if that has gone further than this one.
+// Takes up a contest from another visit or tab, if that has gone further than this one. A vault that
+// has no verdict yet is then dropped.
 pub fn Meet.resume(edit self, saved: Contest) {
-  spec is_free = old @mode != :vaulting and old @practice is none
+  spec is_free = old @practice is none and (old @mode != :vaulting or old @shown.verdict is none)
   claim @contest == if is_free and saved.continues(old @contest) { saved } else { old @contest }
   claim @chosen == old @chosen and identical(@best, old @best)
+  claim @contest != old @contest or identical(self, old self)
 
-  if @mode == :vaulting or @practice is not none { return }
+  if @is_decided() or @practice is not none { return }
   if saved == @contest or not saved.continues(@contest) { return }
   (@contest, @resumed_attempts) = (saved, saved.attempts.size)
-  if saved.is_over() { @mode = :replay }
+  if saved.is_over() or @mode == :vaulting { @mode = :replay }
   @shown = if @mode == :ready { Vault(@chosen, saved.bar) } else { @last.vault }
 }
 
