@@ -1,4 +1,4 @@
-import test_tabs { css, wait }
+import test_tabs { BrowserTab, css, wait }
 import ./helpers { joules, open_game, prompt, sprint, vault_by_keys }
 
 with test_tabs
@@ -88,4 +88,34 @@ test "a key that's down counts from the takeoff, however long ago it was pressed
   // Her quickest swing takes two seconds on screen.
   wait(2300ms)
   expect prompt(tab) is "Ride it…" | "Drag right"
+}
+
+fn tab_to(tab: BrowserTab, target: Str, key: Str = "tab") {
+  for _ in 0..20 {
+    if tab.is_focused(target) { return }
+    tab.press(key)
+  }
+
+  expect tab.is_focused(target)
+}
+
+test "while she waits, Space presses a button that was tabbed to, but not one that was clicked" {
+  set_time_limit(2m)
+  tab = open_game()
+  tab.click("Vault 3.10 m")
+  tab_to(tab, "Practice")
+  tab.press("space")
+  expect tab.is_visible("Back to the contest")
+  tab.click("Back to the contest")
+  expect tab.count(css(".scorecard li")) == 0
+
+  tab_to(tab, "Pass to 3.40 m")
+  tab.press("space")
+  wait(500ms)
+  expect tab.is_visible("Bar at 3.40 m") and prompt(tab) == "Tap to set off"
+
+  tab.click("Ash, firm")
+  tab.press("space")
+  wait(500ms)
+  expect prompt(tab) == "Tap on each mark" and tab.attribute("Ash, firm", "aria-pressed") == "true"
 }

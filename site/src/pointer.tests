@@ -275,3 +275,29 @@ test "on a phone, practice takes only a finger, and no scrolling" {
   tab.tap("Stop")
   expect prompt(tab) == "Replay" and listed(tab).size == 2 and tab.bounding_box(scene).y == 0.0
 }
+
+fn open_phone() -> BrowserTab {
+  tab = open_blank_tab()
+  tab.add_touch_screen()
+  tab.visit("/")
+  tab.resize(390, 800)
+  tab.set_frame_rate(11)
+  tab
+}
+
+test "while she waits, a swipe on the stadium scrolls the page, and a tap sets her off" {
+  set_time_limit(2m)
+  tab = open_phone()
+  tab.tap("Vault 3.10 m")
+  tab.finger_down(scene, 200.0, 350.0)
+  tab.finger_move(scene, 200.0, 150.0)
+  tab.finger_up()
+  expect tab.bounding_box(scene).y < -50.0 and prompt(tab) == "Tap to set off"
+  wait(12s)
+  expect tab.count(css(".scorecard li")) == 0 and prompt(tab) == "Tap to set off"
+
+  tab.scroll_by(css(".timeline"), 0.0, -800.0)
+  tab.tap(scene)
+  wait(500ms)
+  expect prompt(tab) == "Tap on each mark"
+}
