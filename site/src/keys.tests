@@ -119,3 +119,42 @@ test "while she waits, Space presses a button that was tabbed to, but not one th
   wait(500ms)
   expect prompt(tab) == "Tap on each mark" and tab.attribute("Ash, firm", "aria-pressed") == "true"
 }
+
+// The gear can be changed at any other time.
+fn is_on_her_way(tab: BrowserTab) -> Bool { tab.is_disabled("Grip") }
+
+test "wherever Tab has gone while she waits, Space sets her off unless it's on a button" {
+  set_time_limit(2m)
+  tab = open_game()
+  if each(false, true) { tab.click("Practice") }
+  tab.click("Vault 3.10 m")
+  for _ in 0..each(0..=9) { tab.press("tab") }
+  is_on_button = tab.count(css("button:focus")) == 1
+  tab.press("space")
+  expect is_on_her_way(tab) == not is_on_button
+}
+
+test "Space sets her off after a click on any button, even one that Tab had reached" {
+  set_time_limit(2m)
+  tab = open_game()
+  tab.click("Vault 3.10 m")
+  button = each("Turn sound off", "Oak, stiff", "Pass to 3.40 m")
+  if each(false, true) { tab_to(tab, button) }
+  tab.click(button)
+  tab.press("space")
+  expect is_on_her_way(tab)
+}
+
+test "Space opens the lesson that Tab has reached, and Tab leads back to the stadium" {
+  set_time_limit(2m)
+  tab = open_game()
+  helpers.miss(tab)
+  tab.click("Vault 3.10 m")
+  tab.click("Pass to 3.40 m")
+  tab_to(tab, css("summary"))
+  tab.press("space")
+  expect tab.count(css("details[open]")) == 1 and not is_on_her_way(tab)
+  tab_to(tab, css("#stage"), key: "shift+tab")
+  tab.press("space")
+  expect is_on_her_way(tab)
+}

@@ -301,3 +301,29 @@ test "while she waits, a swipe on the stadium scrolls the page, and a tap sets h
   wait(500ms)
   expect prompt(tab) == "Tap on each mark"
 }
+
+test "whichever way a finger moves while she waits, only a tap sets her off" {
+  set_time_limit(2m)
+  tab = open_phone()
+
+  // The second is too large to scroll.
+  if each(false, true) { tab.resize(1000, 700) }
+  tab.tap("Vault 3.10 m")
+  for (right, down) in [(0.0, 40.0), (40.0, 0.0), (-150.0, 0.0), (100.0, 100.0), (0.0, -40.0)] {
+    tab.finger_down(scene, 200.0, 250.0)
+    tab.finger_move(scene, 200.0 + right, 250.0 + down)
+    tab.finger_move(scene, 200.0, 250.0)
+    tab.finger_up()
+    expect tab.is_enabled("Grip")
+  }
+
+  tab.finger_down(scene, 200.0, 250.0)
+  tab.cancel_touch()
+  expect tab.is_enabled("Grip")
+
+  // No finger is quite still.
+  tab.finger_down(scene, 200.0, 250.0)
+  tab.finger_move(scene, 204.0, 246.0)
+  tab.finger_up()
+  expect tab.is_disabled("Grip")
+}
