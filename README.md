@@ -21,7 +21,9 @@ Choose a pole and a grip, press **Vault**, and tap the stadium to set off. Time 
 | Rise | Wait for the pole | |
 | Turn | Drag right | Hold → |
 
-If you use both, she follows whichever is further through the motion. A stiffer pole and a higher grip can go higher, but need a faster run. Five meters is possible. Drag along the ribbon to stop a replay at any moment.
+While she waits, a swipe on the stadium scrolls the page, and a finger or a pen sets her off only by a tap, as it lifts. Space presses a button that you've reached with Tab. After a click on a button, or with the focus anywhere else, it sets her off, and Tab leads back to the stadium.
+
+If you use both the pointer and the keys, she follows whichever is further through the motion. A stiffer pole and a higher grip can go higher, but need a faster run. Five meters is possible. Drag along the ribbon to stop a replay at any moment.
 
 ## Practice
 

@@ -1,9 +1,13 @@
 // The keyboard. Space taps, and she swings or turns for as long as an arrow key is held.
 // Escape stops a practice vault.
+import browser
 import ./game
 
 var is_up_held = false
 var is_right_held = false
+
+// What the latest click gave the focus to, until Tab moves on.
+var clicked: Element? = none
 
 live aim = if @is_right_held { 200 } else if @is_up_held { 100 } else { 0 }
 
@@ -12,7 +16,12 @@ pub fn press(event: KeyEvent) {
   if event.key == " " and event.repeat { return event.prevent_default() }
   if event.ctrl or event.meta or event.alt { return }
   match event.key {
+    " " if game.mode == :ready and is_on_tabbed_button() => return
     " " if game.mode != :replay => game.tap(event.time_stamp)
+    "Tab" => {
+      @clicked = none
+      return
+    }
     "Escape" if game.can_stop => game.stop()
     "ArrowUp" | "ArrowRight" => {
       hold(event, true)
@@ -24,6 +33,17 @@ pub fn press(event: KeyEvent) {
   }
 
   event.prevent_default()
+}
+
+// A key that presses a button sends a click too, but with no count.
+pub fn notice_click(event: PointerEvent) {
+  if event.click_count > 0 { @clicked = document.active_element }
+}
+
+// :focus-visible can't tell, since any key turns that on.
+fn is_on_tabbed_button() -> Bool {
+  focused = document.active_element else return false
+  focused.matches("button, summary") and not focused.is_same_node(@clicked)
 }
 
 pub fn release(event: KeyEvent) {

@@ -7,14 +7,16 @@ with test_tabs
 
 const scene = css("#scene")
 
-// Taps her down the runway, and leaves the finger down from the plant.
-fn sprint_by_touch(tab: BrowserTab) {
-  tab.click("Vault 3.10 m")
-  var is_down = false
+// Taps her down the runway, and leaves the finger down from the plant. She sets off as the first
+// tap lifts, and the others count as they land.
+fn sprint_by_touch(tab: BrowserTab, y: F64 = 300.0) {
+  tab.tap("Vault 3.10 m")
+  var taps = 0
   sprint(() => {
-    if is_down { tab.finger_up() }
-    tab.finger_down(scene, 100.0, 300.0)
-    is_down = true
+    if taps > 1 { tab.finger_up() }
+    tab.finger_down(scene, 100.0, y)
+    if taps == 0 { tab.finger_up() }
+    taps += 1
   })
 }
 
@@ -184,6 +186,7 @@ test "a pointer that lay still until the handover turns her with one move to the
   is_touch = each(false, true)
   tab = retry_the_coach("From the turn")
   if is_touch {
+    tab.tap(scene)
     tab.finger_down(scene, 100.0, 250.0)
   } else {
     tab.point_at(scene, 100.0, 250.0)
@@ -231,23 +234,13 @@ fn around_the_bar(tab: BrowserTab) -> BoundingBox {
 test "on a phone, practice takes only a finger, and no scrolling" {
   set_time_limit(3m)
   (width, height) = each((390, 800), (800, 380))
-  tab = open_blank_tab()
-  tab.add_touch_screen()
-  tab.visit("/")
+  tab = open_phone()
   tab.resize(width, height)
-  tab.set_frame_rate(11)
   tab.tap("Practice")
   wait(200ms)
   expect ribbon_labels(tab) == 5
 
-  tab.tap("Vault 3.10 m")
-  var is_down = false
-  sprint(() => {
-    if is_down { tab.finger_up() }
-    tab.finger_down(scene, 100.0, 220.0)
-    is_down = true
-  })
-
+  sprint_by_touch(tab, y: 220.0)
   wait(600ms)
   tab.finger_move(scene, 100.0, 90.0)
   await_prompt(tab, "Cleared!")

@@ -1,6 +1,8 @@
 .stage { grid-area: stage; position: relative; min-height: 0; overflow: hidden; outline: none; user-select: none }
 canvas { position: absolute; inset: 0; width: 100%; height: 100%; -webkit-tap-highlight-color: transparent }
-canvas.live { cursor: pointer; touch-action: none }
+canvas.is-ready { cursor: pointer; touch-action: manipulation }
+canvas.is-vaulting { cursor: pointer; touch-action: none }
+.stage:focus-visible canvas.is-ready { outline: 2px solid var(--quiet); outline-offset: -2px }
 
 .prompt {
   position: absolute;

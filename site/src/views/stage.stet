@@ -11,18 +11,19 @@ import ../pointer
 import ../rules/prompts
 
 pub view Stage() {
-  <div class="stage" id="stage" tabindex="-1">
+  // While she waits, Tab can come back here, where Space sets her off.
+  <div class="stage" id="stage" role="group" aria-label="Stadium" tabindex={if game.mode == :ready { 0 } else { -1 }}>
     <canvas
       id="scene"
       role="img"
       aria-label="The runway and the bar"
-      class.live={game.mode != :replay}
+      class="is-{game.mode.name}"
       on.mount={await paint(element)}
       on.pointerdown={pointer.press(event)}
       // The page handles moves. This keeps a held pointer's coming, even from outside the window.
       on.pointermove={}
       on.pointerup={pointer.release(event)}
-      on.pointercancel={pointer.release(event)}
+      on.pointercancel={pointer.let_go(event)}
     ></canvas>
     <Scoreboard/>
     if game.mode == :replay {
