@@ -1,5 +1,5 @@
-import test_tabs { BrowserTab, css, wait }
-import ./helpers { joules, open_game, prompt, sprint, vault_by_keys }
+import test_tabs { BrowserTab, becomes_true, css, wait }
+import ./helpers { await_replay, joules, miss, open_game, prompt, sprint, vault_by_keys }
 
 with test_tabs
 
@@ -58,6 +58,20 @@ test "↑ that's already down as she takes off swings her" {
   wait(8s)
   expect tab.has_text(css(".note h2"), "Cleared")
     and not tab.has_text(css(".advice"), "never swung")
+}
+
+test "↑ that's down before the takeoff is told to hang longer" {
+  set_time_limit(2m)
+  tab = open_game()
+  tab.type("Grip", "400")
+  tab.click("Vault 3.10 m")
+  sprint(() => tab.press("space"))
+  tab.key_down("up")
+  expect becomes_true(5s, () => prompt(tab) == "Drag right")
+  wait(250ms)
+  tab.key_down("right")
+  await_replay(tab)
+  expect tab.has_text(css(".advice"), "Hang a moment longer")
 }
 
 test "a nudge of the mouse doesn't stop a swing that ↑ is holding" {
@@ -148,7 +162,7 @@ test "Space sets her off after a click on any button, even one that Tab had reac
 test "Space opens the lesson that Tab has reached, and Tab leads back to the stadium" {
   set_time_limit(2m)
   tab = open_game()
-  helpers.miss(tab)
+  miss(tab)
   tab.click("Vault 3.10 m")
   tab.click("Pass to 3.40 m")
   tab_to(tab, css("summary"))

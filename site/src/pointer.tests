@@ -320,3 +320,27 @@ test "whichever way a finger moves while she waits, only a tap sets her off" {
   tab.finger_up()
   expect tab.is_disabled("Grip")
 }
+
+test "a late swing is told so, though the mouse slipped at the takeoff" {
+  set_time_limit(2m)
+  tab = open_game()
+  tab.type("Grip", "420")
+  tab.click("Vault 3.10 m")
+  tab.point_at(scene, 100.0, 300.0)
+  sprint(() => {
+    tab.pointer_down()
+    tab.pointer_up()
+  })
+
+  wait(200ms)
+  tab.point_at(scene, 100.0, 291.0)
+  wait(1350ms)
+  tab.point_at(scene, 100.0, 150.0)
+  wait(1250ms)
+  tab.point_at(scene, 260.0, 150.0)
+  await_replay(tab)
+  expect "Good for 4.72" < summary(tab) < "Good for 4.77"
+  expect tab.has_text(css(".advice"), "The swing lost most")
+  expect tab.has_text(css(".advice"), "She swung late")
+    and tab.has_text(css(".advice"), "Drag up sooner")
+}
