@@ -1,5 +1,6 @@
 import ./gear { Gear, Grip, Pole }
 import ./technique { Technique, perform }
+import ./vault { Aim }
 
 const sound = Technique { stride_error: 0.5 }
 
@@ -230,4 +231,51 @@ test "however she clears a bar, no advice says that she fell short of it" (drawn
   for stage in Stage.all {
     expect not has_any(about(stage, vault), ["short", "stalled"])
   }
+}
+
+// Ticks after the takeoff. A slip covers up to 30 hundredths of the swing, by a move of the pointer
+// or by a touch of ↑. The real stroke may be sudden, or take up to 6 ticks for each hundredth.
+data Swing { slip_at: u8, slip: Int, is_by_key: Bool, stroke_at: u8?, pace: Int }
+  where 0 <= slip <= 30 and 0 <= pace <= 6
+
+fn Swing.aim(self, tick: Int) -> Aim {
+  // She takes three ticks over a hundredth, and is still for a moment before the stroke.
+  has_slipped =
+    tick >= @slip_at and Int(@slip_at) + 3 * @slip + 20 <= (@stroke_at.map(at => Int(at)) else 999)
+  slipped = if not has_slipped {
+    0
+  } else if @is_by_key {
+    if tick < @slip_at + 3 * @slip { 100 } else { 0 }
+  } else {
+    @slip
+  }
+
+  start = @stroke_at else return Aim(slipped)
+  if tick < start { return Aim(slipped) }
+  Aim(if @pace == 0 { 100 } else { min(100, @slip + 1 + (tick - start) / @pace) })
+}
+
+test "the swing's timing is judged by the real stroke, whatever slip came before it" (
+  gear: Gear,
+  swing: Swing,
+) {
+  var vault = Vault(gear, 310), tick = 0
+  while vault.flight is none {
+    Technique {}.steer(edit vault)
+    vault.tick()
+  }
+
+  while not vault.is_finished() {
+    vault.obey(:aim(swing.aim(tick)))
+    vault.tick()
+    tick += 1
+  }
+
+  // The ring closes at the 100th tick.
+  words = about(:swing, vault)
+  expect words.contains("never swung") == (swing.stroke_at is none)
+  start = swing.stroke_at else return
+  expect words.contains("She swung late") == (start >= 150)
+  expect words.contains("Hang a moment longer")
+    == (start < 60 and not vault.splits.is_swing_unfinished)
 }
