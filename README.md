@@ -78,7 +78,7 @@ The proofs are about the game in one open tab, and what it does with the saves t
 - Proved: each stage's loss comes from the same measurements in both vaults. The five losses add up to the difference in height, so a lower vault always has a stage named.
 - Proved: in a contest and in practice, the note and the ghost use the best vault that the tab knows of as she lands. A vault that's replayed later keeps that note and that ghost.
 - Proved: the best starts as the coach's, and gives way only to a higher vault that cleared its bar. It's at least as high as each clearance in this contest, apart from any that came back from a save.
-- Only tested: taking the measurements, and the wording of the advice. So is saving the best vault, replaying it, and hearing of one from another tab. If that save is lost, the ghost may be lower than a clearance on her scorecard.
+- Only tested: taking the measurements, timing the swing, and the wording of the advice. So is saving the best vault, replaying it, and hearing of one from another tab. If that save is lost, the ghost may be lower than a clearance on her scorecard.
 - Not proved: that the best is an *earlier* vault. If another tab plays out a new best before she lands, its note compares it with itself.
 
 **A pole or a higher grip that the note suggests would have made that attempt good for more.**
@@ -135,6 +135,7 @@ What the page shows is only tested. The tests play whole vaults by mouse, touch 
 - The best vault is the one that was good for the most, among those that cleared their bar. It's the coach's until you beat hers, so the first attempt has a ghost too. A new best is compared with the one before it, and of two that are as good, the earlier stays.
 - Stages are measured in centimeters, and a tie goes to the earlier one. If she leaves the pole before she's upside down and still gets to the bar, all that follows counts as the swing, in her vault and in the ghost's.
 - The note suggests a softer pole, or a stiffer one, only if the same attempt is good for more on some pole that way, at her grip. It suggests a higher grip only if the same attempt is good for more with one 10 cm higher, or 4.60 m if that's lower. The same attempt is her own taps and drags, at the same moments, at the same bar. A lower grip is suggested without being tried.
+- A swing begins with the stroke that takes her a third of the way to upside down. A stroke ends once she has been still for about a tenth of a second, so an earlier one that stopped short of that third is a slip. It moves her, but the advice on timing ignores it.
 - A vault that peaks more than 20 cm before the bar is told that the pole stalled short of it only if it missed. A clearance is told that she peaked before the bar.
 - A run is too slow for her gear if it's more than 0.05 m/s under what that needs. The note then gives both speeds, after an early peak or after "The timing was good". They get a second decimal place if they'd otherwise look the same.
 - The bar's label moves to the runway's side as she crosses, and is drawn behind her. A stage that's narrower than its name still gets it, with the names nudged apart.

@@ -59,7 +59,7 @@ fn about_swing(vault: Vault) -> Text {
       + "{or_higher_grip(vault)}."
   }
 
-  if start < 0.15 {
+  if start < 0.12 {
     return "She swung before the pole had bent, which braked her. Hang a moment longer."
   }
 
@@ -102,7 +102,7 @@ fn about_good_timing(vault: Vault, fault: Str, case_for_stiffer: Str) -> Text {
   words
 }
 
-fn swung_late(vault: Vault) -> Bool { (vault.moments.swing_start else 0.0) > 0.33 }
+fn swung_late(vault: Vault) -> Bool { (vault.moments.swing_start else 0.0) > 0.3 }
 fn turned_early(vault: Vault) -> Bool { (vault.moments.turn_lead else 0.0) > 0.48 }
 
 fn ran_too_slowly(vault: Vault) -> Bool {

@@ -28,6 +28,14 @@ const tail_share = 0.2
 pub const swing_done = 0.9
 pub const turn_begun = 1.05
 
+// The swing begins with the stroke that takes her this far. Any before it was a slip. A stroke ends
+// when she's still for this many seconds, which is about a tenth of one on screen.
+const swing_meant = 1.0 / 3.0
+const pause_seconds = 0.03
+
+// When she began to move her body, and when she last did, in seconds after the takeoff.
+data Stroke { start: F64, end: F64 }
+
 // How far through the motion the player wants her to be, in hundredths of the progress in poses.
 pub type Aim = Int where 0 <= it <= 200
 
@@ -66,6 +74,7 @@ pub type Vault {
   pub readonly frames: List<Frame> = [],
   pub readonly ticks: Int = 0,
   aim: Aim = 0,
+  stroke: Stroke? = none,
   ticks_at_rest: Int = 0,
   is_bound_to_strike: Bool = false,
 }
@@ -162,7 +171,7 @@ fn Vault.fly(edit self) {
 
 fn Vault.measure(edit self, before: Flight, after: Flight) {
   center = after.center(@ledger)
-  if before.progress < 0.05 <= after.progress { @moments.swing_start = after.seconds }
+  if before.progress < min(after.progress, swing_meant) { @time_swing(before, after) }
   if before.progress <= turn_begun < after.progress { @moments.turn_lead = @seconds_to_bar() }
   if after.peak > before.peak { (@moments.peak, @moments.peak_x) = (@seconds(), center.x) }
   if before.is_on_pole() {
@@ -180,6 +189,13 @@ fn Vault.measure(edit self, before: Flight, after: Flight) {
   @crossing.watch(after.joints(@ledger))
   @splits.reached = Centimeters(@crossing.clearance(@bar))
   if @moments.knock is none and @crossing.has_struck(@bar) { @moments.knock = now }
+}
+
+fn Vault.time_swing(edit self, before: Flight, after: Flight) {
+  var start = before.seconds
+  if @stroke is some(last) and before.seconds - last.end < pause_seconds { start = last.start }
+  @stroke = Stroke { start, end: after.seconds }
+  if after.progress >= swing_meant { @moments.swing_start = start }
 }
 
 // Gives the verdict, unless it could still go either way.
