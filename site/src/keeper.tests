@@ -289,6 +289,25 @@ test "of two vaults at one bar, the first to get its verdict is the one that cou
   for tab in [first, second] { expect_contest(tab, "Vault 3.40 m", 0, "3.10 m", "3.10 m O") }
 }
 
+test "a new best keeps its ghost and its note when a second tab opens before she lands" {
+  set_time_limit(2m)
+  first = open_game()
+  first.type("Grip", "400")
+  first.click("Vault 3.10 m")
+  vault_by_keys(first)
+  expect becomes_true(2s, () => prompt(first) == "Cleared!")
+  first.hide()
+  second = open_game()
+  switch_tabs(second, first)
+  await_replay(first)
+  expect summary(first) == "Good for 4.74 m, a new best! The ghost is the coach's 4.29 m."
+  expect first.has_text(css(".advice"), "The swing lost most: 19 cm.")
+  for tab in [first, second] {
+    expect_contest(tab, "Vault 3.40 m", 0, "3.10 m", "3.10 m O")
+    expect tab.texts(css("#record")) == ["3.10 m"]
+  }
+}
+
 test "a vault counts once if she leaves the page in it and comes back" {
   set_time_limit(2m)
   tab = open_game()
