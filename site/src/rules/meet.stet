@@ -56,6 +56,8 @@ pub type Meet {
   }
   claim every pub method except [resume] { @resumed_attempts <= old @resumed_attempts }
   claim every pub method { is_kept_or_beaten(old @best, @best) }
+  // Other tabs hear of her vault at its verdict. Nothing that they send back can be its ghost.
+  claim every pub method { keeps_ghost(old self, self) }
   // Once she has set off in a contest, she can't back out or start again. Only another tab can take
   // her turn.
   claim every pub method except [obey, play, resume] {
@@ -90,12 +92,23 @@ pub type Meet {
 // All that a control or the clock may do to the page's meet. The claims above are only about its
 // methods, and this also rules out putting back an earlier copy.
 pub spec fn carries_on(before: Meet, after: Meet) -> Bool {
-  may_be_stopped = (before.practice is not none or is_resumed(before, after)) and after.mode == :replay
+  may_be_stopped =
+    (before.practice is not none or is_resumed(before, after)) and after.mode == :replay
   (keeps_attempts(before, after) or is_resumed(before, after))
     and after.contest.continues(before.contest)
     and (before.mode != :vaulting or goes_on(before.shown, after.shown) or may_be_stopped)
     and is_kept_or_beaten(before.best, after.best)
     and leaves_contest_waiting(before, after)
+    and keeps_ghost(before, after)
+}
+
+// A contest's vault is set beside the best that there was when it got its verdict.
+spec fn keeps_ghost(before: Meet, after: Meet) -> Bool {
+  if not before.is_decided() { return true }
+  identical(
+    if after.mode == :vaulting { some(after.best) } else { after.last.ghost },
+    some(before.best),
+  )
 }
 
 // Her attempts stand until the contest is over, and a contest's vault that ends is added to them.
@@ -111,7 +124,8 @@ spec fn keeps_attempts(before: Meet, after: Meet) -> Bool {
     and now.attempts == if has_ended { was.attempts + [ended] } else { was.attempts }
 }
 
-// The contest is replaced by a saved one, between vaults or in the place of one that has no verdict.
+// The contest is replaced by a saved one, between vaults or in the place of one that has no
+// verdict.
 spec fn is_resumed(before: Meet, after: Meet) -> Bool {
   is_overtaken = before.shown.verdict is none and after.contest != before.contest
   (before.mode != :vaulting or is_overtaken)
@@ -171,8 +185,8 @@ pub fn Meet.recall(edit self, earlier: Vault) {
   @best.consider(earlier)
 }
 
-// Takes up a contest from another visit or tab, if that has gone further than this one. A vault that
-// has no verdict yet is then dropped.
+// Takes up a contest from another visit or tab, if that has gone further than this one. A vault
+// that has no verdict yet is then dropped.
 pub fn Meet.resume(edit self, saved: Contest) {
   spec is_free = old @practice is none and (old @mode != :vaulting or old @shown.verdict is none)
   claim @contest == if is_free and saved.continues(old @contest) { saved } else { old @contest }
