@@ -76,10 +76,13 @@ The proofs are about the game in one open tab, and what it does with the saves t
 **The note names the stage with the largest measured loss against the best vault.**
 - Proved: if any stage lost height, the note names the one that lost most, and gives that stage's advice. A tie goes to the earlier stage. If no stage lost, none is named.
 - Proved: each stage's loss comes from the same measurements in both vaults. The five losses add up to the difference in height, so a lower vault always has a stage named.
-- Proved: in a contest and in practice, the note and the ghost use the best vault that the tab knows of as she lands. A vault that's replayed later keeps that note and that ghost.
 - Proved: the best starts as the coach's, and gives way only to a higher vault that cleared its bar. It's at least as high as each clearance in this contest, apart from any that came back from a save.
 - Only tested: taking the measurements, timing the swing, and the wording of the advice. So is saving the best vault, replaying it, and hearing of one from another tab. If that save is lost, the ghost may be lower than a clearance on her scorecard.
-- Not proved: that the best is an *earlier* vault. If another tab plays out a new best before she lands, its note compares it with itself.
+
+**A vault is never its own ghost.**
+- Proved: in a contest, the note and the ghost use the best vault that the tab knew of at her verdict, which is when the vault is first saved. In practice, which saves nothing, it's the best as she lands. A vault that's replayed later keeps that note and that ghost.
+- Only tested: that a best which another tab saves in between is taken up afterward, and that a vault that she left the page in isn't finished there if she comes back.
+- A new vault can still be just like its ghost, as when she watches the best one again in practice.
 
 **A pole or a higher grip that the note suggests would have made that attempt good for more.**
 - This is checked each time, by playing the attempt again on that gear. "A stiffer pole" or "a softer pole" means that at least one would do, which may not be the next one. A lower grip and a change of timing are suggested without being tried.

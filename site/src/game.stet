@@ -45,8 +45,10 @@ pub live frame = @shown.frame_at(@playhead)
 // The ghost stays away while she vaults.
 pub live visible_ghost = if @mode == :replay { @ghost?.vault } else { none }
 
-// Another tab may save one at any time.
+// Another tab may save one at any time. One that comes after her verdict waits until she has
+// landed.
 task recall_saved_best {
+  run while not keeper.current.is_decided()
   restart on saved.best_script
 
   script = saved.best_script else return
@@ -65,8 +67,8 @@ task count_vault_on_leaving {
   })
 }
 
-// Takes over the saved contest, which ends any vault that counts in it. Returns whether that changed
-// hers. A press then does no more, since it was meant for the contest that she saw.
+// Takes over the saved contest, which ends any vault that counts in it. Returns whether that
+// changed hers. A press then does no more, since it was meant for the contest that she saw.
 fn pick_up() -> Bool {
   if keeper.current.is_decided() { return false }
   before = copy keeper.current
@@ -132,7 +134,8 @@ fn catch_up(now_ms: F64) {
 }
 
 fn advance_vault(real_seconds: F64) {
-  // Another tab's vault may have had its verdict first, or she may have left this one and come back.
+  // Another tab's vault may have had its verdict first, or she may have left this one and come
+  // back.
   if saved.card.counted is not none and pick_up() { return }
   play_on(real_seconds)
   if @mode == :replay { finish() } else { follow_aim() }

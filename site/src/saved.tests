@@ -1,5 +1,5 @@
 import json
-import test_tabs { BrowserTab, css }
+import test_tabs { BrowserTab, becomes_true, css }
 import ./helpers { miss, open_game, vault_well }
 import ./rules/contest { Attempt }
 import ./rules/technique { Technique }
@@ -130,6 +130,19 @@ test "the ghost and the saved best go by what a vault replays to, whatever figur
   kept = json.decode<Records>(tab.stored(:local, "vault-records") else "").best
   expect kept.map(script => words.meters(script.perform().splits.reached))
     == max(reach_of(tab), words.meters(real))
+}
+
+test "a best that's saved between her verdict and her landing is the ghost from the next vault on" {
+  set_time_limit(2m)
+  tab = open_game()
+  tab.click("Vault 3.10 m")
+  helpers.vault_by_keys(tab)
+  expect becomes_true(2s, () => helpers.prompt(tab) == "Cleared!")
+  save_from_another_version(tab, Gear { pole: :oak, grip: 450 }, 513)
+  helpers.await_replay(tab)
+  expect tab.has_text(css(".summary"), "The ghost is the coach's 4.29 m.")
+  miss(tab)
+  expect tab.has_text(css(".summary"), "The ghost is your 5.13 m.")
 }
 
 test "a best from another tab is the ghost in practice, which saves nothing over it" {

@@ -177,12 +177,16 @@ fn lined_up(gear: Gear, bar: Int, retry: Retry?) -> Vault {
   if retry is some(again) { again.line_up(gear, bar) } else { Vault(gear, bar) }
 }
 
-// Offers a vault from another visit or tab as the best.
+// Offers a vault from another visit or tab as the best. It's refused while it could be the very one
+// that she's finishing.
 pub fn Meet.recall(edit self, earlier: Vault) {
-  claim if earlier.splits.reached >= earlier.bar { @best.reached() >= earlier.splits.reached }
+  claim if earlier.splits.reached >= earlier.bar and not @is_decided() {
+    @best.reached() >= earlier.splits.reached
+  }
+
   claim identical(@best, old @best) or identical(@best.vault, earlier)
 
-  @best.consider(earlier)
+  if not @is_decided() { @best.consider(earlier) }
 }
 
 // Takes up a contest from another visit or tab, if that has gone further than this one. A vault
