@@ -36,7 +36,6 @@ view Page() {
     class="game dark"
     on.keydown={keys.press(event)}
     on.keyup={keys.release(event)}
-    on.click={keys.notice_click(event)}
     on.pointermove={pointer.move(event)}
   >
     <Stage/>

@@ -36,8 +36,8 @@ pub fn press(event: KeyEvent) {
 }
 
 // A key that presses a button sends a click too, but with no count.
-pub fn notice_click(event: PointerEvent) {
-  if event.click_count > 0 { @clicked = document.active_element }
+task notice_clicks {
+  document.on_click(event => if event.detail > 0 { @clicked = document.active_element })
 }
 
 // :focus-visible can't tell, since any key turns that on.

@@ -12,7 +12,13 @@ import ../rules/prompts
 
 pub view Stage() {
   // While she waits, Tab can come back here, where Space sets her off.
-  <div class="stage" id="stage" role="group" aria-label="Stadium" tabindex={if game.mode == :ready { 0 } else { -1 }}>
+  <div
+    class="stage"
+    id="stage"
+    role="group"
+    aria-label="Stadium"
+    tabindex={if game.mode == :ready { 0 } else { -1 }}
+  >
     <canvas
       id="scene"
       role="img"
