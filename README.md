@@ -85,7 +85,7 @@ The proofs are about the game in one open tab, and what it does with the saves t
 - A new vault can still be just like its ghost, as when she watches the best one again in practice.
 
 **A pole or a higher grip that the note suggests would have made that attempt good for more.**
-- This is checked each time, by playing the attempt again on that gear. "A stiffer pole" or "a softer pole" means that at least one would do, which may not be the next one. A lower grip and a change of timing are suggested without being tried.
+- This is checked each time, by playing the attempt again on that gear. "A stiffer pole" or "a softer pole" means that at least one would do.
 - Only tested: that replay, that the wording follows it, and that a clearance is never told that it fell short.
 
 **Three misses in a row end the contest, and only cleared heights count.**

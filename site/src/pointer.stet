@@ -46,6 +46,7 @@ pub fn move(event: PointerEvent) {
   game.aim_by_pointer(moved.aim(), event.time_stamp)
 }
 
+// A tap sets her off as it lifts.
 pub fn release(event: PointerEvent) {
   is_tap = @landing is not none and event.id == @steering_id
   let_go(event)

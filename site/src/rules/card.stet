@@ -66,8 +66,8 @@ pub fn Card.is_behind(self, saved: Card) -> Bool {
   saved.contest.continues(@contest) and (saved.contest != @contest or @counted is none)
 }
 
-// Lets any vault that counts end with no more commands. Returns the contest after it, and
-// that vault.
+// Lets any vault that counts end with no more commands. Returns the contest after it, and that
+// vault.
 pub fn Card.play_out(self) -> (Contest, Script?) {
   claim (result.1 is none) == (@counted is none) and result.0.continues(@contest)
   claim if result.1 is some(ended) {

@@ -99,23 +99,28 @@ fn widened(span: (F64, F64)?, more: (F64, F64)) -> (F64, F64) {
 // The highest bar that she would have passed over and left standing. It's 0 until all of her is
 // through, and if she knocked off the real `bar`, it's below that one.
 pub fn Crossing.clearance(self, bar: Int) -> Int {
-  // Neither the real bar nor the one that she's said to be good for counts if she struck it.
-  claim result == 0 or (@has_passed_over(result) and not @has_struck(result))
-  claim result == 0 or result < bar or not @has_struck(bar)
-
-  // She's good for any bar that all of her went over and none of her touched, the real one
-  // included.
-  claim every height: Int {
-    if @has_passed_over(height) and not @has_struck(height) {
-      result >= height or (@has_struck(bar) and bar < height)
-    }
-  }
+  claim @is_good_for(result, bar)
 
   var height = @gone_over.get(0) else return 0
   for bone in 1..bone_count { height = min(height, @gone_over.get(bone) else return 0) }
   if @has_struck(bar) { height = min(height, bar) }
   while height != 0 and @has_struck(height) { height -= 1 }
   height
+}
+
+pub spec fn Crossing.is_good_for(self, reached: Int, bar: Int) -> Bool {
+  // Neither the real bar nor the one that she's said to be good for counts if she struck it.
+  is_earned = @has_passed_over(reached)
+    and not @has_struck(reached)
+    and (reached < bar or not @has_struck(bar))
+
+  // She's good for any bar that all of her went over and none of her touched. None of those is
+  // above the one that her first bone went over.
+  is_highest = every height in reached + 1..=(@gone_over.get(0) else 0) {
+    if @has_passed_over(height) and not @has_struck(height) { @has_struck(bar) and bar < height }
+  }
+
+  (reached == 0 or is_earned) and is_highest
 }
 
 pub fn Crossing.has_struck(self, bar: Int) -> Bool { @touched.has(bar) }

@@ -104,6 +104,7 @@ pub type Vault {
   // cleared.
   claim (@moments.knock is not none) == @crossing.has_struck(@bar)
   claim if @crossing.has_passed_over(@bar) and @moments.knock is none { @splits.reached >= @bar }
+  claim @crossing.is_good_for(@splits.reached, @bar)
   // She has a verdict before she comes to rest, and once it's given it doesn't change.
   claim @ticks_at_rest == 0 or @verdict is not none
   claim every pub method { old @verdict is none or @verdict == old @verdict }
