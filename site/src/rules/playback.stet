@@ -20,6 +20,8 @@ fn tempo(vault: Vault, seconds: F64) -> F64 {
 
 // Plays a live vault on from the moment `seconds`, and returns the new moment.
 pub fn play(edit vault: Vault, seconds: F64, real_seconds: F64, retry: Retry? = none) -> F64 {
+  claim vault.ticks >= old vault.ticks
+
   var moment = seconds, left = real_seconds
   while left > 0.0 {
     // Short steps keep the tempo from depending on the screen's frame rate.
