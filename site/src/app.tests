@@ -1,5 +1,5 @@
 import test_tabs { css, open_blank_tab, wait }
-import ./helpers { joules, open_game }
+import ./helpers { await_replay, joules, open_game, summary, vault_by_keys }
 
 with test_tabs
 
@@ -37,6 +37,23 @@ test "for someone who prefers less motion, the coach's vault is a still at its p
   before = joules(tab)
   wait(300ms)
   expect joules(tab) == before and before[2] > 2500.0 and tab.is_visible("Play the replay")
+}
+
+test "for someone who prefers less motion, her own replay is a still until it's played" {
+  set_time_limit(2m)
+  tab = open_game()
+  tab.set_reduced_motion(true)
+  tab.reload()
+  tab.click("Vault 3.10 m")
+  vault_by_keys(tab)
+  await_replay(tab)
+  still = joules(tab)
+  expect summary(tab).starts_with("Good for 4.24 m.") and still[2].is_near(2540.0, 10.0)
+  wait(2s)
+  expect joules(tab) == still
+  tab.click("Play the replay")
+  wait(1s)
+  expect joules(tab)[2] < still[2] - 100.0
 }
 
 test "random clicks and keys break nothing" {

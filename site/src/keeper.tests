@@ -271,6 +271,20 @@ test "a vault that's left in one tab before its verdict is dropped when she play
   expect_contest(first, "Vault 3.40 m", 0, "3.10 m", "3.10 m O")
 }
 
+test "a vault that has no verdict is dropped when she passes in another tab" {
+  set_time_limit(2m)
+  first = open_game()
+  first.click("Vault 3.10 m")
+  first.press("space")
+  wait(1s)
+  first.hide()
+  second = open_game()
+  second.click("Pass to 3.40 m")
+  switch_tabs(second, first)
+  expect prompt(first) == "The coach's vault"
+  for tab in [first, second] { expect_contest(tab, "Vault 3.40 m", 0, "–", "") }
+}
+
 test "of two vaults at one bar, the first to get its verdict is the one that counts in both tabs" {
   set_time_limit(3m)
   (first, second) = (open_game(), open_game())

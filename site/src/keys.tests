@@ -1,5 +1,5 @@
 import test_tabs { BrowserTab, becomes_true, css, wait }
-import ./helpers { await_replay, joules, miss, open_game, prompt, sprint, vault_by_keys }
+import ./helpers { await_replay, joules, miss, open_game, prompt, sprint, summary, vault_by_keys }
 
 with test_tabs
 
@@ -171,4 +171,52 @@ test "Space opens the lesson that Tab has reached, and Tab leads back to the sta
   tab_to(tab, css("#stage"), key: "shift+tab")
   tab.press("space")
   expect is_on_her_way(tab)
+}
+
+test "a right click, Ctrl+Space and Alt+Space don't set her off" {
+  tab = open_game()
+  tab.click("Vault 3.10 m")
+  tab.right_click(css("#scene"))
+  wait(500ms)
+  expect prompt(tab) == "Tap to set off"
+  for chord in ["ctrl+space", "alt+space"] {
+    tab.press(chord)
+    wait(500ms)
+    expect prompt(tab) == "Tap to set off"
+  }
+
+  tab.press("space")
+  wait(500ms)
+  expect prompt(tab) == "Tap on each mark"
+}
+
+test "the arrows move the grip's slider while she waits, and not on the runway" {
+  tab = open_game()
+  tab.click("Vault 3.10 m")
+  tab.focus("Grip")
+  for key in ["right", "up"] { tab.press(key) }
+  wait(500ms)
+  expect tab.texts(css(".grip output")) == ["3.90 m"] and prompt(tab) == "Tap to set off"
+  tab.press("space")
+  wait(500ms)
+  tab.press("right")
+  expect tab.texts(css(".grip output")) == ["3.90 m"] and prompt(tab) == "Tap on each mark"
+}
+
+test "↑ that was down as she switched tabs is no longer held when she comes back" {
+  set_time_limit(2m)
+  (is_switched, outcome, reach) =
+    each((true, "Missed 3.10 m", "2.85"), (false, "Cleared 3.10 m", "3.53"))
+  tab = open_game()
+  tab.key_down("up")
+  tab.click("Vault 3.10 m")
+  if is_switched {
+    tab.hide()
+    tab.show()
+  }
+
+  sprint(() => tab.press("space"))
+  await_replay(tab)
+  expect tab.texts(css(".note h2")) == [outcome] and summary(tab).starts_with("Good for {reach} m.")
+  expect tab.has_text(css(".advice"), "She hung from the pole and never swung.") == is_switched
 }

@@ -70,3 +70,22 @@ test "a retry sounds only the taps that come after it starts"
   helpers.await_replay(tab)
   expect Speaker.pitches == run_up + fanfare + run_up[4..] + fanfare
 }
+
+test "nothing is played while the sound is off, or left over for when it's turned on"
+    with test_tabs, Speaker = Listener {} {
+  set_time_limit(2m)
+  tab = open_game()
+  tab.click("Turn sound off")
+  helpers.vault_well(tab)
+  expect Speaker.pitches.is_empty() and tab.texts(css(".scorecard li")) == ["3.10 m O"]
+
+  tab.click("Turn sound on")
+  tab.click("Vault 3.40 m")
+  tab.press("space")
+  wait(1380ms)
+  tab.press("space")
+  helpers.await_replay(tab)
+
+  // A poor tap's thud, and the pole's groan.
+  expect Speaker.pitches == [150.0, 190.0, sigh]
+}

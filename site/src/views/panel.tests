@@ -96,3 +96,15 @@ test "a pass after two misses keeps them, though she also passed before her firs
   expect tab.texts(css(".scorecard li")) == ["3.40 m XX", "3.70 m X"]
   expect tab.texts(css(".result p")) == ["No height cleared"]
 }
+
+test "she can pass as far as 5.50 m and no further, even after a reload" {
+  set_time_limit(2m)
+  tab = open_game()
+  for _ in 0..22 { tab.click(css(".scorecard button")) }
+  tab.click("Pass to 5.50 m")
+  expect tab.count(css(".scorecard button")) == 0 and tab.is_visible("Vault 5.50 m")
+  tab.reload()
+  expect tab.count(css(".scorecard button")) == 0 and tab.is_visible("Vault 5.50 m")
+  tab.click("Practice")
+  expect tab.value("Bar") == "550" and tab.is_visible("Vault 5.50 m")
+}
