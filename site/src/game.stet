@@ -1,13 +1,13 @@
 // The page's controls, and the clock that moves the meet.
 import browser
 import ./keeper { change }
+import ./playhead
 import ./rules/contest { Contest }
 import ./rules/gear { Gear }
-import ./rules/playback
 import ./rules/practice { Setting }
 import ./rules/retry { Kind }
 import ./saved
-import ./rules/vault { Aim, Vault }
+import ./rules/vault { Aim }
 
 // A hidden tab gets no frames, so a longer gap than this counts as a pause.
 const longest_gap_ms = 100.0
@@ -31,16 +31,11 @@ pub live latest_review = @session?.vaults.first()?.review else keeper.current.la
 // Practice goes on even after three misses.
 pub live is_over = @contest.is_over() and not @is_practice
 
-// The moment that's showing, in the vault's own seconds.
-var playhead = opening_moment(@shown)
 var clock_ms = 0.0
-pub var is_paused = prefers_stillness()
 
 // How far through the motion the keys and the pointer each want her to be.
 var keys_aim: Aim = 0
 var pointer_aim: Aim = 0
-
-pub live frame = @shown.frame_at(@playhead)
 
 // The ghost stays away while she vaults.
 pub live visible_ghost = if @mode == :replay { @ghost?.vault } else { none }
@@ -89,7 +84,7 @@ fn follow_saved() {
   if @is_practice or kept == @contest or not kept.continues(@contest) { return }
   if keeper.current.is_decided() {
     // The other tab has played this vault out, and it has to end the same way here.
-    while @mode == :vaulting { play_on(1.0) }
+    while @mode == :vaulting { playhead.play_vault(1.0) }
     finish()
   }
 
@@ -109,13 +104,6 @@ fn remeasure_saved_best() {
   saved.remeasure(script, script.perform().splits.reached)
 }
 
-fn prefers_stillness() -> Bool { Window.matches_media("(prefers-reduced-motion: reduce)") }
-
-// For someone who prefers less motion, a replay opens as a still of the top of the vault.
-fn opening_moment(replayed: Vault) -> F64 {
-  if prefers_stillness() { replayed.moments.peak } else { playback.replay_start(replayed) }
-}
-
 task keep_time {
   loop { catch_up(await Window.next_frame()) }
 }
@@ -129,7 +117,7 @@ fn catch_up(now_ms: F64) {
   match @mode {
     :ready => {}
     :vaulting => advance_vault(seconds)
-    :replay => if not @is_paused { @playhead = playback.advance(@shown, @playhead, seconds) }
+    :replay => playhead.play_replay(seconds)
   }
 }
 
@@ -137,12 +125,8 @@ fn advance_vault(real_seconds: F64) {
   // Another tab's vault may have had its verdict first, or she may have left this one and come
   // back.
   if saved.card.counted is not none and pick_up() { return }
-  play_on(real_seconds)
+  playhead.play_vault(real_seconds)
   if @mode == :replay { finish() } else { follow_aim() }
-}
-
-fn play_on(real_seconds: F64) {
-  change((edit meet) => { @playhead = meet.play(@playhead, real_seconds) })
 }
 
 // She follows whichever asks for more, so that one that's only nudged can't hold her back.
@@ -156,17 +140,12 @@ fn finish() {
     remeasure_saved_best()
     saved.add_attempt(finished)
   }
-
-  rewind()
 }
 
-// Goes to the start of a replay, or of a vault that's yet to be played.
+// The last vault's drag mustn't steer the next one.
 fn rewind() {
-  if @mode == :replay {
-    (@playhead, @is_paused) = (opening_moment(@shown), prefers_stillness())
-  } else {
-    (@playhead, @pointer_aim) = (@shown.seconds(), 0)
-  }
+  playhead.rewind()
+  @pointer_aim = 0
 }
 
 pub fn get_ready() {
@@ -233,13 +212,4 @@ pub fn aim_by_pointer(aim: Aim, now_ms: F64) {
   catch_up(now_ms)
   @pointer_aim = aim
   follow_aim()
-}
-
-pub fn toggle_pause() { @is_paused = not @is_paused }
-
-// Stops the replay at a place along the ribbon.
-pub fn scrub(along: F64) {
-  if @mode != :replay { return }
-  @playhead = @shown.frame_along(along).seconds
-  @is_paused = true
 }

@@ -1,5 +1,5 @@
 // How to play. The step that the stadium is showing lights up.
-import ../game
+import ../playhead
 import ../rules/stages { Stage }
 
 table instruction(stage: Stage) -> Str {
@@ -11,7 +11,7 @@ table instruction(stage: Stage) -> Str {
 }
 
 pub view Lesson() {
-  live current = game.frame.stage
+  live current = playhead.frame.stage
 
   <section class="lesson">
     <h2>"One motion, five stages"</h2>

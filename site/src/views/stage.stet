@@ -7,6 +7,7 @@ import ../draw/brush
 import ../draw/scene
 import ../draw/guide
 import ../game
+import ../playhead
 import ../pointer
 import ../rules/prompts
 
@@ -88,7 +89,7 @@ fn paint(canvas: HTMLCanvasElement) {
   loop {
     _ = await Window.next_frame()
     ready = brush.prepare(canvas) else continue
-    scene.draw(ready, game.shown, game.frame, game.visible_ghost)
+    scene.draw(ready, game.shown, playhead.frame, game.visible_ghost)
     if current_prompt().is_steering and pointer.gesture is some(drag) {
       guide.draw(ready, drag, game.shown.progress())
     }

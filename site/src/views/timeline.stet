@@ -4,11 +4,12 @@ import icons { Icon }
 import ../draw/brush
 import ../draw/ribbon
 import ../game
+import ../playhead
 
 const scrub_steps = 200
 
 pub view Timeline() {
-  live place = (game.frame.along * F64(scrub_steps)).round().to_int_clamped()
+  live place = (playhead.frame.along * F64(scrub_steps)).round().to_int_clamped()
 
   <section class="timeline" aria-label="Energy">
     <header>
@@ -18,18 +19,18 @@ pub view Timeline() {
       } else {
         <button
           class="ghost icon small"
-          aria-label={if game.is_paused { "Play the replay" } else { "Pause the replay" }}
+          aria-label={if playhead.is_paused { "Play the replay" } else { "Pause the replay" }}
           disabled={game.mode != :replay}
-          on.click={game.toggle_pause()}
+          on.click={playhead.toggle_pause()}
         >
-          <Icon name={if game.is_paused { icons.play } else { icons.pause }}/>
+          <Icon name={if playhead.is_paused { icons.play } else { icons.pause }}/>
         </button>
       }
       <dl class="legend">
-        <Account name="Speed" tone="speed" joules={game.frame.energy.speed}/>
-        <Account name="Bend" tone="bend" joules={game.frame.energy.bend}/>
-        <Account name="Height" tone="height" joules={game.frame.energy.height}/>
-        <Account name="Lost" tone="lost" joules={game.frame.energy.lost}/>
+        <Account name="Speed" tone="speed" joules={playhead.frame.energy.speed}/>
+        <Account name="Bend" tone="bend" joules={playhead.frame.energy.bend}/>
+        <Account name="Height" tone="height" joules={playhead.frame.energy.height}/>
+        <Account name="Lost" tone="lost" joules={playhead.frame.energy.lost}/>
       </dl>
       if game.visible_ghost is not none { <span class="ghost-key">"Ghost's total"</span> }
     </header>
@@ -50,7 +51,7 @@ pub view Timeline() {
         max={scrub_steps}
         disabled={game.mode != :replay}
         value={@place}
-        on.input={game.scrub(F64(value) / F64(scrub_steps))}
+        on.input={playhead.scrub(F64(value) / F64(scrub_steps))}
       />
     </div>
   </section>
@@ -67,7 +68,7 @@ fn paint(canvas: HTMLCanvasElement) {
   loop {
     _ = await Window.next_frame()
     ready = brush.prepare(canvas) else continue
-    ribbon.draw_flat(ready, game.shown.frames, game.frame)
+    ribbon.draw_flat(ready, game.shown.frames, playhead.frame)
     if game.visible_ghost is some(ghost) { ribbon.draw_outline(ready, ghost.frames) }
   }
 }
