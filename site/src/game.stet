@@ -2,12 +2,12 @@
 import browser
 import ./keeper { change }
 import ./playhead
-import ./rules/contest { Contest }
 import ./rules/gear { Gear }
 import ./rules/practice { Setting }
 import ./rules/retry { Kind }
-import ./saved
 import ./rules/vault { Aim }
+import ./saved
+import ./sync
 
 // A hidden tab gets no frames, so a longer gap than this counts as a pause.
 const longest_gap_ms = 100.0
@@ -40,70 +40,6 @@ var pointer_aim: Aim = 0
 // The ghost stays away while she vaults.
 pub live visible_ghost = if @mode == :replay { @ghost?.vault } else { none }
 
-// Another tab may save one at any time. One that comes after her verdict waits until she has
-// landed.
-task recall_saved_best {
-  run while not keeper.current.is_decided()
-  restart on saved.best_script
-
-  script = saved.best_script else return
-  change((edit meet) => meet.recall(script.perform()))
-}
-
-task pick_up_on_opening {
-  remeasure_saved_best()
-  _ = pick_up()
-}
-
-// A reload or a closed tab sends this. A killed browser, or a tab that it drops, doesn't.
-task count_vault_on_leaving {
-  window.on_pagehide(_ => {
-    if @mode == :vaulting and not pick_up() { keeper.leave() }
-  })
-}
-
-// Takes over the saved contest, which ends any vault that counts in it. Returns whether that
-// changed hers. A press then does no more, since it was meant for the contest that she saw.
-fn pick_up() -> Bool {
-  if keeper.current.is_decided() { return false }
-  before = copy keeper.current
-  if before.practice is not none { return false }
-  resume(saved.play_out(before))
-  @contest != before.contest
-}
-
-task follow_other_tabs {
-  restart on saved.card.contest, @is_practice
-
-  follow_saved()
-}
-
-// A tab that only looks on leaves another's vault alone until it has ended.
-fn follow_saved() {
-  kept = saved.newest_card().contest
-  if @is_practice or kept == @contest or not kept.continues(@contest) { return }
-  if keeper.current.is_decided() {
-    // The other tab has played this vault out, and it has to end the same way here.
-    while @mode == :vaulting { playhead.play_vault(1.0) }
-    finish()
-  }
-
-  resume(kept)
-}
-
-fn resume(kept: Contest) {
-  was = keeper.current.mode
-  change((edit meet) => meet.resume(kept))
-  if was == :ready or @mode != was { rewind() }
-}
-
-// The saved height is corrected as the page opens and as a vault ends, and not whenever it changes.
-// Otherwise tabs of two versions would correct each other without end.
-fn remeasure_saved_best() {
-  script = saved.best_script else return
-  saved.remeasure(script, script.perform().splits.reached)
-}
-
 task keep_time {
   loop { catch_up(await Window.next_frame()) }
 }
@@ -111,7 +47,7 @@ task keep_time {
 // Input calls this too, so a tap is judged by when it came and not by the frame before it.
 fn catch_up(now_ms: F64) {
   // She may have played on in another tab during a pause.
-  if now_ms - @clock_ms > longest_gap_ms { follow_saved() }
+  if now_ms - @clock_ms > longest_gap_ms { sync.resume_as_saved() }
   seconds = (now_ms - @clock_ms).clamp(0.0, longest_gap_ms) / 1000.0
   @clock_ms = max(now_ms, @clock_ms)
   match @mode {
@@ -122,24 +58,14 @@ fn catch_up(now_ms: F64) {
 }
 
 fn advance_vault(real_seconds: F64) {
-  // Another tab's vault may have had its verdict first, or she may have left this one and come
-  // back.
-  if saved.card.counted is not none and pick_up() { return }
+  if sync.drop_if_overtaken() { return }
   playhead.play_vault(real_seconds)
-  if @mode == :replay { finish() } else { follow_aim() }
+  if @mode == :replay { sync.record_landed_vault() } else { follow_aim() }
 }
 
 // She follows whichever asks for more, so that one that's only nudged can't hold her back.
 fn follow_aim() {
   change((edit meet) => meet.obey(:aim(max(@keys_aim, @pointer_aim))))
-}
-
-fn finish() {
-  finished = copy keeper.current
-  if finished.practice is none {
-    remeasure_saved_best()
-    saved.add_attempt(finished)
-  }
 }
 
 // The last vault's drag mustn't steer the next one.
@@ -149,8 +75,7 @@ fn rewind() {
 }
 
 pub fn get_ready() {
-  if pick_up() { return }
-  change((edit meet) => meet.get_ready())
+  sync.press((edit meet) => meet.get_ready())
   if @mode == :ready { rewind() }
 }
 
@@ -191,15 +116,13 @@ pub fn choose(gear: Gear) {
   saved.set_gear(@chosen)
 }
 
-pub fn pass() {
-  if not pick_up() { change((edit meet) => meet.pass()) }
-}
+pub fn pass() { sync.press((edit meet) => meet.pass()) }
 
 // The first tap sets her off.
 pub fn tap(now_ms: F64) {
   catch_up(now_ms)
-  if @mode != :replay and pick_up() { return }
-  change((edit meet) => if meet.mode == :ready { meet.set_off() } else { meet.obey(:tap) })
+  if @mode == :replay { return }
+  sync.press((edit meet) => if meet.mode == :ready { meet.set_off() } else { meet.obey(:tap) })
 }
 
 pub fn aim_by_keys(aim: Aim, now_ms: F64) {

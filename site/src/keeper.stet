@@ -16,9 +16,3 @@ pub fn change(step: fn(edit Meet)) {
   if Card.of(next) != Card.of(@meet) { saved.set_card(Card.of(next)) }
   @meet = next
 }
-
-// Makes a contest's vault that's under way count, though it has no verdict yet.
-pub fn leave() {
-  card = Card.on_leaving(@meet)
-  if card.counted is not none { saved.set_card(card) }
-}

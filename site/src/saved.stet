@@ -1,9 +1,9 @@
 // What the browser remembers. The game keeps its own copies, so it plays on if a save fails.
+// sync.stet says when the contest and the records are saved and taken up.
 import storage
 import ./rules/card { Card }
 import ./rules/contest { Contest }
 import ./rules/gear { Gear }
-import ./rules/meet { Meet }
 import ./rules/records { Records, Script }
 
 live record_slot = storage.slot("vault-records", Records {})
@@ -29,24 +29,7 @@ pub fn newest_card() -> Card {
   @card
 }
 
-// Saves her last attempt in the contest, if it's a record.
-pub fn add_attempt(meet: Meet) {
-  proved require meet.practice is none
-
-  @record_slot.change(it => it.add(Script.of(meet.last.vault)))
-}
-
-// Returns the saved contest once any vault that counts is in it, and saves that vault if
-// it's a record. If her own contest couldn't be saved, it returns that one.
-pub fn play_out(meet: Meet) -> Contest {
-  proved require meet.practice is none
-
-  kept = newest_card()
-  if not kept.contest.continues(meet.contest) { return meet.contest }
-  (contest, ended) = kept.play_out()
-  if ended is some(script) { @record_slot.change(it => it.add(script)) }
-  contest
-}
+pub fn add_to_records(script: Script) { @record_slot.change(it => it.add(script)) }
 
 pub fn set_card(latest: Card) {
   if not latest.is_behind(newest_card()) { @card_slot.set(latest) }
