@@ -1,10 +1,9 @@
 import ./gear { Gear, Grip, Pole }
 import ./technique { Technique, perform }
+import ./trials { Share, bar_between, between, sound, suited }
 import ./vault { Aim }
 
-const sound = Technique { stride_error: 0.5 }
-
-fn says(stage: Stage, technique: Technique, words: Str, gear: Gear = Gear { grip: 395 }) -> Bool {
+fn says(stage: Stage, technique: Technique, words: Str, gear: Gear = suited) -> Bool {
   about(stage, perform(technique, gear, 400)).contains(words)
 }
 
@@ -94,17 +93,15 @@ test "a stall on the softest pole isn't told to take a softer one" {
   expect about(:rise, slow).ends_with("Run faster, or take a lower grip.")
 }
 
-type Hundredths = Int where 0 <= it <= 100
-
 test "no advice asks for a pole or a grip that isn't in the locker" (
-  stride: Hundredths,
-  swing: Hundredths,
-  turn: Hundredths,
+  stride: Share,
+  swing: Share,
+  turn: Share,
 ) {
   technique = Technique {
-    stride_error: F64(stride) / 100.0,
-    swing_delay: F64(swing) / 200.0,
-    turn_lead: F64(turn) / 150.0,
+    stride_error: between(0.0, 1.0, stride),
+    swing_delay: between(0.0, 0.5, swing),
+    turn_lead: between(0.0, 2.0 / 3.0, turn),
   }
 
   for pole in [Pole.reed, Pole.oak] {
@@ -118,24 +115,17 @@ test "no advice asks for a pole or a grip that isn't in the locker" (
 }
 
 // Any vault from a jog to a sprint, with any timing, at a bar from 3.10 m to 4.60 m.
-data Trial {
-  gear: Gear,
-  stride: Hundredths?,
-  plant: Hundredths,
-  swing: Hundredths,
-  turn: Hundredths,
-  bar: Hundredths,
-}
+data Trial { gear: Gear, stride: Share?, plant: Share, swing: Share, turn: Share, bar: Share }
 
 fn Trial.vault(self) -> Vault {
   technique = Technique {
-    stride_error: @stride.map(error => F64(error) / 100.0),
-    plant_error: F64(@plant) / 100.0,
-    swing_delay: F64(@swing) / 200.0,
-    turn_lead: F64(@turn) / 150.0,
+    stride_error: @stride.map(share => between(0.0, 1.0, share)),
+    plant_error: between(0.0, 1.0, @plant),
+    swing_delay: between(0.0, 0.5, @swing),
+    turn_lead: between(0.0, 2.0 / 3.0, @turn),
   }
 
-  perform(technique, @gear, 310 + 3 * @bar / 2)
+  perform(technique, @gear, bar_between(310, 460, @bar))
 }
 
 // Whether her taps and drags, at the same moments and the same bar, are good for more on this gear.

@@ -1,4 +1,6 @@
 import ./technique { Technique }
+import ./trials { watch_attempt }
+import ./vault { Vault }
 
 // This is what players have in their browsers, so it has to go on being read.
 const two_attempts = `{"contest":{"number":2,"bar":370,"attempts":[{"bar":310,"reached":429},`
@@ -37,6 +39,13 @@ test "a damaged card isn't read" {
   expect Card.read(text) is none
 }
 
+// Gets her ready, and returns the vault that this drawn swing and turn would make.
+fn line_up(edit meet: Meet, delay: u8, lead: u8) -> Vault {
+  meet.get_ready()
+  steering = Technique { swing_delay: F64(delay) / 400.0, turn_lead: F64(lead) / 400.0 }
+  technique.perform(steering, meet.chosen, meet.contest.bar)
+}
+
 test "a vault that's cut short at any moment counts once, with any verdict that she was shown" (
   gear: Gear,
   passes: u8,
@@ -45,32 +54,23 @@ test "a vault that's cut short at any moment counts once, with any verdict that 
 ) {
   var meet = Meet(gear)
   for _ in 0..passes % 12 { meet.pass() }
-  meet.get_ready()
-  meet.set_off()
-  steering = Technique { swing_delay: F64(delay) / 400.0, turn_lead: F64(lead) / 400.0 }
-  bar = meet.contest.bar
-  planned = technique.perform(steering, gear, bar)
+  planned = line_up(edit meet, delay, lead)
 
   var before = meet.shown.verdict
-  while meet.mode == :vaulting {
-    for cue in planned.cues {
-      if cue.tick == meet.shown.ticks { meet.obey(cue.command) }
-    }
-
-    verdict = meet.shown.verdict
-    if verdict != before or meet.shown.ticks % 1000 == 0 {
-      card = Card.read(json.encode(Card.on_leaving(meet))) else panic("it was just written")
+  watch_attempt(edit meet, planned, now => {
+    verdict = now.shown.verdict
+    if now.mode == :vaulting and (verdict != before or now.shown.ticks % 1000 == 0) {
+      card = Card.read(json.encode(Card.on_leaving(now))) else panic("it was just written")
       attempts = card.play_out().0.attempts
-      expect attempts.size == 1 and attempts[0].bar == bar
+      expect attempts.size == 1 and attempts[0].bar == planned.bar
       expect verdict is none or attempts[0].is_cleared() == (verdict == :cleared)
 
       // If the browser is killed instead, it's only the verdict that makes it count.
-      expect Card.of(meet).play_out().0.attempts == if verdict is none { [] } else { attempts }
+      expect Card.of(now).play_out().0.attempts == if verdict is none { [] } else { attempts }
     }
 
     before = verdict
-    _ = meet.play(meet.shown.seconds(), 0.001)
-  }
+  })
 
   expect meet.shown.cues == planned.cues and Card.of(meet).play_out() == (meet.contest, none)
 }
@@ -85,18 +85,10 @@ test "whichever save is the last to be kept, it gives her only marks that she ma
 ) {
   var meet = Meet(gear), saves = List<Card>()
   for (delay, lead) in timings {
-    meet.get_ready()
-    meet.set_off()
-    steering = Technique { swing_delay: F64(delay) / 400.0, turn_lead: F64(lead) / 400.0 }
-    planned = technique.perform(steering, gear, meet.contest.bar)
-    while meet.mode == :vaulting {
-      for cue in planned.cues {
-        if cue.tick == meet.shown.ticks { meet.obey(cue.command) }
-      }
-
-      _ = meet.play(meet.shown.seconds(), 0.001)
-      if saves.last() != Card.of(meet) { saves.push(Card.of(meet)) }
-    }
+    planned = line_up(edit meet, delay, lead)
+    watch_attempt(edit meet, planned, now => {
+      if saves.last() != Card.of(now) { saves.push(Card.of(now)) }
+    })
   }
 
   for save in saves {

@@ -1,10 +1,13 @@
 import ./approach { Approach, running_height }
 import ./gear { Pole }
+import ./trials { Share, between }
 
 const tick = 0.002
 
 type Speed = Int where 60 <= it <= 90
-type Hundredths = Int where 0 <= it <= 150
+
+// A drawn moment to swing or to turn, in seconds after the takeoff.
+fn moment(share: Share) -> F64 { between(0.0, 1.5, share) }
 
 data Jump { flight: Flight, ledger: Ledger }
 
@@ -39,13 +42,13 @@ fn landed(gear: Gear, speed: Int, swing_at: F64) -> Jump {
 test "the books match the motion that's drawn" (
   gear: Gear,
   speed: Speed,
-  swing: Hundredths,
-  turn: Hundredths?,
+  swing: Share,
+  turn: Share?,
 ) {
   var jump = take_off(gear, speed)
   loop {
     before = jump.flight.center(jump.ledger)
-    jump.step(F64(swing) / 100.0, turn_at: F64(turn else 9900) / 100.0)
+    jump.step(moment(swing), turn_at: turn.map(moment) else 99.0)
     if jump.flight.has_landed { return }
     ledger = jump.ledger
     measured_speed = (jump.flight.center(ledger) - before).length() / tick
@@ -60,12 +63,12 @@ fn Jump.reach(self) -> Vector { @flight.joints(@ledger).hand - @flight.center(@l
 
 // The joules that her muscles add between takeoff and landing. No step may add more than the pole's
 // force times the distance that she moved her hand.
-fn effort_in_the_air(gear: Gear, speed: Int, swing: Int, turn: Int) -> F64 {
+fn effort_in_the_air(gear: Gear, speed: Int, swing_at: F64, turn_at: F64) -> F64 {
   var jump = take_off(gear, speed)
   run_work = jump.ledger.worked
   while not jump.flight.has_landed {
     before = copy jump
-    jump.step(F64(swing) / 100.0, turn_at: F64(turn) / 100.0)
+    jump.step(swing_at, turn_at: turn_at)
     moved = (jump.reach() - before.reach()).length()
     squeeze = gear.length() - (before.flight.pole_top(before.ledger) - pit.box).length()
     force = if before.flight.is_on_pole() { gear.force(squeeze + moved) } else { 0.0 }
@@ -78,20 +81,20 @@ fn effort_in_the_air(gear: Gear, speed: Int, swing: Int, turn: Int) -> F64 {
 test "in the air, her muscles add no more than a push on the pole could" (
   gear: Gear,
   speed: Speed,
-  swing: Hundredths,
-  turn: Hundredths,
+  swing: Share,
+  turn: Share,
 ) {
-  expect effort_in_the_air(gear, speed, swing, turn) < 1350.0
+  expect effort_in_the_air(gear, speed, moment(swing), moment(turn)) < 1350.0
 }
 
 test "if she only hangs, her muscles add nothing on any pole" {
   gear = Gear { pole: each(Pole.all), grip: each(360, 410, 460) }
-  expect effort_in_the_air(gear, each(69, 86), 9900, 9900) == 0.0
+  expect effort_in_the_air(gear, each(69, 86), 99.0, 99.0) == 0.0
 }
 
 // This was the most in a survey of 30,000 flights.
 test "her hardest pull adds about 1,300 J" {
-  expect effort_in_the_air(Gear { pole: :willow, grip: 360 }, 66, 20, 20).is_near(1304.0, 5.0)
+  expect effort_in_the_air(Gear { pole: :willow, grip: 360 }, 66, 0.2, 0.2).is_near(1304.0, 5.0)
 }
 
 test "without a swing, she can't rise above what her run paid for" (gear: Gear, speed: Speed) {
@@ -158,10 +161,10 @@ fn check_pushes(gear: Gear, speed: Int, swing_at: F64, turn_at: F64) -> F64 {
 test "however she moves, the pole pushes with the force that its bend gives" (
   gear: Gear,
   speed: Speed,
-  swing: Hundredths,
-  turn: Hundredths,
+  swing: Share,
+  turn: Share,
 ) {
-  _ = check_pushes(gear, speed, F64(swing) / 100.0, F64(turn) / 100.0)
+  _ = check_pushes(gear, speed, moment(swing), moment(turn))
 }
 
 test "every pole pushes with the force that its bend gives, from the hang to late in the turn" {

@@ -2,20 +2,14 @@ import ./gear { Grip }
 import ./technique { Technique, perform }
 import ./stages
 import ./records
+import ./trials { idle, watch_attempt }
 
-// Plays a whole vault a tick at a time, with the commands that make `planned`.
 fn Meet.attempt(edit self, planned: Vault) {
-  @set_off()
-  for cue in planned.cues {
-    while @shown.ticks < cue.tick { _ = @play(@shown.seconds(), 0.001) }
-    @obey(cue.command)
-  }
-
-  while @mode == :vaulting { _ = @play(@shown.seconds(), 0.1) }
+  watch_attempt(edit self, planned, _ => {}, coasting: 0.1)
 }
 
 table Form | technique: Technique {
-  idle     | Technique { stride_error: none, plant_error: none, swing_delay: 99.0 }
+  idle     | idle
   ragged   | Technique { stride_error: 0.85, turn_lead: 0.3 }
   perfect  | Technique {}
 }

@@ -1,10 +1,11 @@
 import ./gear { Gear, Pole }
 import ./technique { Technique, perform }
+import ./trials { Share, bar_between, between, sound, suited }
 import ./vault { Aim }
 
 // Plays as someone would who does what each prompt says, a quarter of a second after it appears.
 fn follow(bar: Int) -> List<Prompt> {
-  var vault = Vault(Gear { grip: 395 }, bar), seen = List<Prompt>(), ticks_since = 0
+  var vault = Vault(suited, bar), seen = List<Prompt>(), ticks_since = 0
   while not vault.is_finished() {
     now = prompt(vault)
     ticks_since += 1
@@ -13,7 +14,7 @@ fn follow(bar: Int) -> List<Prompt> {
       ticks_since = 0
     }
 
-    if vault.flight is none { Technique { stride_error: 0.5 }.steer(edit vault) }
+    if vault.flight is none { sound.steer(edit vault) }
     if ticks_since == 38 and now == :swing { vault.obey(:aim(100)) }
     if ticks_since == 38 and now == :turn { vault.obey(:aim(200)) }
     vault.tick()
@@ -64,25 +65,23 @@ fn expect_one_verdict(gear: Gear, bar: Int, steer: fn(edit Vault)) {
   expect is_cheered_in_the_air == is_cleared
 }
 
-type Hundredths = Int where 0 <= it <= 100
-
 test "however she's steered, she gets one verdict, and it's the scorecard's" (
   gear: Gear,
-  stride: Hundredths,
-  swing: Hundredths,
-  turn: Hundredths,
+  stride: Share,
+  swing: Share,
+  turn: Share,
   drags: [(u8, Aim)],
-  bar: Hundredths,
+  bar: Share,
 ) {
   technique = Technique {
-    stride_error: F64(stride) / 100.0,
-    swing_delay: F64(swing) / 200.0,
-    turn_lead: F64(turn) / 200.0,
+    stride_error: between(0.0, 1.0, stride),
+    swing_delay: between(0.0, 0.5, swing),
+    turn_lead: between(0.0, 0.5, turn),
   }
 
   // Once she has begun to turn, each drag waits its number of ticks after the one before.
   var next = 0, waited = 0
-  expect_one_verdict(gear, 310 + bar, (edit vault) => {
+  expect_one_verdict(gear, bar_between(310, 410, bar), (edit vault) => {
     if vault.progress() <= turn_begun { return technique.steer(edit vault) }
     (wait, aim) = drags.get(next) else return
     waited += 1

@@ -1,6 +1,7 @@
 import ./coach
 import ./gear { Gear, Grip, Pole }
 import ./technique { Technique, perform }
+import ./trials { Share, between, sound, suited }
 
 test "a higher vault is the new best only if it cleared its bar" {
   best = coach.demonstrate()
@@ -14,9 +15,6 @@ test "a vault that only equals the best doesn't replace it, and has no fault" {
   review = Review.of(coach.demonstrate(), coach.demonstrate())
   expect not review.is_new_best() and review.weakest is none and review.advice == ""
 }
-
-const sound = Technique { stride_error: 0.5 }
-const suited = Gear { grip: 395 }
 
 test "a slip in each stage gets that stage's name and advice" {
   slips: List<(Stage, Technique, Gear, Text)> = [
@@ -41,20 +39,18 @@ table phrases(stage: Stage) -> List<Text> {
   :turn  => ["stalled", "peaked", "She turned", "without turning", "time to turn", "from her push"]
 }
 
-type Hundredths = Int where 0 <= it <= 120
-
 test "however she vaults, the advice is about the stage that's named" (
   gear: Gear,
-  stride: Hundredths?,
-  plant: Hundredths?,
-  swing: Hundredths,
-  turn: Hundredths,
+  stride: Share?,
+  plant: Share?,
+  swing: Share,
+  turn: Share,
 ) {
   technique = Technique {
-    stride_error: stride.map(error => F64(error) / 100.0),
-    plant_error: plant.map(error => F64(error) / -100.0),
-    swing_delay: F64(swing) / 200.0,
-    turn_lead: F64(turn) / 100.0,
+    stride_error: stride.map(share => between(0.0, 1.2, share)),
+    plant_error: plant.map(share => between(0.0, -1.2, share)),
+    swing_delay: between(0.0, 0.6, swing),
+    turn_lead: between(0.0, 1.2, turn),
   }
 
   review = Review.of(perform(technique, gear, 400), coach.demonstrate())

@@ -3,11 +3,9 @@ import ./body { Joints }
 import ./energy
 import ./gear { Pole }
 import ./stages { Stage }
+import ./trials { Share, between, idle, sound, suited }
 import ./vault { Command }
 import ./vector { Vector }
-
-const sound = Technique { stride_error: 0.5 }
-const suited = Gear { grip: 395 }
 
 fn reach(technique: Technique, gear: Gear = suited) -> Int {
   perform(technique, gear, 400).splits.reached
@@ -15,7 +13,7 @@ fn reach(technique: Technique, gear: Gear = suited) -> Int {
 
 test "a sound vault clears well over the opening height, and doing nothing doesn't" {
   expect 440 <= reach(sound) <= 480
-  expect reach(Technique { stride_error: none, plant_error: none, swing_delay: 99.0 }) < 310
+  expect reach(idle) < 310
 }
 
 test "the default gear clears the opening height after a ragged run or a perfect one" {
@@ -192,17 +190,10 @@ test "a turn so late that her legs come back into the bar is a miss" {
   expect vault.splits.reached < 340 < reach(late_turn, vault.gear)
 }
 
-type Percent = Int where 0 <= it <= 100
-
-// The number that's this far from `low` to `high`.
-fn between(low: F64, high: F64, percent: Percent) -> F64 {
-  low + (high - low) * F64(percent) / 100.0
-}
-
 test "however she vaults, a bar that any of her goes through falls and doesn't count" (
   gear: Gear,
-  swing: Percent,
-  turn: Percent,
+  swing: Share,
+  turn: Share,
 ) {
   technique = Technique {
     swing_delay: between(0.0, 0.5, swing),
@@ -221,8 +212,8 @@ test "however she vaults, a bar that any of her goes through falls and doesn't c
 
 test "a well-timed vault clears the lower bars too, unless a foot hits one on the way up" (
   gear: Gear,
-  swing: Percent,
-  turn: Percent,
+  swing: Share,
+  turn: Share,
 ) {
   technique = Technique {
     swing_delay: between(0.15, 0.28, swing),
@@ -295,9 +286,9 @@ fn expect_fair_judging(technique: Technique, gear: Gear) {
 
 test "however she vaults, a bar that she doesn't touch stays up, and counts if she went over it" (
   gear: Gear,
-  stride: Percent,
-  swing: Percent,
-  turn: Percent,
+  stride: Share,
+  swing: Share,
+  turn: Share,
 ) {
   set_time_limit(2m)
   technique = Technique {

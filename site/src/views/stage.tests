@@ -4,7 +4,8 @@ import ../draw/colors
 import ../helpers { await_replay, hex, miss, open_game, prompt, summary, vault_by_keys, vault_well }
 import ../rules/coach
 import ../rules/gear { Gear }
-import ../rules/technique { Technique }
+import ../rules/technique
+import ../rules/trials { idle }
 import ../rules/vector { Vector, at }
 
 with test_tabs
@@ -24,7 +25,6 @@ fn show_moment(tab: BrowserTab, step: Int) {
 
 test "the replay draws her and the ghost where each was at the same time after takeoff" {
   set_time_limit(2m)
-  idle = Technique { stride_error: none, plant_error: none, swing_delay: 99.0 }
   frame = technique.perform(idle, Gear {}, 310).frame_along(0.65)
   (her, ghost) = (frame.joints(), coach.demonstrate().frame_along(0.65).joints())
 
