@@ -11,6 +11,11 @@ pub const suited = Gear { grip: 395 }
 // She gets no help at all.
 pub const idle = Technique { stride_error: none, plant_error: none, swing_delay: 99.0 }
 
+// What a vault is good for, with the bar at 4.00 m.
+pub fn reach(form: Technique, gear: Gear = suited) -> Int {
+  technique.perform(form, gear, 400).splits.reached
+}
+
 // A drawn place in a range. There are enough to split one into 100, 120 or 150 even steps.
 const whole = 600
 pub type Share = Int where 0 <= it <= whole
