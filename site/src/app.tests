@@ -1,5 +1,5 @@
 import test_tabs { css, open_blank_tab, wait }
-import ./helpers { await_replay, joules, open_game, summary, vault_by_keys }
+import ./helpers { await_replay, good_for, joules, open_game, vault_by_keys }
 
 with test_tabs
 
@@ -48,7 +48,7 @@ test "for someone who prefers less motion, her own replay is a still until it's 
   vault_by_keys(tab)
   await_replay(tab)
   still = joules(tab)
-  expect summary(tab).starts_with("Good for 4.24 m.") and still[2].is_near(2540.0, 10.0)
+  expect good_for(tab) == 424 and still[2].is_near(2540.0, 10.0)
   wait(2s)
   expect joules(tab) == still
   tab.click("Play the replay")

@@ -55,6 +55,11 @@ pub fn miss(tab: BrowserTab) {
   wait(12s)
 }
 
+// Passes to a higher bar this many times.
+pub fn pass(tab: BrowserTab, times: Int = 1) {
+  for _ in 0..times { tab.click(css(".scorecard button")) }
+}
+
 // Plays the next bar well, and waits for the replay.
 pub fn vault_well(tab: BrowserTab) {
   tab.click(css(".onward"))
@@ -121,6 +126,12 @@ pub fn await_replay(tab: BrowserTab) {
 }
 
 pub fn summary(tab: BrowserTab) -> Text { tab.texts(css(".summary")).join("") }
+
+// What the note says that her vault was good for, in centimeters.
+pub fn good_for(tab: BrowserTab) -> Int {
+  words = summary(tab).strip_prefix("Good for ") else panic("the note gives no height")
+  words.cut_text(" m").0.replace(".", "").to_int() else panic("not a height in meters")
+}
 
 // The practice vaults that are listed.
 pub fn listed(tab: BrowserTab) -> List<Text> { tab.texts(css(".logbook li")) }

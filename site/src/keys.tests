@@ -1,5 +1,5 @@
 import test_tabs { BrowserTab, becomes_true, css, wait }
-import ./helpers { await_replay, joules, miss, open_game, prompt, sprint, summary, vault_by_keys }
+import ./helpers { await_replay, good_for, joules, miss, open_game, prompt, sprint, vault_by_keys }
 
 with test_tabs
 
@@ -205,8 +205,7 @@ test "the arrows move the grip's slider while she waits, and not on the runway" 
 
 test "↑ that was down as she switched tabs is no longer held when she comes back" {
   set_time_limit(2m)
-  (is_switched, outcome, reach) =
-    each((true, "Missed 3.10 m", "2.85"), (false, "Cleared 3.10 m", "3.53"))
+  (is_switched, outcome, reach) = each((true, "Missed 3.10 m", 285), (false, "Cleared 3.10 m", 353))
   tab = open_game()
   tab.key_down("up")
   tab.click("Vault 3.10 m")
@@ -217,6 +216,6 @@ test "↑ that was down as she switched tabs is no longer held when she comes ba
 
   sprint(() => tab.press("space"))
   await_replay(tab)
-  expect tab.texts(css(".note h2")) == [outcome] and summary(tab).starts_with("Good for {reach} m.")
+  expect tab.texts(css(".note h2")) == [outcome] and good_for(tab) == reach
   expect tab.has_text(css(".advice"), "She hung from the pole and never swung.") == is_switched
 }

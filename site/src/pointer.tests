@@ -1,5 +1,5 @@
 import test_tabs { BoundingBox, BrowserTab, becomes_true, css, open_blank_tab, wait }
-import ./helpers { await_replay, listed, open_game, prompt, ribbon_labels, sprint, summary }
+import ./helpers { await_replay, good_for, listed, open_game, prompt, ribbon_labels, sprint }
 import ./draw/camera
 import ./rules/vector { at }
 
@@ -20,16 +20,20 @@ fn sprint_by_touch(tab: BrowserTab, y: F64 = 300.0) {
   })
 }
 
-test "a mouse plays a whole vault, even if its button is let go at the plant" {
-  set_time_limit(2m)
-  tab = open_game()
-  tab.click("Vault 3.10 m")
-  tab.point_at(scene, 100.0, 300.0)
+// Clicks her down the runway, with the mouse at this place in the stadium.
+fn sprint_by_mouse(tab: BrowserTab, x: F64, y: F64) {
+  tab.point_at(scene, x, y)
   sprint(() => {
     tab.pointer_down()
     tab.pointer_up()
   })
+}
 
+test "a mouse plays a whole vault, even if its button is let go at the plant" {
+  set_time_limit(2m)
+  tab = open_game()
+  tab.click("Vault 3.10 m")
+  sprint_by_mouse(tab, 100.0, 300.0)
   wait(200ms)
   expect prompt(tab) == "Hang…"
   wait(400ms)
@@ -102,7 +106,7 @@ test "whether the keys or the mouse is steering, a touch of the other doesn't ho
   wait(300ms)
   if is_by_keys { tab.point_at(scene, 103.0, 300.0) } else { tab.press("right") }
   wait(6s)
-  expect tab.has_text(css(".summary"), "Good for 4.7")
+  expect 470 <= good_for(tab) < 480
 }
 
 // Clicks her down the runway from this far left of the stadium's edge, and swings her.
@@ -110,12 +114,7 @@ fn swing_near_the_edge(tab: BrowserTab, room: F64) {
   tab.type("Grip", "400")
   tab.click("Vault 3.10 m")
   x = tab.bounding_box(scene).width - room
-  tab.point_at(scene, x, 350.0)
-  sprint(() => {
-    tab.pointer_down()
-    tab.pointer_up()
-  })
-
+  sprint_by_mouse(tab, x, 350.0)
   wait(600ms)
   tab.point_at(scene, x, 200.0)
   wait(1500ms)
@@ -127,7 +126,7 @@ test "a flick of the mouse from the Vault button out over the panel turns her" {
   swing_near_the_edge(tab, 90.0)
   tab.point_at(css(".panel"), 30.0, 200.0)
   wait(6s)
-  expect tab.has_text(css(".summary"), "Good for 4.7")
+  expect 470 <= good_for(tab) < 480
 }
 
 test "a sweep of the mouse finishes the turn, however near the edge it starts" {
@@ -138,7 +137,7 @@ test "a sweep of the mouse finishes the turn, however near the edge it starts" {
   start = tab.bounding_box(scene).width - room
   for step in 1..=4 { tab.point_at(css(".game"), start + 35.0 * F64(step), 200.0) }
   wait(6s)
-  expect tab.has_text(css(".summary"), "Good for 4.7")
+  expect 470 <= good_for(tab) < 480
 }
 
 test "a mouse that was moved off the stadium on the runway doesn't swing her" {
@@ -199,7 +198,7 @@ test "a pointer that lay still until the handover turns her with one move to the
   await_replay(tab)
 
   // That's about when the coach turns, and hers is good for 4.29 m. With no turn it's under 4 m.
-  expect "Good for 4.20" < summary(tab) < "Good for 4.40"
+  expect 420 <= good_for(tab) < 440
 }
 
 test "a retry from the swing is swung from where the mouse was at the takeoff" {
@@ -326,12 +325,7 @@ test "a late swing is told so, though the mouse slipped at the takeoff" {
   tab = open_game()
   tab.type("Grip", "420")
   tab.click("Vault 3.10 m")
-  tab.point_at(scene, 100.0, 300.0)
-  sprint(() => {
-    tab.pointer_down()
-    tab.pointer_up()
-  })
-
+  sprint_by_mouse(tab, 100.0, 300.0)
   wait(200ms)
   tab.point_at(scene, 100.0, 291.0)
   wait(1350ms)
@@ -339,7 +333,7 @@ test "a late swing is told so, though the mouse slipped at the takeoff" {
   wait(1250ms)
   tab.point_at(scene, 260.0, 150.0)
   await_replay(tab)
-  expect "Good for 4.72" < summary(tab) < "Good for 4.77"
+  expect 472 <= good_for(tab) < 477
   expect tab.has_text(css(".advice"), "The swing lost most")
   expect tab.has_text(css(".advice"), "She swung late")
     and tab.has_text(css(".advice"), "Drag up sooner")

@@ -1,9 +1,9 @@
 import json
 import test_tabs { BrowserTab, becomes_true, css }
-import ./helpers { miss, open_game, vault_well }
+import ./helpers { good_for, miss, open_game, pass, vault_well }
 import ./rules/contest { Attempt }
 import ./rules/technique { Technique }
-import ./words
+import ./words { meters }
 
 with test_tabs
 
@@ -15,7 +15,7 @@ test "the record, the gear, the ghost and the contest outlast a reload" {
   tab.click("Pass to 3.40 m")
   vault_well(tab)
   expect tab.has_text(css(".summary"), "a new best!")
-  reach = reach_of(tab)
+  reach = meters(good_for(tab))
 
   tab.reload()
   expect tab.texts(css("#record")) == ["3.40 m"] and tab.texts(css("#score")) == ["3.40 m"]
@@ -28,10 +28,9 @@ test "a high vault that misses sets no record" {
   set_time_limit(3m)
   tab = open_game()
   tab.type("Grip", "400")
-  for _ in 0..12 { tab.click(css(".scorecard button")) }
+  pass(tab, times: 12)
   vault_well(tab)
-  expect tab.texts(css(".note h2")) == ["Missed 4.95 m"]
-    and tab.has_text(css(".summary"), "Good for 4.")
+  expect tab.texts(css(".note h2")) == ["Missed 4.95 m"] and 400 <= good_for(tab) < 500
   expect tab.count(css("#record")) == 0 and not tab.has_text(css(".summary"), "a new best!")
 }
 
@@ -58,11 +57,6 @@ test "a saved vault that's lower than the coach's isn't the ghost" {
   expect tab.has_text(css(".summary"), "The ghost is the coach's 4.29 m.")
 }
 
-// What the last attempt was good for, as in "4.74 m".
-fn reach_of(tab: BrowserTab) -> Text {
-  tab.texts(css(".summary"))[0]["Good for ".size..][.."4.00 m".size]
-}
-
 test "a best that's set in one tab is the ghost in another that's already open" {
   set_time_limit(3m)
   (first, second) = (open_game(), open_game())
@@ -75,9 +69,9 @@ test "a best that's set in one tab is the ghost in another that's already open" 
   first.hide()
   second.show()
   vault_well(second)
-  expect "4.29 m" < reach_of(second) < reach_of(first)
+  expect 429 < good_for(second) < good_for(first)
   expect second.texts(css(".summary"))
-    == ["Good for {reach_of(second)}. The ghost is your {reach_of(first)}."]
+    == ["Good for {meters(good_for(second))}. The ghost is your {meters(good_for(first))}."]
 }
 
 test "a saved best that claims more than it replays to doesn't keep a new one from being saved" {
@@ -90,7 +84,7 @@ test "a saved best that claims more than it replays to doesn't keep a new one fr
   tab.type("Grip", "400")
   vault_well(tab)
   expect tab.has_text(css(".summary"), "a new best! The ghost is your 4.50 m.")
-  reach = reach_of(tab)
+  reach = meters(good_for(tab))
 
   tab.reload()
   miss(tab)
@@ -111,7 +105,7 @@ test "a new best is kept, though an older tab has just saved a lower one with a 
   tab.type("Grip", "400")
   vault_well(tab)
   expect tab.has_text(css(".summary"), "a new best! The ghost is your 4.50 m.")
-  reach = reach_of(tab)
+  reach = meters(good_for(tab))
 
   tab.reload()
   miss(tab)
@@ -125,11 +119,10 @@ test "the ghost and the saved best go by what a vault replays to, whatever figur
   save_from_another_version(tab, gear, each(320, 540))
   tab.type("Grip", "400")
   vault_well(tab)
-  expect tab.has_text(css(".summary"), "The ghost is your {words.meters(real)}.")
+  expect tab.has_text(css(".summary"), "The ghost is your {meters(real)}.")
 
   kept = json.decode<Records>(tab.stored(:local, "vault-records") else "").best
-  expect kept.map(script => words.meters(script.perform().splits.reached))
-    == max(reach_of(tab), words.meters(real))
+  expect kept.map(script => Int(script.perform().splits.reached)) == max(good_for(tab), real)
 }
 
 test "a best that's saved between her verdict and her landing is the ghost from the next vault on" {
@@ -153,6 +146,6 @@ test "a best from another tab is the ghost in practice, which saves nothing over
   theirs = tab.stored(:local, "vault-records")
   helpers.vault_by_keys(tab)
   helpers.await_replay(tab)
-  expect reach_of(tab) > "4.50 m" and tab.has_text(css(".summary"), "m. The ghost is your 4.50 m.")
+  expect good_for(tab) > 450 and tab.has_text(css(".summary"), "m. The ghost is your 4.50 m.")
   expect tab.stored(:local, "vault-records") == theirs
 }

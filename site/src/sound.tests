@@ -1,5 +1,5 @@
 import test_tabs { css, wait }
-import ./helpers { open_game, prompt, sprint, vault_by_keys }
+import ./helpers { good_for, open_game, prompt, sprint, vault_by_keys }
 
 test "sound stays off once it's turned off" with test_tabs {
   tab = open_game()
@@ -55,7 +55,7 @@ test "a leg that comes back into the bar is shown and sounded only as a miss"
   expect shown == Set.of(["Drag right", "Miss"])
   expect Speaker.pitches == run_up + [whoosh, sigh]
   expect tab.texts(css(".scorecard li")) == ["3.40 m X"]
-  expect tab.has_text(css(".summary"), "Good for 3.28 m.")
+  expect good_for(tab) == 328
 }
 
 test "a retry sounds only the taps that come after it starts"

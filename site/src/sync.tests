@@ -177,30 +177,21 @@ test "a reload between the cheer and her landing keeps the clearance, the record
   set_time_limit(2m)
   tab = open_game()
   tab.type("Grip", "400")
-  tab.click("Vault 3.10 m")
-  vault_by_keys(tab)
-  expect becomes_true(2s, () => prompt(tab) == "Cleared!") and tab.count(css("#record")) == 0
-  tab.reload()
-  expect_contest(tab, "Vault 3.40 m", 0, "3.10 m", "3.10 m O")
-  expect tab.texts(css("#record")) == ["3.10 m"]
-  miss(tab)
-  expect tab.has_text(css(".summary"), "The ghost is your 4.")
-}
 
-test "a reload on the runway is a miss, and one after the cheer is a clearance" {
-  set_time_limit(2m)
-  tab = open_game()
+  // The clearance has a miss to wipe out, which a reload on the runway has left.
   tab.click("Vault 3.10 m")
   tab.press("space")
   wait(1s)
   tab.reload()
-  expect_contest(tab, "Vault 3.10 m", 1, "–", "3.10 m X")
+
   tab.click("Vault 3.10 m")
   vault_by_keys(tab)
-  expect becomes_true(2s, () => prompt(tab) == "Cleared!")
+  expect becomes_true(2s, () => prompt(tab) == "Cleared!") and tab.count(css("#record")) == 0
   tab.reload()
   expect_contest(tab, "Vault 3.40 m", 0, "3.10 m", "3.10 m XO")
   expect tab.texts(css("#record")) == ["3.10 m"]
+  miss(tab)
+  expect tab.has_text(css(".summary"), "The ghost is your 4.")
 }
 
 test "a reload in the middle of a practice vault costs nothing" {
@@ -298,6 +289,7 @@ test "of two vaults at one bar, the first to get its verdict is the one that cou
   if each(false, true) { first.reload() }
   first.show()
   wait(12s)
+  expect first.texts(css("#record")) == ["3.10 m"]
   switch_tabs(first, second)
   await_replay(second)
   for tab in [first, second] { expect_contest(tab, "Vault 3.40 m", 0, "3.10 m", "3.10 m O") }

@@ -1,7 +1,7 @@
 import test_tabs { BrowserTab, css, role, wait }
 import ../helpers {
-  await_replay, listed, miss, open_game, open_practice, play_exactly, prompt, sprint, summary,
-  vault_well,
+  await_replay, good_for, listed, miss, open_game, open_practice, play_exactly, prompt, sprint,
+  summary, vault_well,
 }
 import ../rules/gear { Gear }
 import ../rules/technique { Technique, perform }
@@ -28,7 +28,7 @@ test "six practice vaults leave the contest as it was, and so does practice afte
   tab.click("Ash, firm")
   for _ in 0..2 { vault_well(tab) }
   expect tab.texts(css(".note h2")) == ["Cleared 2.50 m"]
-  good = "Ash at 3.90 m {summary(tab)[.."Good for 4.00 m".size]}"
+  good = "Ash at 3.90 m Good for {meters(good_for(tab))}"
   for _ in 0..4 { miss(tab) }
   expect listed(tab) == List<Text>.filled(4, "Ash at 3.90 m Never got past the bar") + [good]
 
@@ -83,13 +83,12 @@ test "her own best is still called that, after a higher vault in practice" {
   tab = open_game()
   tab.type("Grip", "390")
   vault_well(tab)
-  best = summary(tab)["Good for ".size..][.."4.00 m".size]
+  best = good_for(tab)
   tab.click("Practice")
   tab.type("Grip", "400")
   tab.type("Bar", "400")
   vault_well(tab)
-  expect summary(tab) > "Good for {best}."
-    and summary(tab).ends_with(" m. The ghost is your {best}.")
+  expect good_for(tab) > best and summary(tab).ends_with(" m. The ghost is your {meters(best)}.")
   expect tab.is_visible("The pale ghost is your best vault")
     and tab.texts(css("#record")) == ["3.10 m"]
 }

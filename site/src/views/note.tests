@@ -1,5 +1,5 @@
 import test_tabs { BrowserTab, becomes_true, css, wait }
-import ../helpers { beats, miss, open_game, prompt, sprint, vault_well }
+import ../helpers { beats, miss, open_game, pass, prompt, sprint, vault_well }
 
 with test_tabs
 
@@ -117,7 +117,7 @@ test "her best stays the ghost after a lower clearance and after a higher miss" 
   expect tab.texts(css(".note h2")) == ["Cleared 3.40 m"] and gains(tab).sum() < 0
 
   tab.type("Grip", "400")
-  for _ in 0..12 { tab.click(css(".scorecard button")) }
+  pass(tab, times: 12)
   vault_well(tab)
   expect tab.texts(css(".note h2")) == ["Missed 5.05 m"] and gains(tab).sum() > 0
   expect tab.texts(css(".summary")) == ["Good for {words.meters(best + gains(tab).sum())}. {ghost}"]

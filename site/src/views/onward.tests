@@ -1,6 +1,6 @@
 import test_tabs { BrowserTab, css, wait }
 import ../helpers {
-  await_replay, listed, miss, open_game, open_practice, play_exactly, prompt, summary,
+  await_replay, good_for, listed, miss, open_game, open_practice, play_exactly, prompt, summary,
 }
 import ../rules/gear { Gear }
 import ../rules/technique { Technique, perform }
@@ -32,6 +32,11 @@ fn retry_as(tab: BrowserTab, kind: Kind, planned: vault.Vault) {
   play_exactly(tab, planned, start: start, from: last_kept.tick + 1)
 }
 
+// However high it goes, a practice vault is never called a new best.
+fn expect_good_for(tab: BrowserTab, height: Int) {
+  expect good_for(tab) == height and not summary(tab).contains("a new best")
+}
+
 fn leading(tab: BrowserTab) -> List<Text> { tab.texts(css(".leading")) }
 fn change(tab: BrowserTab) -> Text { tab.texts(css(".change")).join("") }
 
@@ -43,7 +48,8 @@ test "a retry from the plant ignores wild taps until it's hers" {
   run = tab.texts(css(".note li"))[0]
 
   retry_as(tab, :plant, perform(Technique { stride_error: 0.6 }, willow, 400))
-  expect summary(tab).starts_with("Good for 4.49 m.") and tab.texts(css(".note li"))[0] == run
+  expect_good_for(tab, 449)
+  expect tab.texts(css(".note li"))[0] == run
   expect change(tab) == "The old vault never got past the bar."
 
   // She takes over 1.14 seconds in, and her foot lands on the pink 0.25 seconds after that.
@@ -64,7 +70,8 @@ test "a retry from the plant ignores wild taps until it's hers" {
 test "a late swing is mended from the swing, and both vaults can be replayed from the list" {
   set_time_limit(3m)
   tab = practice_vault(Technique { swing_delay: 0.4 })
-  expect summary(tab).starts_with("Good for 4.32 m.") and leading(tab) == ["From the swing"]
+  expect_good_for(tab, 432)
+  expect leading(tab) == ["From the swing"]
   expect tab.has_text(css(".advice strong"), "The swing lost most")
   expect tab.texts(css(".note li"))[..2] == ["Run +74 cm", "Plant +2 cm"]
   late = tab.texts(css(".note"))
@@ -91,15 +98,16 @@ test "a late swing is mended from the swing, and both vaults can be replayed fro
 test "a retry from the turn leaves her upside down until she's turned" {
   set_time_limit(4m)
   tab = practice_vault(Technique { turn_lead: 99.0 })
-  expect summary(tab).starts_with("Good for 4.08 m.") and leading(tab) == ["From the turn"]
+  expect_good_for(tab, 408)
+  expect leading(tab) == ["From the turn"]
   tab.click("From the turn")
   tab.press("space")
   await_replay(tab)
-  expect summary(tab).starts_with("Good for 3.76 m.")
+  expect_good_for(tab, 376)
   expect change(tab) == "It went 32 cm lower than the old vault."
 
   retry_as(tab, :turn, perform(Technique {}, willow, 400))
-  expect summary(tab).starts_with("Good for 4.90 m.")
+  expect_good_for(tab, 490)
   expect change(tab) == "It went 114 cm higher than the old vault."
 
   // A key that's already held counts from the handover, which is as soon as she can turn.
@@ -108,7 +116,7 @@ test "a retry from the turn leaves her upside down until she's turned" {
   tab.press("space")
   await_replay(tab)
   tab.key_up("right")
-  expect summary(tab).starts_with("Good for 4.08 m.")
+  expect_good_for(tab, 408)
 
   miss(tab)
   expect tab.is_disabled("From the turn") and tab.is_enabled("From the swing")
@@ -118,8 +126,8 @@ test "a retry from the turn leaves her upside down until she's turned" {
 test "watching again goes as high whatever is pressed, and higher on a softer pole" {
   set_time_limit(3m)
   tab = practice_vault(Technique { swing_delay: 0.09 }, gear: Gear { pole: :oak, grip: 425 })
-  expect summary(tab).starts_with("Good for 4.27 m.")
-    and tab.has_text(css(".advice"), "softer pole")
+  expect_good_for(tab, 427)
+  expect tab.has_text(css(".advice"), "softer pole")
 
   tab.click("Watch again")
   var shown = Set<Text>()
@@ -133,13 +141,13 @@ test "watching again goes as high whatever is pressed, and higher on a softer po
 
   tab.key_up("right")
   expect shown == Set.of(["Watching", "Cleared!"])
-  expect summary(tab).starts_with("Good for 4.27 m.")
+  expect_good_for(tab, 427)
   expect change(tab) == "It went as high as the old vault."
 
   tab.click("Ash, firm")
   tab.click("Watch again")
   await_replay(tab)
-  expect summary(tab).starts_with("Good for 4.82 m.")
+  expect_good_for(tab, 482)
   expect change(tab) == "It went 55 cm higher than the old vault."
 }
 

@@ -1,5 +1,5 @@
 import test_tabs { BrowserTab, css, role, wait }
-import ../helpers { miss, open_game, vault_well }
+import ../helpers { miss, open_game, pass, vault_well }
 
 with test_tabs
 
@@ -41,7 +41,7 @@ test "a bar that's raised while she waits is the one that she has to clear" {
   set_time_limit(2m)
   tab = open_game()
   tab.click("Vault 3.10 m")
-  for _ in 0..6 { tab.click(css(".scorecard button")) }
+  pass(tab, times: 6)
   helpers.vault_by_keys(tab)
   expect helpers.prompt(tab) == "Miss"
   wait(3s)
@@ -71,7 +71,7 @@ test "no control wipes out her misses, in the replay or on the runway" {
     tab.click(pole)
     tab.type("Grip", grip)
     tab.click("Turn sound {switch}")
-    tab.click(css(".scorecard button"))
+    pass(tab)
     tab.hide()
     tab.show()
     if tab.count(css(".onward")) == 1 { tab.click(css(".onward")) }
@@ -100,7 +100,7 @@ test "a pass after two misses keeps them, though she also passed before her firs
 test "she can pass as far as 5.50 m and no further, even after a reload" {
   set_time_limit(2m)
   tab = open_game()
-  for _ in 0..22 { tab.click(css(".scorecard button")) }
+  pass(tab, times: 22)
   tab.click("Pass to 5.50 m")
   expect tab.count(css(".scorecard button")) == 0 and tab.is_visible("Vault 5.50 m")
   tab.reload()

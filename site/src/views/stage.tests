@@ -1,7 +1,9 @@
 import test_tabs { BrowserTab, TestColor, becomes_true, css, wait }
 import ../draw/camera
 import ../draw/colors
-import ../helpers { await_replay, hex, miss, open_game, prompt, summary, vault_by_keys, vault_well }
+import ../helpers {
+  await_replay, good_for, hex, miss, open_game, pass, prompt, summary, vault_by_keys, vault_well,
+}
 import ../rules/coach
 import ../rules/gear { Gear }
 import ../rules/technique
@@ -43,7 +45,7 @@ test "a bar that she clears stays at its height, and one that she strikes falls"
   show_moment(tab, 200)
   expect hex(color_at(tab, at(0.8, 3.1), 2.5)) == colors.chalk
 
-  for _ in 0..4 { tab.click(css(".scorecard button")) }
+  pass(tab, times: 4)
   tab.resize(1000, 520)
   vault_well(tab)
   expect tab.texts(css(".note h2")) == ["Missed 4.40 m"]
@@ -57,7 +59,7 @@ test "a bar that she clears stays at its height, and one that she strikes falls"
 fn swing_late(tab: BrowserTab, passes: Int, swing: Duration) -> Text {
   tab.click("Reed, soft")
   tab.type("Grip", "420")
-  for _ in 0..passes { tab.click(css(".scorecard button")) }
+  pass(tab, times: passes)
   tab.click(css(".onward"))
   vault_by_keys(tab, swing: swing, turn: 2800ms)
   expect becomes_true(3s, () => prompt(tab) is "Cleared!" | "Miss")
@@ -68,11 +70,11 @@ fn swing_late(tab: BrowserTab, passes: Int, swing: Duration) -> Text {
 
 test "a foot that reaches under the bar and comes back doesn't spoil a vault that goes over it" {
   set_time_limit(2m)
-  (swing, lowest, highest) = each((1230ms, "4.78", "4.84"), (1050ms, "4.71", "4.72"))
+  (swing, lowest, highest) = each((1230ms, 478, 484), (1050ms, 471, 472))
   tab = open_game()
   expect swing_late(tab, 3, swing) == "Cleared!"
   expect tab.texts(css(".scorecard li")) == ["4.00 m O"]
-  expect "Good for {lowest}" <= summary(tab)[.."Good for 4.00".size] <= "Good for {highest}"
+  expect lowest <= good_for(tab) <= highest
   expect summary(tab).contains("a new best!")
   show_moment(tab, 200)
   expect hex(color_at(tab, at(0.8, 4.0), 2.5)) == colors.chalk
@@ -83,7 +85,7 @@ test "a foot that hits the bar on the way up knocks it off" {
   tab = open_game()
   expect swing_late(tab, 0, 1230ms) == "Miss"
   expect tab.texts(css(".scorecard li")) == ["3.10 m X"]
-  expect "Good for 0.00" < summary(tab) < "Good for 3.10"
+  expect 0 < good_for(tab) < 310
   show_moment(tab, 200)
   expect color_at(tab, at(0.8, 3.1), 2.5).r < 130
 }
