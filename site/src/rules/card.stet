@@ -35,13 +35,13 @@ pub fn Card.of(meet: Meet) -> Card {
 // What's saved as the page goes, so that a reload is no way to back out.
 pub fn Card.on_leaving(meet: Meet) -> Card {
   claim identical(result.contest, meet.contest)
-  claim if meet.mode == :vaulting and meet.practice is none {
+  claim if meet.is_attempting() {
     result.counted == UnderWay { gear: meet.shown.gear, cues: meet.shown.cues }
   } else {
     result.counted is none
   }
 
-  if meet.mode != :vaulting or meet.practice is not none { return Card { contest: meet.contest } }
+  if not meet.is_attempting() { return Card { contest: meet.contest } }
   counted = UnderWay { gear: meet.shown.gear, cues: meet.shown.cues }
   Card { contest: meet.contest, counted }
 }
@@ -95,7 +95,7 @@ pub proof fn comes_back(left: Meet, was_killed: Bool, gear: Gear) {
   claim if card.play_out() returns (contest, _) and Meet(gear) returns opened {
     back = resumed(opened, contest)
     is_lost = was_killed and left.shown.verdict is none
-    if left.mode == :vaulting and left.practice is none and not is_lost {
+    if left.is_attempting() and not is_lost {
       back.attempts.size == left.contest.attempts.size + 1
         and back.attempts[..left.contest.attempts.size] == left.contest.attempts
         and back.attempts.last()?.bar == left.contest.bar

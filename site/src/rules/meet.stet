@@ -61,9 +61,7 @@ pub type Meet {
   // Once she has set off in a contest, she can't back out or start again. Only another tab can take
   // her turn.
   claim every pub method except [obey, play, resume] {
-    if old @mode == :vaulting and old @practice is none {
-      @mode == :vaulting and identical(@shown, old @shown) and @practice is none
-    }
+    if old @is_attempting() { @is_attempting() and identical(@shown, old @shown) }
   }
   // Her attempts, and so her misses and her score, stand until the contest is over. So does the
   // bar, unless she raises it. A saved contest only ever takes her further on.
@@ -118,14 +116,17 @@ spec fn keeps_attempts(before: Meet, after: Meet) -> Bool {
     return now.attempts == was.attempts or now.attempts.is_empty()
   }
 
-  has_ended = before.practice is none and before.mode == :vaulting and after.mode != :vaulting
+  has_ended = before.is_attempting() and after.mode != :vaulting
   ended = Attempt { bar: was.bar, reached: after.shown.splits.reached }
   now.bar >= was.bar
     and now.attempts == if has_ended { was.attempts + [ended] } else { was.attempts }
 }
 
 // The contest is replaced by a saved one, between vaults or in the place of one that has no
-// verdict.
+// verdict. A proof can't see the browser's storage, so the sign of that is that every attempt
+// counts as resumed: only `resume` raises that count, and a vault that she ends here leaves it one
+// short. A contest with no attempts has the sign too, so it's only tested that a later one came
+// from storage.
 spec fn is_resumed(before: Meet, after: Meet) -> Bool {
   is_overtaken = before.shown.verdict is none and after.contest != before.contest
   (before.mode != :vaulting or is_overtaken)
@@ -142,7 +143,7 @@ spec fn leaves_contest_waiting(before: Meet, after: Meet) -> Bool {
   if before.practice is none and after.practice is none { return true }
   identical(after.contest, before.contest)
     and identical(after.last, before.last)
-    and (before.practice is not none or before.mode != :vaulting)
+    and not before.is_attempting()
 }
 
 // It opens on a replay of the coach's vault.
@@ -165,15 +166,34 @@ fn replayed(last: Frozen<Replay>, session: Practice?) -> Frozen<Replay> {
 }
 
 // The height of her next vault's bar.
-pub fn Meet.bar(self) -> Int { @practice?.bar else @contest.bar }
+pub fn Meet.bar(self) -> Int { next_bar(@contest, @practice) }
 
-// Whether a contest's vault has had its verdict, and she has yet to land and come to rest.
-pub fn Meet.is_decided(self) -> Bool {
-  @mode == :vaulting and @practice is none and @shown.verdict is not none
+fn next_bar(contest: Contest, session: Practice?) -> Int { session?.bar else contest.bar }
+
+// Whether a contest's vault is under way.
+pub fn Meet.is_attempting(self) -> Bool {
+  // Other claims lean on this, so it has one of its own.
+  claim result == (@mode == :vaulting and @practice is none)
+
+  @mode == :vaulting and @practice is none
 }
 
-// Her next vault, as it is while she waits to set off.
-fn lined_up(gear: Gear, bar: Int, retry: Retry?) -> Vault {
+// Whether a contest's vault has had its verdict, and she has yet to land and come to rest.
+pub fn Meet.is_decided(self) -> Bool { @is_attempting() and @shown.verdict is not none }
+
+// The vault to show once a control has changed any of these: the one that's replayed, or else her
+// next, as it is before she sets off. It can't be a method, since a meet's claims don't hold again
+// until it has this vault.
+fn to_show(
+  mode: Mode,
+  gear: Gear,
+  retry: Retry?,
+  contest: Contest,
+  session: Practice?,
+  last: Frozen<Replay>,
+) -> Vault {
+  if mode == :replay { return replayed(last, session).vault }
+  bar = next_bar(contest, session)
   if retry is some(again) { again.line_up(gear, bar) } else { Vault(gear, bar) }
 }
 
@@ -201,7 +221,7 @@ pub fn Meet.resume(edit self, saved: Contest) {
   if saved == @contest or not saved.continues(@contest) { return }
   (@contest, @resumed_attempts) = (saved, saved.attempts.size)
   if saved.is_over() or @mode == :vaulting { @mode = :replay }
-  @shown = if @mode == :ready { Vault(@chosen, saved.bar) } else { @last.vault }
+  @shown = to_show(@mode, @chosen, @retry, @contest, @practice, @last)
 }
 
 // Sends her to the top of the runway. Outside practice, that's in a new contest if the last is
@@ -215,8 +235,8 @@ pub fn Meet.get_ready(edit self) {
     (@contest, @resumed_attempts) = (@contest.next(), 0)
   }
 
-  @shown = Vault(@chosen, @bar())
   (@mode, @retry) = (:ready, none)
+  @shown = to_show(@mode, @chosen, @retry, @contest, @practice, @last)
 }
 
 // Lines up a retry of the vault that's being replayed. One that she only watches starts at once.
@@ -228,10 +248,9 @@ pub fn Meet.try_again(edit self, kind: Kind) {
   }
 
   if @mode != :replay or @practice is none or not kind.is_open(@shown) { return }
-  retry = Retry(kind, @shown)
-  @shown = retry.line_up(@chosen, @bar())
-  @retry = retry
+  @retry = Retry(kind, @shown)
   @mode = if kind == :watch { :vaulting } else { :ready }
+  @shown = to_show(@mode, @chosen, @retry, @contest, @practice, @last)
 }
 
 pub fn Meet.choose(edit self, gear: Gear) {
@@ -239,8 +258,10 @@ pub fn Meet.choose(edit self, gear: Gear) {
   claim identical(@contest, old @contest)
 
   if @mode == :vaulting { return }
-  if @mode == :ready { @shown = lined_up(gear, @bar(), @retry) }
   @chosen = gear
+  if @mode == :ready {
+    @shown = to_show(@mode, @chosen, @retry, @contest, @practice, @last)
+  }
 }
 
 pub fn Meet.pass(edit self) {
@@ -250,7 +271,9 @@ pub fn Meet.pass(edit self) {
 
   if @mode == :vaulting or @practice is not none { return }
   @contest.pass()
-  if @mode == :ready { @shown = Vault(@chosen, @contest.bar) }
+  if @mode == :ready {
+    @shown = to_show(@mode, @chosen, @retry, @contest, @practice, @last)
+  }
 }
 
 pub fn Meet.start_practice(edit self) {
@@ -264,8 +287,8 @@ pub fn Meet.start_practice(edit self) {
 
   if @mode == :vaulting or @practice is not none { return }
   @practice = Practice(@contest.bar, @mode == :ready)
-  @shown = @last.vault
   @mode = :replay
+  @shown = to_show(@mode, @chosen, @retry, @contest, @practice, @last)
 }
 
 pub fn Meet.end_practice(edit self) {
@@ -275,7 +298,7 @@ pub fn Meet.end_practice(edit self) {
   session = @practice.take() else return
   @retry = none
   @mode = if session.was_ready { :ready } else { :replay }
-  @shown = if session.was_ready { Vault(@chosen, @contest.bar) } else { @last.vault }
+  @shown = to_show(@mode, @chosen, @retry, @contest, @practice, @last)
 }
 
 pub fn Meet.set_bar(edit self, bar: Setting) {
@@ -284,7 +307,9 @@ pub fn Meet.set_bar(edit self, bar: Setting) {
   if @mode == :vaulting { return }
   edit session = @practice else return
   session.set_bar(bar)
-  if @mode == :ready { @shown = lined_up(@chosen, bar, @retry) }
+  if @mode == :ready {
+    @shown = to_show(@mode, @chosen, @retry, @contest, @practice, @last)
+  }
 }
 
 // Replays the practice vault at this place in the list.
@@ -292,8 +317,8 @@ pub fn Meet.pick(edit self, place: Int) {
   if @mode == :vaulting { return }
   edit session = @practice else return
   session.pick(place)
-  @shown = session.vaults[place].vault
   (@mode, @retry) = (:replay, none)
+  @shown = to_show(@mode, @chosen, @retry, @contest, @practice, @last)
 }
 
 // Abandons a practice vault, for the replay that came before it.
@@ -305,8 +330,8 @@ pub fn Meet.stop(edit self) {
   }
 
   if @practice is none { return }
-  @shown = @replay().vault
   (@mode, @retry) = (:replay, none)
+  @shown = to_show(@mode, @chosen, @retry, @contest, @practice, @last)
 }
 
 pub fn Meet.set_off(edit self) {
