@@ -1,14 +1,23 @@
 // The frames of a vault, from which its replay, its ghost and its ribbon are drawn.
+import ./approach { Approach, running_height }
 import ./body { Joints, Pose }
 import ./energy { Ledger, joules }
+import ./flight { Flight }
+import ./pit
 import ./stages { Stage }
-import ./vector { Vector, ramp }
+import ./vector { Vector, at, ramp }
+
+// The run takes up this much of the ribbon. Each second in the air then takes the same share of it,
+// until there's only the tail left.
+const run_share = 0.2
+const share_a_second = 1.0 / 3.0
+const tail_share = 0.2
 
 // In joules.
 pub data Energy { speed: F64, bend: F64, height: F64, lost: F64 }
 pub Energy is vector
 
-pub fn Energy.of(ledger: Ledger) -> Energy {
+fn Energy.of(ledger: Ledger) -> Energy {
   Energy {
     speed: joules(ledger.speed),
     bend: joules(ledger.bend),
@@ -30,6 +39,47 @@ pub data Frame {
   pole_tip: Vector,
   pole_top: Vector,
   energy: Energy,
+}
+
+pub fn Frame.on_the_runway(
+  seconds: F64,
+  stage: Stage,
+  approach: Approach,
+  ledger: Ledger,
+) -> Frame {
+  center = at(approach.x, running_height)
+  pose = approach.pose()
+  hand = pose.joints(center).hand
+  Frame {
+    seconds,
+    along: run_share * ramp(center.x, approach.start_x(), approach.takeoff_x),
+    stage,
+    center,
+    pose,
+    pole_tip: approach.pole_tip(hand),
+    pole_top: hand,
+    energy: Energy.of(ledger),
+  }
+}
+
+pub fn Frame.in_the_air(seconds: F64, stage: Stage, flight: Flight, ledger: Ledger) -> Frame {
+  Frame {
+    seconds,
+    along: place_on_ribbon(flight.seconds),
+    stage,
+    center: flight.center(ledger),
+    pose: flight.pose(ledger),
+    pole_tip: pit.box,
+    pole_top: flight.pole_top(ledger),
+    energy: Energy.of(ledger),
+  }
+}
+
+// In the tail, time is squeezed ever tighter, so that the slowest vault fits.
+fn place_on_ribbon(seconds_in_the_air: F64) -> F64 {
+  even = run_share + share_a_second * seconds_in_the_air
+  into_tail = even - (1.0 - tail_share)
+  if into_tail <= 0.0 { even } else { 1.0 - tail_share * tail_share / (tail_share + into_tail) }
 }
 
 pub fn Frame.joints(self) -> Joints { @pose.joints(@center) }

@@ -5,24 +5,17 @@ import ./approach { Approach, plant_mark, running_height }
 import ./contest { Attempt }
 import ./crossing { Crossing, centimeters }
 import ./energy { Ledger }
-import ./film { Energy, Frame }
+import ./film { Frame }
 import ./flight { Flight, is_fair_step, usable_energy }
 import ./gear { Gear }
 import ./pit
 import ./stages { Centimeters, Splits, Stage }
-import ./vector { at, ramp }
 
 pub const tick_seconds = 0.002
 const ticks_a_frame = 5
 
 // She lies on the mat for this long before the attempt is over.
 const resting_ticks = 200
-
-// The run takes up this much of the ribbon. Each second in the air then takes the same share of it,
-// until there's only the tail left.
-const run_share = 0.2
-const share_a_second = 1.0 / 3.0
-const tail_share = 0.2
 
 // A hand is never exact, so these are a little to either side of upside down.
 pub const swing_done = 0.9
@@ -244,40 +237,8 @@ pub fn Vault.stage(self) -> Stage {
 
 // How things stand now.
 pub fn Vault.frame(self) -> Frame {
-  flight = @flight else return @running_frame()
-  Frame {
-    seconds: @seconds(),
-    along: place_on_ribbon(flight.seconds),
-    stage: @stage(),
-    center: flight.center(@ledger),
-    pose: flight.pose(@ledger),
-    pole_tip: pit.box,
-    pole_top: flight.pole_top(@ledger),
-    energy: Energy.of(@ledger),
-  }
-}
-
-// In the tail, time is squeezed ever tighter, so that the slowest vault fits.
-fn place_on_ribbon(seconds_in_the_air: F64) -> F64 {
-  even = run_share + share_a_second * seconds_in_the_air
-  into_tail = even - (1.0 - tail_share)
-  if into_tail <= 0.0 { even } else { 1.0 - tail_share * tail_share / (tail_share + into_tail) }
-}
-
-fn Vault.running_frame(self) -> Frame {
-  center = at(@approach.x, running_height)
-  pose = @approach.pose()
-  hand = pose.joints(center).hand
-  Frame {
-    seconds: @seconds(),
-    along: run_share * ramp(center.x, @approach.start_x(), @approach.takeoff_x),
-    stage: @stage(),
-    center,
-    pose,
-    pole_tip: @approach.pole_tip(hand),
-    pole_top: hand,
-    energy: Energy.of(@ledger),
-  }
+  flight = @flight else return Frame.on_the_runway(@seconds(), @stage(), @approach, @ledger)
+  Frame.in_the_air(@seconds(), @stage(), flight, @ledger)
 }
 
 pub fn Vault.frame_at(self, seconds: F64) -> Frame {

@@ -1,3 +1,4 @@
+import ./gear { Gear }
 import ./technique { Technique, perform }
 
 test "the top of a slow, high vault is on the ribbon" {
