@@ -126,7 +126,7 @@ fn about_early_peak(vault: Vault) -> Text {
     "Plant cleanly and hang before you swing"
   }
 
-  fault = if vault.is_cleared() {
+  fault = if vault.attempt().is_cleared() {
     "She peaked before the bar"
   } else {
     "The pole stalled short of the bar"

@@ -1,6 +1,5 @@
 // The best vault, which is the ghost. It's the coach's, until the player clears a bar with a higher
 // one.
-import ./contest { Attempt }
 import ./vault { Vault }
 
 pub type Best { pub readonly vault: Vault, pub readonly is_own: Bool }
@@ -29,7 +28,7 @@ pub fn Best.consider(edit self, challenger: Vault) {
     identical(self, old self)
   }
 
-  attempt = Attempt { bar: challenger.bar, reached: challenger.splits.reached }
+  attempt = challenger.attempt()
   if attempt.is_cleared() and attempt.reached > @reached() {
     self = Best { vault: challenger, is_own: true }
   }

@@ -2,6 +2,7 @@
 // with crossing.stet.
 import ./body { Joints }
 import ./gear { Gear, Pole }
+import ./poses
 import ./technique { Technique, perform }
 import ./trials { Share, between, reach, sound, suited }
 import ./vault { Vault }
@@ -205,4 +206,15 @@ test "a late swing is judged fairly, though her feet may reach between the uprig
   set_time_limit(2m)
   gear = Gear { pole: each(Pole.all), grip: each(380, 420, 440) }
   expect_fair_judging(Technique { swing_delay: each(0.3, 0.36, 0.42, 0.48) }, gear)
+}
+
+test "in any pose, none of her is as far from her center of mass as the judge allows for" (
+  progress: Share,
+  bracing: Share,
+) {
+  landing = each(poses.crouching, poses.lying, poses.lying_turned)
+  pose = poses.vaulting(between(0.0, 2.0, progress)).blend(landing, between(0.0, 1.0, bracing))
+
+  // A limb is 14 cm thick.
+  for end in ends_of(pose.joints(Vector {})) { expect end.length() + 0.07 < longest_reach }
 }

@@ -12,8 +12,7 @@ pub fn Script.of(vault: Vault) -> Script {
   claim result.attempt == Attempt { bar: vault.bar, reached: vault.splits.reached }
   claim result.gear == vault.gear and result.cues == vault.cues
 
-  attempt = Attempt { bar: vault.bar, reached: vault.splits.reached }
-  Script { gear: vault.gear, attempt, cues: vault.cues }
+  Script { gear: vault.gear, attempt: vault.attempt(), cues: vault.cues }
 }
 
 pub fn Script.perform(self) -> Vault {

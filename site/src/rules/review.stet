@@ -39,7 +39,7 @@ pub fn Review.of(vault: Vault, best: Vault, occasion: Occasion = :contest) -> Re
   weakest = stages.weakest(vault.splits, best.splits)
   Review {
     occasion,
-    attempt: Attempt { bar: vault.bar, reached: vault.splits.reached },
+    attempt: vault.attempt(),
     run_speed: vault.moments.run_speed,
     splits: vault.splits,
     best: best.splits,

@@ -8,6 +8,7 @@ import ./energy { Ledger }
 import ./film { Frame }
 import ./flight { Flight, is_fair_step, usable_energy }
 import ./gear { Gear }
+import ./judge { Judge, Verdict }
 import ./pit
 import ./stages { Centimeters, Splits, Stage }
 
@@ -37,8 +38,6 @@ pub data Cue { tick: Int, command: Command }
 pub Command is Json
 pub Cue is Json
 
-pub type Verdict = cleared | missed
-
 // What the coach noticed along the way.
 pub data Moments {
   takeoff: F64? = none,
@@ -62,6 +61,7 @@ pub type Vault {
   crossing: Crossing = Crossing(),
   pub readonly splits: Splits = Splits {},
   pub readonly moments: Moments = Moments {},
+  judge: Judge = Judge(),
   pub readonly verdict: Verdict? = none,
   pub readonly cues: List<Cue> = [],
   pub readonly frames: List<Frame> = [],
@@ -69,7 +69,6 @@ pub type Vault {
   aim: Aim = 0,
   stroke: Stroke? = none,
   ticks_at_rest: Int = 0,
-  is_bound_to_strike: Bool = false,
 }
   // The pole is empty on the runway, and still is as she leaves the ground.
   claim if @flight is none { @ledger.stored == 0 }
@@ -119,9 +118,7 @@ pub fn Vault.is_finished(self) -> Bool { @ticks_at_rest >= resting_ticks }
 pub fn Vault.progress(self) -> F64 { @flight?.progress else 0.0 }
 
 // Until the vault is finished, this is only how things stand so far.
-pub fn Vault.is_cleared(self) -> Bool {
-  Attempt { bar: @bar, reached: @splits.reached }.is_cleared()
-}
+pub fn Vault.attempt(self) -> Attempt { Attempt { bar: @bar, reached: @splits.reached } }
 
 // Taps only count on the runway, and aims only in the air.
 pub fn Vault.obey(edit self, command: Command) {
@@ -159,7 +156,7 @@ fn Vault.fly(edit self) {
   after.advance(edit @ledger, F64(@aim) / 100.0, tick_seconds)
   @flight = after
   if not before.has_landed { @measure(before, after) }
-  if @verdict is none { @judge(after) }
+  if @verdict is none { @ask_judge(after) }
   if before.has_landed { @ticks_at_rest += 1 }
 }
 
@@ -192,36 +189,11 @@ fn Vault.time_swing(edit self, before: Flight, after: Flight) {
   if after.progress >= swing_meant { @moments.swing_start = start }
 }
 
-// Gives the verdict, unless it could still go either way.
-fn Vault.judge(edit self, flight: Flight) {
+fn Vault.ask_judge(edit self, flight: Flight) {
   proved require @verdict is none
   claim if @verdict is some(given) { (given == :cleared) == (@splits.reached >= @bar) }
 
-  if flight.has_landed {
-    @verdict = if @is_cleared() { :cleared } else { :missed }
-  } else if not @is_cleared() {
-    if @moments.knock is not none or @has_fallen_short(flight) { @verdict = :missed }
-  } else if flight.is_past_steering(@ledger) and not @is_bound_to_strike {
-    // All of her is over, but a limb may yet swing back into the bar.
-    @is_bound_to_strike = @crossing_by_landing(flight).has_struck(@bar)
-    if not @is_bound_to_strike { @verdict = :cleared }
-  }
-}
-
-// She's coming down, and is already too low for any of her to be above the bar.
-fn Vault.has_fallen_short(self, flight: Flight) -> Bool {
-  @ledger.elevation() < F64(@bar) / 100.0 - 1.3 and flight.velocity(@ledger).y < 0.0
-}
-
-// Plays the rest of the flight ahead, on copies, with no more steering.
-fn Vault.crossing_by_landing(self, flight: Flight) -> Crossing {
-  var ahead = copy flight, ledger = copy @ledger, crossing = copy @crossing
-  while not ahead.has_landed {
-    ahead.advance(edit ledger, 0.0, tick_seconds)
-    crossing.watch(ahead.joints(ledger))
-  }
-
-  crossing
+  @verdict = @judge.decide(@attempt(), @crossing, flight, @ledger)
 }
 
 fn Vault.usable_height(self) -> Centimeters {
