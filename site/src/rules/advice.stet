@@ -5,7 +5,13 @@ import ./gear { highest_grip, lowest_grip }
 import ./hindsight { favors_higher_grip, favors_softer_pole, favors_stiffer_pole }
 import ./pit
 import ./stages { Stage }
+import ./timing { earliest_swing, earliest_turn, latest_swing, latest_turn }
 import ./vault { Vault }
+
+// The note lets a run be this many meters a second too slow for her gear, and her peak be this many
+// meters before the bar.
+const speed_slack = 0.05
+const peak_slack = 0.2
 
 pub fn about(stage: Stage, vault: Vault) -> Text {
   match stage {
@@ -48,7 +54,7 @@ fn about_plant(vault: Vault) -> Text {
 }
 
 fn about_swing(vault: Vault) -> Text {
-  start = vault.moments.swing_start
+  start = vault.moments.swing.start
     else return "She hung from the pole and never swung. Drag up as the green ring closes."
   if swung_late(vault) {
     return "She swung late, when the pole was already springing back. Drag up sooner."
@@ -59,7 +65,7 @@ fn about_swing(vault: Vault) -> Text {
       + "{or_higher_grip(vault)}."
   }
 
-  if start < 0.12 {
+  if start < earliest_swing {
     return "She swung before the pole had bent, which braked her. Hang a moment longer."
   }
 
@@ -86,9 +92,9 @@ fn about_turn(vault: Vault) -> Text {
   lead = vault.moments.turn_lead else 0.0
   if lead <= 0.0 {
     "She got to the bar without turning, so her head trailed low. Drag right as the ring closes."
-  } else if lead < 0.37 and swung_late(vault) {
+  } else if lead < latest_turn and swung_late(vault) {
     "She was still swinging when it was time to turn. Drag up sooner."
-  } else if lead < 0.37 {
+  } else if lead < latest_turn {
     "She turned late, with little push off the pole. Drag right sooner{or_higher_grip(vault)}."
   } else {
     about_good_timing(vault, "she got less from her push", "A stiffer pole is firmer to push from")
@@ -102,11 +108,11 @@ fn about_good_timing(vault: Vault, fault: Str, case_for_stiffer: Str) -> Text {
   words
 }
 
-fn swung_late(vault: Vault) -> Bool { (vault.moments.swing_start else 0.0) > 0.3 }
-fn turned_early(vault: Vault) -> Bool { (vault.moments.turn_lead else 0.0) > 0.48 }
+fn swung_late(vault: Vault) -> Bool { (vault.moments.swing.start else 0.0) > latest_swing }
+fn turned_early(vault: Vault) -> Bool { (vault.moments.turn_lead else 0.0) > earliest_turn }
 
 fn ran_too_slowly(vault: Vault) -> Bool {
-  vault.moments.run_speed < vault.gear.needed_speed() - 0.05
+  vault.moments.run_speed < vault.gear.needed_speed() - speed_slack
 }
 
 fn both_speeds(vault: Vault) -> Text {
@@ -115,7 +121,7 @@ fn both_speeds(vault: Vault) -> Text {
   "She ran {speed(ran, places: places)}, and this gear needs {speed(needed, places: places)}"
 }
 
-fn peaked_early(vault: Vault) -> Bool { vault.moments.peak_x < pit.bar_x - 0.2 }
+fn peaked_early(vault: Vault) -> Bool { vault.moments.peak_x < pit.bar_x - peak_slack }
 
 fn about_early_peak(vault: Vault) -> Text {
   cause = if ran_too_slowly(vault) {

@@ -68,6 +68,11 @@ pub fn Flight.is_on_pole(self) -> Bool { @release is none }
 pub fn Flight.center(self, ledger: Ledger) -> Vector { at(@x, ledger.elevation()) }
 pub fn Flight.velocity(self, ledger: Ledger) -> Vector { @heading * ledger.pace() }
 
+// About how long until she's over the bar. On the pole she's still slowing, hence the limit.
+pub fn Flight.seconds_to_bar(self, ledger: Ledger) -> F64 {
+  (pit.bar_x - @x) / @velocity(ledger).x.clamp(0.8, 2.0)
+}
+
 // Once she's well into her fall, she gets ready to land whatever the player does.
 fn Flight.bracing(self, ledger: Ledger) -> F64 {
   if @is_on_pole() or @heading.y > 0.0 { return 0.0 }

@@ -7,6 +7,10 @@ import ./vector { at, ramp }
 pub const inverted = 1.0
 pub const turned = 2.0
 
+// A hand is never exact, so these are a little to either side of upside down.
+pub const swing_done = 0.9
+pub const turn_begun = 1.05
+
 // She leaves the ground this far through a stride that begins as her takeoff foot lands.
 pub const takeoff_phase = 0.225
 

@@ -1,11 +1,9 @@
 // What the player should be doing at each moment of a vault.
 import ./approach { plant_mark }
-import ./vault { Vault, swing_done, turn_begun }
+import ./poses { swing_done, turn_begun }
+import ./timing { swing_delay, turn_lead }
+import ./vault { Vault }
 import ./vector { ramp }
-
-// The best moments to move, in seconds after the takeoff and before the bar.
-pub const swing_delay = 0.2
-pub const turn_lead = 0.45
 
 // Words take time to read, so they change this much sooner, in the vault's slowed seconds.
 const reaction = 0.08

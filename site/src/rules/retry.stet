@@ -2,8 +2,9 @@
 // ticks, and the player takes over from there.
 import ./approach { plant_mark }
 import ./gear { Gear }
+import ./poses { swing_done }
 import ./stages { Stage }
-import ./vault { Aim, Command, Cue, Vault, swing_done }
+import ./vault { Aim, Command, Cue, Vault }
 
 // It starts 1.5 seconds before the takeoff.
 const lead_in_ticks = 750

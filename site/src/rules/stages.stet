@@ -1,4 +1,9 @@
 // What each stage of a vault was worth, and which one fell furthest behind the best vault's.
+import ./crossing { centimeters }
+import ./energy { Ledger }
+import ./flight { Flight, usable_energy }
+import ./pit
+import ./poses { swing_done, turn_begun }
 
 pub table Stage | label: Str {
   run           | "Run"
@@ -29,6 +34,31 @@ pub data Splits {
   // If the pole throws her at the bar before she's upside down, the swing never ended. All that
   // follows is then part of it, since no turn could have saved the vault.
   is_swing_unfinished: Bool = false,
+}
+
+// The height that all of her energy could lift her to.
+pub fn usable_height(ledger: Ledger) -> Centimeters {
+  Centimeters(centimeters(energy.meters_of_lift(usable_energy(ledger))))
+}
+
+// Takes the measurements that fall in one tick in the air, apart from `reached`.
+pub fn Splits.watch(
+  edit self,
+  before: Flight,
+  after: Flight,
+  ledger: Ledger,
+  progress_off_the_pole: F64,
+) {
+  if before.is_on_pole() {
+    @off_the_pole = usable_height(ledger)
+    if after.progress <= turn_begun { @after_swing = @off_the_pole }
+  }
+
+  center = after.center(ledger)
+  if center.x >= pit.bar_x and @at_the_bar == 0 {
+    @at_the_bar = Centimeters(centimeters(center.y))
+    @is_swing_unfinished = progress_off_the_pole < swing_done
+  }
 }
 
 // The centimeters that a stage added, or took away. The turn has two parts: her push off the pole,

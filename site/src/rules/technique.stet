@@ -1,7 +1,7 @@
 // Vaults that nobody steers by hand, such as the coach's.
 import ./approach { plant_mark }
 import ./gear { Gear }
-import ./prompts
+import ./timing
 import ./vault { Vault }
 
 pub data Technique {
@@ -10,8 +10,8 @@ pub data Technique {
   plant_error: F64? = 0.0,
 
   // She swings this many seconds after takeoff, and turns this many before she gets to the bar.
-  swing_delay: F64 = prompts.swing_delay,
-  turn_lead: F64 = prompts.turn_lead,
+  swing_delay: F64 = timing.swing_delay,
+  turn_lead: F64 = timing.turn_lead,
 }
 
 pub fn perform(technique: Technique, gear: Gear, bar: Int) -> Vault {

@@ -3,14 +3,15 @@
 import json { Json }
 import ./approach { Approach, plant_mark, running_height }
 import ./contest { Attempt }
-import ./crossing { Crossing, centimeters }
+import ./crossing { Crossing }
 import ./energy { Ledger }
 import ./film { Frame }
-import ./flight { Flight, is_fair_step, usable_energy }
+import ./flight { Flight, is_fair_step }
 import ./gear { Gear }
 import ./judge { Judge, Verdict }
-import ./pit
-import ./stages { Centimeters, Splits, Stage }
+import ./moments { Moments }
+import ./poses { swing_done, turn_begun }
+import ./stages { Centimeters, Splits, Stage, usable_height }
 
 pub const tick_seconds = 0.002
 const ticks_a_frame = 5
@@ -18,17 +19,8 @@ const ticks_a_frame = 5
 // She lies on the mat for this long before the attempt is over.
 const resting_ticks = 200
 
-// A hand is never exact, so these are a little to either side of upside down.
-pub const swing_done = 0.9
-pub const turn_begun = 1.05
-
-// The swing begins with the stroke that takes her this far. Any before it was a slip. A stroke ends
-// when she's still for this many seconds, which is about a tenth of one on screen.
-const swing_meant = 1.0 / 3.0
-const pause_seconds = 0.03
-
-// When she began to move her body, and when she last did, in seconds after the takeoff.
-data Stroke { start: F64, end: F64 }
+// The plant is said to last this long after the takeoff.
+const plant_seconds = 0.12
 
 // How far through the motion the player wants her to be, in hundredths of the progress in poses.
 pub type Aim = Int where 0 <= it <= 200
@@ -37,20 +29,6 @@ pub type Command = tap | aim(Aim)
 pub data Cue { tick: Int, command: Command }
 pub Command is Json
 pub Cue is Json
-
-// What the coach noticed along the way.
-pub data Moments {
-  takeoff: F64? = none,
-  knock: F64? = none,
-  peak: F64 = 0.0,
-
-  // The swing's start is in seconds after the takeoff, and the turn's is in seconds before the bar.
-  swing_start: F64? = none,
-  turn_lead: F64? = none,
-  run_speed: F64 = 0.0,
-  progress_off_the_pole: F64 = 0.0,
-  peak_x: F64 = 0.0,
-}
 
 pub type Vault {
   pub readonly gear: Gear,
@@ -67,7 +45,6 @@ pub type Vault {
   pub readonly frames: List<Frame> = [],
   pub readonly ticks: Int = 0,
   aim: Aim = 0,
-  stroke: Stroke? = none,
   ticks_at_rest: Int = 0,
 }
   // The pole is empty on the runway, and still is as she leaves the ground.
@@ -145,9 +122,9 @@ fn Vault.run(edit self) {
 
   @moments.takeoff = @seconds()
   @moments.run_speed = @ledger.pace()
-  @splits.before_plant = @usable_height()
+  @splits.before_plant = usable_height(@ledger)
   @flight = Flight(@gear, @approach.x, @approach.quality(plant_mark), edit @ledger)
-  @splits.after_plant = @usable_height()
+  @splits.after_plant = usable_height(@ledger)
 }
 
 fn Vault.fly(edit self) {
@@ -161,32 +138,16 @@ fn Vault.fly(edit self) {
 }
 
 fn Vault.measure(edit self, before: Flight, after: Flight) {
-  center = after.center(@ledger)
-  if before.progress < min(after.progress, swing_meant) { @time_swing(before, after) }
-  if before.progress <= turn_begun < after.progress { @moments.turn_lead = @seconds_to_bar() }
-  if after.peak > before.peak { (@moments.peak, @moments.peak_x) = (@seconds(), center.x) }
-  if before.is_on_pole() {
-    if after.progress <= turn_begun { @splits.after_swing = @usable_height() }
-    @splits.off_the_pole = @usable_height()
-    @moments.progress_off_the_pole = after.progress
-  }
-
-  if center.x >= pit.bar_x and @splits.at_the_bar == 0 {
-    @splits.at_the_bar = Centimeters(centimeters(center.y))
-    @splits.is_swing_unfinished = @moments.progress_off_the_pole < swing_done
-  }
-
   now = @seconds()
-  @crossing.watch(after.joints(@ledger))
-  @splits.reached = Centimeters(@crossing.clearance(@bar))
-  if @moments.knock is none and @crossing.has_struck(@bar) { @moments.knock = now }
+  @moments.watch(now, before, after, @ledger)
+  @splits.watch(before, after, @ledger, @moments.progress_off_the_pole)
+  @watch_bar(now, after)
 }
 
-fn Vault.time_swing(edit self, before: Flight, after: Flight) {
-  var start = before.seconds
-  if @stroke is some(last) and before.seconds - last.end < pause_seconds { start = last.start }
-  @stroke = Stroke { start, end: after.seconds }
-  if after.progress >= swing_meant { @moments.swing_start = start }
+fn Vault.watch_bar(edit self, now: F64, flight: Flight) {
+  @crossing.watch(flight.joints(@ledger))
+  @splits.reached = Centimeters(@crossing.clearance(@bar))
+  if @moments.knock is none and @crossing.has_struck(@bar) { @moments.knock = now }
 }
 
 fn Vault.ask_judge(edit self, flight: Flight) {
@@ -196,13 +157,9 @@ fn Vault.ask_judge(edit self, flight: Flight) {
   @verdict = @judge.decide(@attempt(), @crossing, flight, @ledger)
 }
 
-fn Vault.usable_height(self) -> Centimeters {
-  Centimeters(centimeters(energy.meters_of_lift(usable_energy(@ledger))))
-}
-
 pub fn Vault.stage(self) -> Stage {
   flight = @flight else return if @approach.nearest_mark() == plant_mark { :plant } else { :run }
-  if flight.seconds < 0.12 { return :plant }
+  if flight.seconds < plant_seconds { return :plant }
   if flight.progress > turn_begun { return :turn }
   if flight.is_on_pole() and flight.progress < swing_done { :swing } else { :rise }
 }
@@ -227,8 +184,4 @@ pub fn Vault.frame_along(self, along: F64) -> Frame {
   film.seek(@frames, along, frame => frame.along)
 }
 
-// About how long until she's over the bar. On the pole she's still slowing, hence the limit.
-pub fn Vault.seconds_to_bar(self) -> F64? {
-  flight = try @flight
-  (pit.bar_x - flight.center(@ledger).x) / flight.velocity(@ledger).x.clamp(0.8, 2.0)
-}
+pub fn Vault.seconds_to_bar(self) -> F64? { @flight?.seconds_to_bar(@ledger) }
