@@ -4,7 +4,7 @@ import storage
 import ./rules/card { Card }
 import ./rules/contest { Contest }
 import ./rules/gear { Gear }
-import ./rules/records { Records, Script }
+import ./rules/records { Performance, Records }
 
 live record_slot = storage.slot("vault-records", Records {})
 live gear_slot = storage.slot("vault-gear", Gear {})
@@ -18,7 +18,7 @@ live card_slot = storage.slot(
 )
 
 pub live highest_bar = @record_slot.value.highest_bar
-pub live best_script = @record_slot.value.best
+pub live best = @record_slot.value.best
 pub live card = @card_slot.value
 
 pub fn last_gear() -> Gear { @gear_slot.value }
@@ -29,7 +29,7 @@ pub fn newest_card() -> Card {
   @card
 }
 
-pub fn add_to_records(script: Script) { @record_slot.change(it => it.add(script)) }
+pub fn add_to_records(vault: Performance) { @record_slot.change(it => it.add(vault)) }
 
 pub fn set_card(latest: Card) {
   if not latest.is_behind(newest_card()) { @card_slot.set(latest) }
@@ -37,6 +37,6 @@ pub fn set_card(latest: Card) {
 
 pub fn set_gear(chosen: Gear) { @gear_slot.set(chosen) }
 
-pub fn remeasure(script: Script, reached: Int) {
-  if reached != script.attempt.reached { @record_slot.change(it => it.remeasure(script, reached)) }
+pub fn remeasure(vault: Performance, reached: Int) {
+  if reached != vault.attempt.reached { @record_slot.change(it => it.remeasure(vault, reached)) }
 }

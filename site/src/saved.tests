@@ -76,8 +76,8 @@ test "a best that's set in one tab is the ghost in another that's already open" 
 
 test "a saved best that claims more than it replays to doesn't keep a new one from being saved" {
   set_time_limit(3m)
-  played = Script.of(technique.perform(Technique {}, Gear { grip: 400 }, 310))
-  inflated = Script { ..played, attempt: Attempt { bar: 310, reached: 540 } }
+  played = Performance.of(technique.perform(Technique {}, Gear { grip: 400 }, 310))
+  inflated = Performance { ..played, attempt: Attempt { bar: 310, reached: 540 } }
   tab = open_game()
   tab.store(:local, "vault-records", json.encode(Records { highest_bar: 310, best: inflated }))
   tab.reload()
@@ -93,9 +93,9 @@ test "a saved best that claims more than it replays to doesn't keep a new one fr
 
 // Saves a perfect vault on this gear, as a tab of a version that measured it as `reached` would.
 fn save_from_another_version(tab: BrowserTab, gear: Gear, reached: Int) {
-  played = Script.of(technique.perform(Technique {}, gear, 310))
-  script = Script { ..played, attempt: Attempt { bar: 310, reached } }
-  tab.store(:local, "vault-records", json.encode(Records { highest_bar: 310, best: script }))
+  played = Performance.of(technique.perform(Technique {}, gear, 310))
+  saved = Performance { ..played, attempt: Attempt { bar: 310, reached } }
+  tab.store(:local, "vault-records", json.encode(Records { highest_bar: 310, best: saved }))
 }
 
 test "a new best is kept, though an older tab has just saved a lower one with a higher figure" {
@@ -122,7 +122,7 @@ test "the ghost and the saved best go by what a vault replays to, whatever figur
   expect tab.has_text(css(".summary"), "The ghost is your {meters(real)}.")
 
   kept = json.decode<Records>(tab.stored(:local, "vault-records") else "").best
-  expect kept.map(script => Int(script.perform().splits.reached)) == max(good_for(tab), real)
+  expect kept.map(vault => Int(vault.repeat().splits.reached)) == max(good_for(tab), real)
 }
 
 test "a best that's saved between her verdict and her landing is the ghost from the next vault on" {

@@ -11,7 +11,7 @@ import ./playhead
 import ./rules/card { Card }
 import ./rules/contest { Contest }
 import ./rules/meet { Meet }
-import ./rules/records { Script }
+import ./rules/records { Performance }
 import ./saved
 
 live mode = keeper.current.mode
@@ -21,10 +21,10 @@ live is_practice = keeper.current.practice is not none
 // landed.
 task recall_saved_best {
   run while not keeper.current.is_decided()
-  restart on saved.best_script
+  restart on saved.best
 
-  script = saved.best_script else return
-  keeper.change((edit meet) => meet.recall(script.perform()))
+  best = saved.best else return
+  keeper.change((edit meet) => meet.recall(best.repeat()))
 }
 
 task resume_on_opening {
@@ -101,7 +101,7 @@ fn count_saved_vault(card: Card, meet: Meet) -> Contest {
   proved require meet.practice is none
 
   (contest, ended) = card.play_out()
-  if ended is some(script) { saved.add_to_records(script) }
+  if ended is some(vault) { saved.add_to_records(vault) }
   contest
 }
 
@@ -116,12 +116,12 @@ pub fn record_landed_vault() {
 fn record_last_attempt(meet: Meet) {
   proved require meet.practice is none
 
-  saved.add_to_records(Script.of(meet.last.vault))
+  saved.add_to_records(Performance.of(meet.last.vault))
 }
 
 // The saved height is corrected as the page opens and as a vault ends, and not whenever it changes.
 // Otherwise tabs of two versions would correct each other without end.
 fn remeasure_saved_best() {
-  script = saved.best_script else return
-  saved.remeasure(script, script.perform().splits.reached)
+  best = saved.best else return
+  saved.remeasure(best, best.repeat().splits.reached)
 }

@@ -6,7 +6,7 @@ import ./helpers {
 }
 import ./rules/contest { Contest }
 import ./rules/gear { Gear }
-import ./rules/records { Records, Script }
+import ./rules/records { Records }
 import ./rules/technique { Technique, perform }
 
 with test_tabs
@@ -79,7 +79,7 @@ test "a reload ends practice, and she's back in the contest" {
 
 // Opens the page with what a version that kept no contest had saved.
 fn open_with_old_records() -> BrowserTab {
-  best = Script.of(perform(Technique {}, Gear { grip: 420 }, 400))
+  best = Performance.of(perform(Technique {}, Gear { grip: 420 }, 400))
   tab = open_game()
   tab.store(:local, "vault-records", json.encode(Records { highest_bar: 400, best }))
   tab.store(:local, "vault-gear", `{"pole":"willow","grip":420}`)

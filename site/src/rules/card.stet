@@ -3,19 +3,15 @@ import json { Json }
 import ./contest { Attempt, Contest }
 import ./gear { Gear }
 import ./meet { Meet }
-import ./records { Script }
-import ./vault { Cue }
+import ./records { Performance }
+import ./script { Script }
 
 // Only damage gives a contest a higher number, which might leave none for the next.
 const highest_number = 1 << 53
 
-// A contest's vault as far as it has gone.
-pub data UnderWay { gear: Gear, cues: List<Cue> }
-pub UnderWay is Json
-
 // `counted` is a vault that counts even if she never lands, since its verdict has been shown or she
 // has left the page.
-pub data Card { contest: Contest, counted: UnderWay? = none }
+pub data Card { contest: Contest, counted: Script? = none }
   where counted is none or not contest.is_over()
 
 // An older card's `under_way` was saved from her first step, so it may not be how the vault went.
@@ -36,14 +32,13 @@ pub fn Card.of(meet: Meet) -> Card {
 pub fn Card.on_leaving(meet: Meet) -> Card {
   claim identical(result.contest, meet.contest)
   claim if meet.is_attempting() {
-    result.counted == UnderWay { gear: meet.shown.gear, cues: meet.shown.cues }
+    result.counted == Script { gear: meet.shown.gear, cues: meet.shown.cues }
   } else {
     result.counted is none
   }
 
   if not meet.is_attempting() { return Card { contest: meet.contest } }
-  counted = UnderWay { gear: meet.shown.gear, cues: meet.shown.cues }
-  Card { contest: meet.contest, counted }
+  Card { contest: meet.contest, counted: Script.of(meet.shown) }
 }
 
 pub fn Card.read(text: Str) -> Card? {
@@ -68,7 +63,7 @@ pub fn Card.is_behind(self, saved: Card) -> Bool {
 
 // Lets any vault that counts end with no more commands. Returns the contest after it, and that
 // vault.
-pub fn Card.play_out(self) -> (Contest, Script?) {
+pub fn Card.play_out(self) -> (Contest, Performance?) {
   claim (result.1 is none) == (@counted is none) and result.0.continues(@contest)
   claim if result.1 is some(ended) {
     result.0.attempts
@@ -78,8 +73,7 @@ pub fn Card.play_out(self) -> (Contest, Script?) {
   }
 
   begun = @counted else return (@contest, none)
-  unmeasured = Attempt { bar: @contest.bar, reached: 0 }
-  ended = Script.of(Script { gear: begun.gear, attempt: unmeasured, cues: begun.cues }.perform())
+  ended = Performance.of(begun.perform(@contest.bar))
   var contest = copy @contest
   contest.record(ended.attempt.reached)
   (contest, ended)

@@ -98,6 +98,6 @@ test "whichever save is the last to be kept, it gives her only marks that she ma
 }
 
 // Every press waits for this, so a vault that couldn't be played out would stop the game.
-test "a vault that's under way ends, whatever has become of its commands" (counted: UnderWay) {
+test "a vault that's under way ends, whatever has become of its commands" (counted: Script) {
   expect Card { contest: Contest(), counted }.play_out().0.attempts.size == 1
 }

@@ -1,7 +1,7 @@
 // Whether other gear would have helped. It plays her attempt again on that gear, with the same taps
 // and drags at the same moments, at the same bar.
 import ./gear { Gear, Grip, Pole, highest_grip }
-import ./records { Script }
+import ./script { Script }
 import ./vault { Vault }
 
 // A higher grip is tried this many centimeters up.
@@ -25,5 +25,5 @@ fn favors_pole(vault: Vault, pole: Pole) -> Bool { favors(vault, Gear { ..vault.
 fn favors(vault: Vault, gear: Gear) -> Bool { height_on(vault, gear) > vault.splits.reached }
 
 fn height_on(vault: Vault, gear: Gear) -> Int {
-  Script { ..Script.of(vault), gear }.perform().splits.reached
+  Script { ..Script.of(vault), gear }.perform(vault.bar).splits.reached
 }

@@ -1,7 +1,7 @@
 import ./gear { Grip }
 import ./technique { Technique, perform }
 import ./stages
-import ./records
+import ./script { Script }
 import ./trials { idle, watch_attempt }
 
 fn Meet.attempt(edit self, planned: Vault) {
@@ -119,8 +119,7 @@ test "practice agrees with a plain list of vaults, and leaves the contest as it 
         meet.try_again(:watch)
         while meet.mode == :vaulting { _ = meet.play(meet.shown.seconds(), 0.1) }
         expect meet.replay().review?.occasion == :retry(replayed.splits.reached)
-        attempt = Attempt { bar, reached: 0 }
-        replayed = records.Script { gear, attempt, cues: replayed.cues }.perform()
+        replayed = Script { gear, cues: replayed.cues }.perform(bar)
         played.push(replayed)
       }
       :stop_retry(kind, steps) => {

@@ -1,40 +1,32 @@
 // What's kept from one visit to the next: the highest bar cleared, and the best vault.
+import format { Flat }
 import json { Json }
 import ./contest { Attempt }
-import ./gear { Gear }
-import ./vault { Cue, Vault }
+import ./script { Script }
+import ./vault { Vault }
 
-// A vault is kept as the commands that made it, which take far less room than its frames.
-pub data Script { gear: Gear, attempt: Attempt, cues: List<Cue> }
-pub Script is Json
+// A finished vault's script, and how it went.
+pub data Performance { script: Flat<Script>, attempt: Attempt }
+pub Performance is Json
 
-pub fn Script.of(vault: Vault) -> Script {
+pub fn Performance.of(vault: Vault) -> Performance {
   claim result.attempt == Attempt { bar: vault.bar, reached: vault.splits.reached }
-  claim result.gear == vault.gear and result.cues == vault.cues
+  claim result.script == Flat(Script.of(vault))
 
-  Script { gear: vault.gear, attempt: vault.attempt(), cues: vault.cues }
+  Performance { script: Flat(Script.of(vault)), attempt: vault.attempt() }
 }
 
-pub fn Script.perform(self) -> Vault {
-  var vault = Vault(@gear, @attempt.bar)
-  for cue in @cues {
-    while vault.ticks < cue.tick and not vault.is_finished() { vault.tick() }
-    vault.obey(cue.command)
-  }
+pub fn Performance.repeat(self) -> Vault { @script.value.perform(@attempt.bar) }
 
-  while not vault.is_finished() { vault.tick() }
-  vault
-}
-
-pub data Records { highest_bar: Int? = none, best: Script? = none }
+pub data Records { highest_bar: Int? = none, best: Performance? = none }
 pub Records is Json
 
-pub fn Records.add(edit self, script: Script) {
+pub fn Records.add(edit self, vault: Performance) {
   // A miss sets no record, however high it flew.
-  claim if script.attempt.reached < script.attempt.bar {
+  claim if vault.attempt.reached < vault.attempt.bar {
     identical(self, old self)
   } else {
-    @highest_bar == max(script.attempt.bar, (old @highest_bar) else script.attempt.bar)
+    @highest_bar == max(vault.attempt.bar, (old @highest_bar) else vault.attempt.bar)
   }
 
   // A record is never lost to a lower vault.
@@ -43,34 +35,34 @@ pub fn Records.add(edit self, script: Script) {
   }
 
   // A clearance becomes the best just when it's higher than the one that was kept.
-  claim if script.attempt.reached >= script.attempt.bar {
-    if old @best is some(before) and before.attempt.reached >= script.attempt.reached {
+  claim if vault.attempt.reached >= vault.attempt.bar {
+    if old @best is some(before) and before.attempt.reached >= vault.attempt.reached {
       @best == before
     } else {
-      @best == script
+      @best == vault
     }
   }
 
-  attempt = script.attempt
+  attempt = vault.attempt
   if not attempt.is_cleared() { return }
   @highest_bar = max(attempt.bar, @highest_bar else attempt.bar)
   if @best is some(best) and best.attempt.reached >= attempt.reached { return }
-  @best = script
+  @best = vault
 }
 
 // A script that another version saved may replay to another height. Its old figure would then keep
 // out vaults that are really higher.
-pub fn Records.remeasure(edit self, script: Script, reached: Int) {
+pub fn Records.remeasure(edit self, vault: Performance, reached: Int) {
   claim @highest_bar == old @highest_bar
-  claim if old @best != script {
+  claim if old @best != vault {
     @best == old @best
-  } else if reached < script.attempt.bar {
+  } else if reached < vault.attempt.bar {
     @best is none
   } else {
-    @best == Script { ..script, attempt: Attempt { bar: script.attempt.bar, reached } }
+    @best == Performance { ..vault, attempt: Attempt { bar: vault.attempt.bar, reached } }
   }
 
-  if @best != script { return }
-  attempt = Attempt { ..script.attempt, reached }
-  @best = if attempt.is_cleared() { Script { ..script, attempt } } else { none }
+  if @best != vault { return }
+  attempt = Attempt { ..vault.attempt, reached }
+  @best = if attempt.is_cleared() { Performance { ..vault, attempt } } else { none }
 }

@@ -1,11 +1,13 @@
 import ./energy
+import ./gear { Gear }
 import ./stages { Splits }
 import ./technique { Technique }
+import ./vault { Cue }
 
 test "a vault that's saved and read back plays out exactly as it did" (gear: Gear, delay: u8) {
   steering = Technique { stride_error: 0.4, swing_delay: F64(delay) / 400.0 }
   original = technique.perform(steering, gear, 400)
-  again = json.decode<Script>(json.encode(Script.of(original))).perform()
+  again = json.decode<Performance>(json.encode(Performance.of(original))).repeat()
   expect again.splits == original.splits and again.frames == original.frames
 }
 
@@ -18,7 +20,7 @@ test "a best that's already saved replays to the same measurements" {
     + `{"tick":1072,"command":"tap"},{"tick":1340,"command":"tap"},{"tick":1599,"command":"tap"},`
     + `{"tick":1848,"command":"tap"},{"tick":2089,"command":"tap"},{"tick":2322,"command":"tap"},`
     + `{"tick":2474,"command":{"aim":100}},{"tick":3131,"command":{"aim":200}}]}}`
-  vault = (json.decode<Records>(saved).best else panic("it has a best")).perform()
+  vault = (json.decode<Records>(saved).best else panic("it has a best")).repeat()
   expect vault.splits == Splits {
     before_plant: 480,
     after_plant: 442,
@@ -31,17 +33,20 @@ test "a best that's already saved replays to the same measurements" {
   expect energy.joules(vault.ledger.returned).is_near(2243.8, 0.1)
 }
 
-fn script(bar: Int, reached: Int) -> Script {
-  Script { gear: Gear {}, attempt: Attempt { bar, reached }, cues: [] }
+fn made(bar: Int, reached: Int) -> Performance {
+  Performance {
+    script: Flat(Script { gear: Gear {}, cues: [] }),
+    attempt: Attempt { bar, reached },
+  }
 }
 
 test "the highest bar and the best vault can come from different attempts" {
   var records = Records {}
-  for attempt in [script(310, 470), script(440, 445), script(500, 495), script(340, 400)] {
+  for attempt in [made(310, 470), made(440, 445), made(500, 495), made(340, 400)] {
     records.add(attempt)
   }
 
-  expect records == Records { highest_bar: 440, best: script(310, 470) }
+  expect records == Records { highest_bar: 440, best: made(310, 470) }
 }
 
 test "a script that was edited by hand still ends" {
@@ -49,18 +54,18 @@ test "a script that was edited by hand still ends" {
     Cue { tick: 9_000_000_000, command: :tap },
     Cue { tick: -1, command: :aim(200) },
   ]
-  expect Script { ..script(310, 900), cues }.perform().splits.reached == 0
+  expect Script { gear: Gear {}, cues }.perform(310).splits.reached == 0
 }
 
 test "a best that replays lower takes its new height, and goes if it now misses" {
-  var records = Records { highest_bar: 440, best: script(440, 470) }
-  records.remeasure(script(440, 470), 440)
-  expect records.best == script(440, 440)
+  var records = Records { highest_bar: 440, best: made(440, 470) }
+  records.remeasure(made(440, 470), 440)
+  expect records.best == made(440, 440)
 
   // Another tab has replaced the one that this was about.
-  records.remeasure(script(440, 470), 0)
-  expect records.best == script(440, 440)
+  records.remeasure(made(440, 470), 0)
+  expect records.best == made(440, 440)
 
-  records.remeasure(script(440, 440), 439)
+  records.remeasure(made(440, 440), 439)
   expect records == Records { highest_bar: 440, best: none }
 }

@@ -1,6 +1,6 @@
 import ./coach
+import ./script { Script }
 import ./technique { Technique, perform }
-import ./records
 
 const willow = Gear { grip: 420 }
 
@@ -123,7 +123,7 @@ test "on other gear, watching again is the very attempt that the note tried" (
   moves: Moves,
 ) {
   earlier = scrambled(gear, moves)
-  tried = records.Script { ..records.Script.of(earlier), gear: other }.perform()
+  tried = Script { ..Script.of(earlier), gear: other }.perform(earlier.bar)
   expect play(:watch, earlier, other, (_, _) => []).frames == tried.frames
 }
 
