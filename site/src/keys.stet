@@ -2,6 +2,7 @@
 // Escape stops a practice vault.
 import browser
 import ./game
+import ./rules/vault { inverted_aim, turned_aim }
 
 var is_up_held = false
 var is_right_held = false
@@ -9,7 +10,7 @@ var is_right_held = false
 // What the latest click gave the focus to, until Tab moves on.
 var clicked: Element? = none
 
-live aim = if @is_right_held { 200 } else if @is_up_held { 100 } else { 0 }
+live aim = if @is_right_held { turned_aim } else if @is_up_held { inverted_aim } else { 0 }
 
 pub fn press(event: KeyEvent) {
   // Space may still be down from the plant, and mustn't press the button that appears afterward.

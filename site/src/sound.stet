@@ -27,7 +27,7 @@ task sound_taps {
   // A retry starts in mid-run, after some taps that she hasn't seen.
   if game.retry?.start_tick == game.shown.ticks { return }
   mark = @latest_tap else return
-  if game.shown.approach.quality(mark) <= 0.6 { return play(150.0, 110.0, 0.12) }
+  if game.shown.approach.taps[mark]?.is_good() != true { return play(150.0, 110.0, 0.12) }
   play(scale[mark], scale[mark], if mark == plant_mark { 0.4 } else { 0.16 })
 }
 

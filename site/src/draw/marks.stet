@@ -30,7 +30,7 @@ pub fn draw_verdict(brush: Brush, camera: Camera, approach: Approach, center: Ve
   for mark, tap in approach.taps {
     since = center.x - approach.beat_x(mark) - (tap?.error else 0.9)
     if since < 0.0 or since > 2.0 or center.y > 1.8 { continue }
-    color = if approach.quality(mark) > 0.6 { colors.lime } else { colors.chalk }
+    color = if tap?.is_good() == true { colors.lime } else { colors.chalk }
     spot = camera.to_screen(center + at(-0.2, 1.25 + since * 0.12))
     brush.faded(ramp(since, 2.0, 1.5), () => brush.text(verdict(tap), spot, 20.0, color))
   }
@@ -39,7 +39,7 @@ pub fn draw_verdict(brush: Brush, camera: Camera, approach: Approach, center: Ve
 fn verdict(tap: Tap?) -> Str {
   given = tap else return "No tap"
   if given.quality() > 0.9 { return "Perfect" }
-  if given.quality() > 0.6 { return "Good" }
+  if given.is_good() { return "Good" }
   if given.error < 0.0 { "Early" } else { "Late" }
 }
 

@@ -23,10 +23,14 @@ const stride_boost = 0.28
 const perfect_error = 0.25
 const worthless_error = 1.4
 
+// A tap whose quality is above this is shown and sounded as a good one.
+const good_quality = 0.6
+
 // `error` is how many meters late the tap came. It's negative for an early one.
 pub data Tap { error: F64 }
 
 pub fn Tap.quality(self) -> F64 { ramp(@error.abs(), worthless_error, perfect_error) }
+pub fn Tap.is_good(self) -> Bool { @quality() > good_quality }
 
 pub type Approach {
   gear: Gear,

@@ -1,6 +1,6 @@
 // The gesture that steers her in the air: up to swing, and then right to turn. It's measured from
 // wherever the pointer was as she took off, in pixels, with y pointing down.
-import ./vault { Aim }
+import ./vault { Aim, aim_for }
 import ./vector { Vector, at, ramp }
 
 // Near an edge of the stadium the strokes get shorter, but never shorter than this.
@@ -54,5 +54,5 @@ pub fn Drag.aim(self) -> Aim {
 
   // A sweep to the right finishes a swing that stopped short.
   progress = if turn > 0.0 { 1.0 + turn } else { @lift }
-  (progress * 100.0).round().to_int_clamped(0, 200)
+  aim_for(progress)
 }

@@ -4,13 +4,10 @@ import ./approach { plant_mark }
 import ./gear { Gear }
 import ./poses { swing_done }
 import ./stages { Stage }
-import ./vault { Aim, Command, Cue, Vault }
+import ./vault { Aim, Command, Cue, Vault, inverted_aim }
 
 // It starts 1.5 seconds before the takeoff.
 const lead_in_ticks = 750
-
-// The aim that takes her upside down, and no further.
-const swing_aim = 100
 
 // `stage` is the one that it's a way to work on. The rise is up to the gear.
 pub table Kind | stage: Stage | label: Str       | hint: Str {
@@ -112,7 +109,7 @@ fn Retry.kept_aim(self, tick: Int) -> Aim {
 
   match @kind {
     :plant | :swing => 0
-    :turn => min(old_aim, swing_aim)
+    :turn => min(old_aim, inverted_aim)
     :watch => old_aim
   }
 }

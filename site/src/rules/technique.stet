@@ -1,8 +1,9 @@
 // Vaults that nobody steers by hand, such as the coach's.
 import ./approach { plant_mark }
 import ./gear { Gear }
+import ./poses
 import ./timing
-import ./vault { Vault }
+import ./vault { Vault, inverted_aim, turned_aim }
 
 pub data Technique {
   // How many meters late she taps, or none if she doesn't.
@@ -27,8 +28,8 @@ pub fn perform(technique: Technique, gear: Gear, bar: Int) -> Vault {
 pub fn Technique.steer(self, edit vault: Vault) {
   seconds = vault.flight?.seconds else return @tap(edit vault)
   if seconds < @swing_delay { return }
-  is_turning = vault.progress() > 1.0 or (vault.seconds_to_bar() else 0.0) <= @turn_lead
-  vault.obey(:aim(if is_turning { 200 } else { 100 }))
+  is_turning = vault.progress() > poses.inverted or (vault.seconds_to_bar() else 0.0) <= @turn_lead
+  vault.obey(:aim(if is_turning { turned_aim } else { inverted_aim }))
 }
 
 fn Technique.tap(self, edit vault: Vault) {

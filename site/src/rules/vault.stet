@@ -25,6 +25,11 @@ const plant_seconds = 0.12
 // How far through the motion the player wants her to be, in hundredths of the progress in poses.
 pub type Aim = Int where 0 <= it <= 200
 
+pub fn aim_for(progress: F64) -> Aim { (progress * 100.0).round().to_int_clamped(0, 200) }
+
+pub const inverted_aim = aim_for(poses.inverted)
+pub const turned_aim = aim_for(poses.turned)
+
 pub type Command = tap | aim(Aim)
 pub data Cue { tick: Int, command: Command }
 pub Command is Json
