@@ -10,12 +10,12 @@ const tap_slack = 10.0
 // Until it steers, this starts again at every move, so that it's under the pointer at that moment.
 pub var gesture: Drag? = none
 
-// The latest finger to land is the one that steers.
+// The latest finger to come down is the one that steers.
 var steering_id = 0
 
-// While she waits, a finger or a pen may have come to scroll the page. This is where it landed, for
-// as long as it could still be a tap.
-var landing: Vector? = none
+// While she waits, a finger or a pen may have come to scroll the page. This is where it came down,
+// for as long as it could still be a tap.
+var tap_start: Vector? = none
 
 live is_steering = game.mode == :vaulting and game.shown.flight is not none and not game.is_watching
 
@@ -30,7 +30,7 @@ task restart_gesture {
 pub fn press(event: PointerEvent) {
   if event.button != 0 { return }
   may_scroll = game.mode == :ready and (event.touch or event.pen)
-  @landing = if may_scroll { locate(event).0 } else { none }
+  @tap_start = if may_scroll { locate(event).0 } else { none }
   if not may_scroll { game.tap(event.time_stamp) }
   if event.touch or not @is_steering { begin(event) }
 }
@@ -38,7 +38,10 @@ pub fn press(event: PointerEvent) {
 // The whole page hears this, so that a drag can run past the edge of the stadium.
 pub fn move(event: PointerEvent) {
   if event.touch and event.id != @steering_id { return }
-  if @landing is some(start) and (locate(event).0 - start).length() > tap_slack { @landing = none }
+  if @tap_start is some(start) and (locate(event).0 - start).length() > tap_slack {
+    @tap_start = none
+  }
+
   if not @is_steering { return begin(event) }
   var moved = @gesture else return begin(event)
   moved.move_to(locate(event).0)
@@ -48,14 +51,15 @@ pub fn move(event: PointerEvent) {
 
 // A tap sets her off as it lifts.
 pub fn release(event: PointerEvent) {
-  is_tap = @landing is not none and event.id == @steering_id
-  let_go(event)
+  is_tap = @tap_start is not none and event.id == @steering_id
+  forget_touch(event)
   if is_tap and game.mode == :ready { game.tap(event.time_stamp) }
 }
 
-// A mouse goes on steering with its button up, so clicking the plant works as well as holding it.
-pub fn let_go(event: PointerEvent) {
-  @landing = none
+// A finger that lifts or is interrupted steers no more. A mouse goes on steering with its button
+// up, so clicking the plant works as well as holding it.
+pub fn forget_touch(event: PointerEvent) {
+  @tap_start = none
   if event.touch and event.id == @steering_id { @gesture = none }
 }
 

@@ -10,7 +10,7 @@ const depth = at(0.24, 0.17)
 
 const upright_height = 5.6
 
-// `falling` is the number of seconds since she knocked it off.
+// `falling` is the number of seconds since she hit it.
 pub data Bar { height: F64, falling: F64 = 0.0 }
 
 pub fn draw_far_side(brush: Brush, bar: Bar) {

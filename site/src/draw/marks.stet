@@ -26,24 +26,24 @@ pub fn draw_marks(brush: Brush, approach: Approach, x: F64) {
 }
 
 // Says how the latest tap went, just above her head. This draws in pixels.
-pub fn draw_verdict(brush: Brush, camera: Camera, approach: Approach, center: Vector) {
+pub fn draw_grade(brush: Brush, camera: Camera, approach: Approach, center: Vector) {
   for mark, tap in approach.taps {
     since = center.x - approach.beat_x(mark) - (tap?.error else 0.9)
     if since < 0.0 or since > 2.0 or center.y > 1.8 { continue }
     color = if tap?.is_good() == true { colors.lime } else { colors.chalk }
     spot = camera.to_screen(center + at(-0.2, 1.25 + since * 0.12))
-    brush.faded(ramp(since, 2.0, 1.5), () => brush.text(verdict(tap), spot, 20.0, color))
+    brush.faded(ramp(since, 2.0, 1.5), () => brush.text(grade(tap), spot, 20.0, color))
   }
 }
 
-fn verdict(tap: Tap?) -> Str {
+fn grade(tap: Tap?) -> Str {
   given = tap else return "No tap"
   if given.quality() > 0.9 { return "Perfect" }
   if given.is_good() { return "Good" }
   if given.error < 0.0 { "Early" } else { "Late" }
 }
 
-expect [0.1, -0.5, -1.0, 1.0].map(error => verdict(Tap { error }))
+expect [0.1, -0.5, -1.0, 1.0].map(error => grade(Tap { error }))
   == ["Perfect", "Good", "Early", "Late"]
 
 // The ring closes on an arrow beside her, which shows which way to drag.

@@ -17,7 +17,7 @@ import ./stadium
 
 pub fn draw(brush: Brush, vault: Vault, frame: Frame, ghost: Vault?) {
   view = camera.following(frame.center.x, brush.width, brush.height)
-  falling = max(0.0, frame.seconds - (vault.moments.knock else frame.seconds))
+  falling = max(0.0, frame.seconds - (vault.moments.hit else frame.seconds))
   bar = Bar { height: F64(vault.bar) / 100.0, falling }
 
   stadium.draw(brush, view)
@@ -40,7 +40,7 @@ pub fn draw(brush: Brush, vault: Vault, frame: Frame, ghost: Vault?) {
   if prompts.ring(vault) is some(ring) { marks.draw_ring(brush, ring, frame.center) }
 
   brush.use_pixels()
-  marks.draw_verdict(brush, view, vault.approach, frame.center)
+  marks.draw_grade(brush, view, vault.approach, frame.center)
 }
 
 // The middle of the bar's label, in pixels. She goes up on one side of the bar and comes down on

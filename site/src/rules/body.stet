@@ -71,7 +71,7 @@ fn Joints.center_of_mass(self) -> Vector {
 
 pub const bone_count = 7
 
-// Every part of her that could touch the bar.
+// Every part of her that could hit the bar.
 pub fn Joints.bones(self) -> List<(Vector, Vector)> {
   claim result.size == bone_count
 

@@ -8,8 +8,8 @@ const limb_radius = 0.07
 
 // Bars are named by their heights, in centimeters.
 pub type Crossing {
-  // The bars that a bone has touched in their plane, whichever way it was going.
-  touched: Set<Int> = Set(),
+  // The bars that a bone has hit in their plane, whichever way it was going.
+  bars_hit: Set<Int> = Set(),
 
   // For each bone that has been right through, the highest bar that it went over on its way. So it
   // may reach under the bar first, or swing back under it afterward.
@@ -20,11 +20,11 @@ pub type Crossing {
 pub fn Crossing.new() -> Crossing { Crossing {} }
 
 pub fn Crossing.watch(edit self, joints: Joints) {
-  // A bar at any height is struck when a bone touches it, and in no other way.
+  // A bar at any height is hit when a bone meets it, and in no other way.
   claim every bar: Int {
-    @has_struck(bar)
-      == (old @has_struck(bar)
-        or any i, bone in joints.bones() { touches(old @last_bones.get(i) else bone, bone, bar) })
+    @has_hit(bar)
+      == (old @has_hit(bar)
+        or any i, bone in joints.bones() { hits(old @last_bones.get(i) else bone, bone, bar) })
   }
 
   // A bone that comes through above a bar has gone over it, whatever it does before or after.
@@ -38,9 +38,9 @@ pub fn Crossing.watch(edit self, joints: Joints) {
   bones = joints.bones()
   for i, bone in bones {
     invariant every bar: Int {
-      @has_struck(bar)
-        == (old @has_struck(bar)
-          or any j in 0..i { touches(@last_bones.get(j) else bones[j], bones[j], bar) })
+      @has_hit(bar)
+        == (old @has_hit(bar)
+          or any j in 0..i { hits(@last_bones.get(j) else bones[j], bones[j], bar) })
     }
 
     invariant every j, other in bones {
@@ -53,7 +53,7 @@ pub fn Crossing.watch(edit self, joints: Joints) {
 
     (low, high) = swept(@last_bones.get(i) else bone, bone) else continue
     under = centimeters(low)
-    add_all(edit @touched, under + 1, centimeters(high))
+    add_all(edit @bars_hit, under + 1, centimeters(high))
     if is_through(bone) { @gone_over[i] = max(under, @gone_over.get(i) else under) }
   }
 
@@ -74,7 +74,7 @@ spec fn goes_over(was: (Vector, Vector), now: (Vector, Vector), bar: Int) -> Boo
   is_through(now) and swept(was, now) is some((low, _)) and bar <= centimeters(low)
 }
 
-spec fn touches(was: (Vector, Vector), now: (Vector, Vector), bar: Int) -> Bool {
+spec fn hits(was: (Vector, Vector), now: (Vector, Vector), bar: Int) -> Bool {
   swept(was, now) is some((low, high)) and centimeters(low) < bar <= centimeters(high)
 }
 
@@ -97,33 +97,32 @@ fn widened(span: (F64, F64)?, more: (F64, F64)) -> (F64, F64) {
 }
 
 // The highest bar that she would have passed over and left standing. It's 0 until all of her is
-// through, and if she knocked off the real `bar`, it's below that one.
+// through, and if she hit the real `bar`, it's below that one.
 pub fn Crossing.clearance(self, bar: Int) -> Int {
   claim @is_good_for(result, bar)
 
   var height = @gone_over.get(0) else return 0
   for bone in 1..bone_count { height = min(height, @gone_over.get(bone) else return 0) }
-  if @has_struck(bar) { height = min(height, bar) }
-  while height != 0 and @has_struck(height) { height -= 1 }
+  if @has_hit(bar) { height = min(height, bar) }
+  while height != 0 and @has_hit(height) { height -= 1 }
   height
 }
 
 pub spec fn Crossing.is_good_for(self, reached: Int, bar: Int) -> Bool {
-  // Neither the real bar nor the one that she's said to be good for counts if she struck it.
-  is_earned = @has_passed_over(reached)
-    and not @has_struck(reached)
-    and (reached < bar or not @has_struck(bar))
+  // Neither the real bar nor the one that she's said to be good for counts if she hit it.
+  is_earned =
+    @has_passed_over(reached) and not @has_hit(reached) and (reached < bar or not @has_hit(bar))
 
-  // She's good for any bar that all of her went over and none of her touched. None of those is
+  // She's good for any bar that all of her went over and none of her hit. None of those is
   // above the one that her first bone went over.
   is_highest = every height in reached + 1..=(@gone_over.get(0) else 0) {
-    if @has_passed_over(height) and not @has_struck(height) { @has_struck(bar) and bar < height }
+    if @has_passed_over(height) and not @has_hit(height) { @has_hit(bar) and bar < height }
   }
 
   (reached == 0 or is_earned) and is_highest
 }
 
-pub fn Crossing.has_struck(self, bar: Int) -> Bool { @touched.has(bar) }
+pub fn Crossing.has_hit(self, bar: Int) -> Bool { @bars_hit.has(bar) }
 
 pub spec fn Crossing.has_passed_over(self, bar: Int) -> Bool {
   every bone in 0..bone_count { @has_gone_over(bone, bar) }

@@ -17,13 +17,13 @@ test "the clearance is set by the lowest part of her, here a trailing hand" {
 }
 
 test "nothing is cleared until all of her is through" {
-  expect slid_to(90).has_struck(400) and slid_to(90).clearance(310) == 0
+  expect slid_to(90).has_hit(400) and slid_to(90).clearance(310) == 0
 }
 
-test "she strikes a bar that she goes through, but not one that she goes over or under" {
+test "she hits a bar that she goes through, but not one that she goes over or under" {
   crossing = slid_to(300)
-  expect crossing.has_struck(370) and crossing.has_struck(crossing.clearance(310) + 1)
-  expect not crossing.has_struck(crossing.clearance(310)) and not crossing.has_struck(420)
+  expect crossing.has_hit(370) and crossing.has_hit(crossing.clearance(310) + 1)
+  expect not crossing.has_hit(crossing.clearance(310)) and not crossing.has_hit(420)
 }
 
 test "a foot that swings back under the bar afterward is no fault" {
@@ -32,12 +32,12 @@ test "a foot that swings back under the bar afterward is no fault" {
   expect crossing.clearance(310) == slid_to(300).clearance(310)
 }
 
-test "a foot that reaches under the bar beforehand costs her only the bars that it touched" {
+test "a foot that reaches under the bar beforehand costs her only the bars that it hit" {
   var crossing = Crossing()
   for x in [-100, 0, -100] { crossing.watch(plank.joints(at(F64(x) / 100.0, 2.505))) }
   for x in -100..=300 { crossing.watch(plank.joints(at(F64(x) / 100.0, 3.985))) }
-  expect not crossing.has_struck(310) and crossing.clearance(310) == slid_to(300).clearance(310)
-  expect crossing.has_struck(250) and crossing.clearance(250) == 245
+  expect not crossing.has_hit(310) and crossing.clearance(310) == slid_to(300).clearance(310)
+  expect crossing.has_hit(250) and crossing.clearance(250) == 245
 }
 
 // Once she's through, she drops to this many centimeters, and her hand swings back past the plane.
@@ -49,15 +49,15 @@ fn swung_back_at(height: Int) -> Crossing {
   crossing
 }
 
-test "a limb that swings back into the bar knocks it off, and she's good only for a lower one" {
+test "a limb that swings back can hit the bar, and she's good only for a lower one" {
   crossing = swung_back_at(310)
-  expect crossing.has_struck(310) and crossing.clearance(310) == 303
-  expect not crossing.has_struck(340) and crossing.clearance(340) == slid_to(300).clearance(340)
+  expect crossing.has_hit(310) and crossing.clearance(310) == 303
+  expect not crossing.has_hit(340) and crossing.clearance(340) == slid_to(300).clearance(340)
 }
 
 test "she isn't good for a height at which a limb came back, even if the bar was lower" {
   crossing = swung_back_at(345)
-  expect not crossing.has_struck(310) and crossing.clearance(310) == 338
+  expect not crossing.has_hit(310) and crossing.clearance(310) == 338
 }
 
 test "an upright limb is measured, though it goes through between two looks" {
@@ -67,13 +67,13 @@ test "an upright limb is measured, though it goes through between two looks" {
   expect 343 <= crossing.clearance(310) <= 345
 }
 
-test "a limb that brushes the side of the bar doesn't strike it" {
+test "a limb that brushes the side of the bar doesn't hit it" {
   // She hangs straight down beside the bar, a centimeter short of it.
   down = Leg { thigh: 0, shin: 0 }
   hanging = Pose { hand: at(0, 0.5), trunk: 0, lead: down, trail: down }
   var crossing = Crossing()
   for x in 0..=79 { crossing.watch(hanging.joints(at(F64(x) / 100.0, 4.0))) }
-  expect not crossing.has_struck(400)
+  expect not crossing.has_hit(400)
   crossing.watch(hanging.joints(at(0.81, 4.0)))
-  expect crossing.has_struck(400)
+  expect crossing.has_hit(400)
 }

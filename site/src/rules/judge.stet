@@ -12,7 +12,7 @@ pub type Verdict = cleared | missed
 
 pub type Judge {
   // Once playing ahead has shown this, she's left to hit the bar and it isn't played again.
-  is_bound_to_strike: Bool = false,
+  is_bound_to_hit: Bool = false,
 }
 
 pub fn Judge.new() -> Judge { Judge {} }
@@ -33,14 +33,14 @@ pub fn Judge.decide(
   }
 
   if not attempt.is_cleared() {
-    is_lost = crossing.has_struck(attempt.bar) or has_fallen_short(attempt.bar, flight, ledger)
+    is_lost = crossing.has_hit(attempt.bar) or has_fallen_short(attempt.bar, flight, ledger)
     return if is_lost { :missed } else { none }
   }
 
   // All of her is over, but a limb may yet swing back into the bar.
-  if not flight.is_past_steering(ledger) or @is_bound_to_strike { return none }
-  @is_bound_to_strike = by_landing(crossing, flight, ledger).has_struck(attempt.bar)
-  if @is_bound_to_strike { none } else { :cleared }
+  if not flight.is_past_steering(ledger) or @is_bound_to_hit { return none }
+  @is_bound_to_hit = by_landing(crossing, flight, ledger).has_hit(attempt.bar)
+  if @is_bound_to_hit { none } else { :cleared }
 }
 
 // She's coming down, and is already too low for any of her to be above the bar.

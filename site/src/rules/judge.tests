@@ -10,8 +10,8 @@ import ./vector { Vector }
 
 test "the bar falls when it's a centimeter above her reach, and not before" {
   reached = reach(sound)
-  expect perform(sound, suited, reached).moments.knock is none
-  expect perform(sound, suited, reached + 1).moments.knock is not none
+  expect perform(sound, suited, reached).moments.hit is none
+  expect perform(sound, suited, reached + 1).moments.hit is not none
 }
 
 fn ends_of(joints: Joints) -> List<Vector> {
@@ -35,7 +35,7 @@ fn passes(technique: Technique, edit vault: Vault) -> List<List<F64>> {
   heights
 }
 
-test "she's never credited with a bar that one of her joints would have touched" {
+test "she's never credited with a bar that one of her joints would have hit" {
   technique = Technique {
     ..sound,
     swing_delay: each(0.1, 0.3),
@@ -92,7 +92,7 @@ test "a leg that has gone over doesn't swing back through a bar that she's credi
 test "a turn so late that her legs come back into the bar is a miss" {
   late_turn = Technique { ..sound, swing_delay: 0.34, turn_lead: 0.0 }
   var vault = Vault(Gear { grip: 425 }, 340)
-  expect goes_through_bar(late_turn, edit vault) and vault.moments.knock is not none
+  expect goes_through_bar(late_turn, edit vault) and vault.moments.hit is not none
   expect vault.splits.reached < 340 < reach(late_turn, vault.gear)
 }
 
@@ -111,7 +111,7 @@ test "however she vaults, a bar that any of her goes through falls and doesn't c
   for spare in [-10, 0, 10, 30, 60, 90] {
     var vault = Vault(gear, max(310, reached - spare))
     if goes_through_bar(technique, edit vault) {
-      expect vault.splits.reached < vault.bar and vault.moments.knock is not none
+      expect vault.splits.reached < vault.bar and vault.moments.hit is not none
     }
   }
 }
@@ -181,12 +181,12 @@ fn expect_fair_judging(technique: Technique, gear: Gear) {
     if not stays_clear_of(bar, path) { continue }
     vault = perform(technique, gear, height)
     is_over = goes_round(bar, path)
-    expect vault.moments.knock is none and (vault.verdict == :cleared) == is_over
+    expect vault.moments.hit is none and (vault.verdict == :cleared) == is_over
     expect vault.splits.reached == good_for and (good_for >= height) == is_over
   }
 }
 
-test "however she vaults, a bar that she doesn't touch stays up, and counts if she went over it" (
+test "however she vaults, a bar that she doesn't hit stays up, and counts if she went over it" (
   gear: Gear,
   stride: Share,
   swing: Share,

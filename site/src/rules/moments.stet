@@ -7,7 +7,7 @@ import ./timing { SwingTimer }
 pub data Moments {
   // These three are in seconds after she set off.
   takeoff: F64? = none,
-  knock: F64? = none,
+  hit: F64? = none,
   peak: F64 = 0.0,
 
   swing: SwingTimer = SwingTimer(),

@@ -1,14 +1,14 @@
 // What's kept for as long as she practices. Heights are in centimeters.
 import ./replay { Replay }
 
-pub const lowest_bar = 250
-pub const highest_bar = 550
-pub const bar_step = 5
+pub const lowest_setting = 250
+pub const highest_setting = 550
+pub const setting_step = 5
 
 const vaults_listed = 5
 
 // A height that she may set the bar to.
-pub type Setting = Int where lowest_bar <= it <= highest_bar and it % bar_step == 0
+pub type Setting = Int where lowest_setting <= it <= highest_setting and it % setting_step == 0
 
 pub type Practice {
   pub readonly bar: Int,

@@ -28,7 +28,8 @@ pub data Splits {
   // The height of her center of mass as it passes the uprights, or 0 if it never does.
   at_the_bar: Centimeters = 0,
 
-  // The highest bar that all of her would have passed over.
+  // The highest bar that all of her would have passed over and left standing. If she hit the real
+  // bar, it's below that one.
   reached: Centimeters = 0,
 
   // If the pole throws her at the bar before she's upside down, the swing never ended. All that

@@ -81,7 +81,7 @@ test "however she's steered, she lands, and no higher than she worked for" (
 
   expect F64(vault.splits.reached) / 100.0 < energy.meters_of_lift(vault.ledger.worked)
   expect vault.splits.reached < 550
-  expect vault.moments.knock is none or vault.splits.reached < 400
+  expect vault.moments.hit is none or vault.splits.reached < 400
 }
 
 test "the ribbon shows the books, and adds up to the work that she has done" {

@@ -1,5 +1,6 @@
 // One attempt, from the first step to the landing. It moves in fixed ticks, so the same commands
-// at the same ticks always make the same vault.
+// at the same ticks always make the same vault. This file steps it, and hands each tick to those
+// that measure, judge and film it.
 import json { Json }
 import ./approach { Approach, plant_mark, running_height }
 import ./contest { Attempt }
@@ -74,10 +75,10 @@ pub type Vault {
       @flight is some(after) and is_fair_step(before, old @ledger, after, @ledger)
     }
   }
-  // The bar falls just when she has touched it. If she hasn't, and all of her has gone over, it's
+  // The bar falls just when she has hit it. If she hasn't, and all of her has gone over, it's
   // cleared.
-  claim (@moments.knock is not none) == @crossing.has_struck(@bar)
-  claim if @crossing.has_passed_over(@bar) and @moments.knock is none { @splits.reached >= @bar }
+  claim (@moments.hit is not none) == @crossing.has_hit(@bar)
+  claim if @crossing.has_passed_over(@bar) and @moments.hit is none { @splits.reached >= @bar }
   claim @crossing.is_good_for(@splits.reached, @bar)
   // She has a verdict before she comes to rest, and once it's given it doesn't change.
   claim @ticks_at_rest == 0 or @verdict is not none
@@ -152,7 +153,7 @@ fn Vault.measure(edit self, before: Flight, after: Flight) {
 fn Vault.watch_bar(edit self, now: F64, flight: Flight) {
   @crossing.watch(flight.joints(@ledger))
   @splits.reached = Centimeters(@crossing.clearance(@bar))
-  if @moments.knock is none and @crossing.has_struck(@bar) { @moments.knock = now }
+  if @moments.hit is none and @crossing.has_hit(@bar) { @moments.hit = now }
 }
 
 fn Vault.ask_judge(edit self, flight: Flight) {

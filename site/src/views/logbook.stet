@@ -1,6 +1,6 @@
 // In practice, this takes the scorecard's place. It has the bar's height, and her last few vaults.
 import ../game
-import ../rules/practice { Practice, Setting, bar_step, highest_bar, lowest_bar }
+import ../rules/practice { Practice, Setting, highest_setting, lowest_setting, setting_step }
 import ../rules/vault { Vault }
 import ../words { meters }
 
@@ -12,9 +12,9 @@ pub view Logbook(session: Practice) {
       <input
         id="bar"
         type="range"
-        min={lowest_bar}
-        max={highest_bar}
-        step={bar_step}
+        min={lowest_setting}
+        max={highest_setting}
+        step={setting_step}
         aria-valuetext={meters(session.bar)}
         value={session.bar}
         on.input={if Setting.of(value) is some(bar) { game.set_bar(bar) }}

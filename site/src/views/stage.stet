@@ -30,7 +30,7 @@ pub view Stage() {
       // The page handles moves. This keeps a held pointer's coming, even from outside the window.
       on.pointermove={}
       on.pointerup={pointer.release(event)}
-      on.pointercancel={pointer.let_go(event)}
+      on.pointercancel={pointer.forget_touch(event)}
     ></canvas>
     <Scoreboard/>
     if game.mode == :replay {

@@ -38,7 +38,7 @@ test "the replay draws her and the ghost where each was at the same time after t
   expect color_at(tab, ghost.hip - at(1, 0), frame.center.x).g < 70
 }
 
-test "a bar that she clears stays at its height, and one that she strikes falls" {
+test "a bar that she clears stays at its height, and one that she hits falls" {
   set_time_limit(3m)
   tab = open_game()
   vault_well(tab)
@@ -80,7 +80,7 @@ test "a foot that reaches under the bar and comes back doesn't spoil a vault tha
   expect hex(color_at(tab, at(0.8, 4.0), 2.5)) == colors.chalk
 }
 
-test "a foot that hits the bar on the way up knocks it off" {
+test "a foot that hits the bar on the way up brings it down" {
   set_time_limit(2m)
   tab = open_game()
   expect swing_late(tab, 0, 1230ms) == "Miss"
