@@ -1,5 +1,5 @@
 import test_tabs { css, open_blank_tab, wait }
-import ./helpers { await_replay, good_for, joules, open_game, vault_by_keys }
+import ./helpers { await_replay, good_for, joules, open_game, prompt, vault_by_keys, vault_well }
 
 with test_tabs
 
@@ -8,6 +8,27 @@ test "the stadium is drawn, with a dark sky above the runway" {
   wait(100ms)
   sky = tab.color_at(css("#scene"), 300.0, 5.0)
   expect sky.a == 255 and sky.r < sky.b < 90
+}
+
+test "the first vault in README.md goes as it says, and so does the next on a higher grip" {
+  set_time_limit(2m)
+  tab = open_game()
+  expect tab.value("Grip") == "380" and tab.attribute("Willow, medium", "aria-pressed") == "true"
+  tab.click("Vault 3.10 m")
+  vault_by_keys(tab, swing: 600ms, turn: 2100ms)
+  expect prompt(tab) == "Cleared!"
+  await_replay(tab)
+  expect tab.texts(css(".scorecard li")) == ["3.10 m O"]
+  expect tab.texts(css(".note h2, .summary, .advice")) == [
+    "Cleared 3.10 m",
+    "Good for 4.24 m. The ghost is the coach's 4.29 m.",
+    "The swing lost most: 81 cm. The pole was straight before she was upside down. "
+      + "Drag up in one quick stroke, or grip higher to give her more time.",
+  ]
+
+  tab.type("Grip", "400")
+  vault_well(tab)
+  expect tab.has_text(css(".summary"), "a new best! The ghost is the coach's 4.29 m.")
 }
 
 test "the lesson follows the coach's vault" {
